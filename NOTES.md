@@ -1,0 +1,18 @@
+# Notes
+
+## Open questions
+- "The chance of success at each attempt" can mean the chance that the attempt's hand is playable
+  once it's dealt, or the chance that it's the first playable hand. The report gives both.
+- A smaller hand is dealt at its smaller size. A rule that deals a full hand and then puts cards
+  back isn't covered, since SPEC.md doesn't describe one.
+
+## Rules that must always hold
+1. A hand counts as playable exactly when some assignment of its cards meets every need, with no
+   card used twice.
+2. The order of the cards, roles and needs in my file never changes the odds.
+3. The odds are exact. Nothing is rounded until it's shown as a percentage, and a percentage never
+   says that something is certain or impossible when it isn't.
+4. Each redraw is dealt from the whole deck, at the size that my rule gives, and only after every
+   earlier hand was bad. Another redraw never lowers my overall chance.
+5. A file that can't be understood is refused with the reason, and gets no odds.
+6. A deck of several dozen cards is answered quickly, even if no two cards are alike.
