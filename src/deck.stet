@@ -1,0 +1,31 @@
+// What a deck file describes: the cards, what a playable hand needs, and how hands are dealt.
+
+// One kind of card. Each copy can fill any one of the roles.
+pub data Card { copies: Size, roles: List<Text> }
+
+// A playable hand gives `count` of its cards to this role, and to no other need.
+pub data Need { role: Text, count: Size }
+
+pub fn Card.can_fill(self, need: Need) -> Bool { @roles.has(need.role) }
+
+// The first hand has `hand` cards. A bad hand may be replaced `redraws` times, and each new hand
+// has `shrink` fewer cards than the one before it.
+pub data DealRule { hand: Size, redraws: Size = 0, shrink: Size = 0 }
+  where i128(redraws) * shrink <= hand
+
+// Returns the size of the hand at each attempt, in order.
+pub fn DealRule.hand_sizes(self) -> List<Size> {
+  claim result.size == @redraws + 1
+  claim result[0] == @hand
+  claim every attempt in 1..result.size { result[attempt] == result[attempt - 1] - @shrink }
+
+  List.filled_by(@redraws + 1, attempt => Size(@hand - attempt * @shrink))
+}
+
+pub data Deck { cards: List<Card>, needs: List<Need>, rule: DealRule }
+
+pub fn card_count(cards: [Card]) -> Size { cards.sum(card => card.copies) }
+
+expect DealRule { hand: 7 }.hand_sizes() == [7]
+expect DealRule { hand: 7, redraws: 2 }.hand_sizes() == [7, 7, 7]
+expect DealRule { hand: 6, redraws: 3, shrink: 2 }.hand_sizes() == [6, 4, 2, 0]

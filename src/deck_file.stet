@@ -1,0 +1,137 @@
+// Reads a deck file. README.md describes the format.
+import unicode
+import ./deck { Card, DealRule, Deck, Need }
+
+// Why a file was refused. `line` is none if no one line is at fault.
+pub data Mistake { line: Int?, message: Text }
+
+// The lines that give one number of the deal rule.
+type Setting = hand | redraws | shrink
+
+// What the lines so far have said. Cards are keyed by name, and needs by role.
+type Draft {
+  settings: Map<Setting, Size> = Map(),
+  cards: Map<Text, Card> = Map(),
+  needs: Map<Text, Need> = Map(),
+  card_count: Size = 0,
+}
+
+type BadLine { message: Text }
+
+pub fn parse(contents: [u8]) -> Deck {
+  text = contents.utf8() else fail Mistake { line: none, message: "the file isn't UTF-8 text" }
+  var draft = Draft {}
+  for index, line in text.lines() {
+    draft.add_line(line) catch e { fail Mistake { line: index + 1, message: e.message } }
+  }
+
+  draft.finish()
+}
+
+fn Draft.add_line(edit self, line: Str) {
+  words = unicode.words(line).list()
+  keyword = words.first() else return
+  if keyword.starts_with("#") { return }
+
+  rest = if words.size > 2 { words[2..].join(" ") } else { "" }
+  match keyword.lower_ascii() {
+    "card" => @add_card(number_after_keyword(words), rest)
+    "need" => @add_need(number_after_keyword(words), rest)
+    else => {
+      setting = Setting.from_name(keyword.lower_ascii()) else fail BadLine {
+        message: "expected card, need, hand, redraws or shrink, but found \"{keyword}\"",
+      }
+
+      @add_setting(setting, number_after_keyword(words), rest)
+    }
+  }
+}
+
+fn number_after_keyword(words: [Str]) -> Size {
+  digits = words.get(1) else fail BadLine { message: "expected a number after \"{words[0]}\"" }
+  if not digits.bytes.all(byte => byte.is_digit()) {
+    fail BadLine { message: "expected a whole number, 0 or more, but found \"{digits}\"" }
+  }
+
+  if digits.parse_digits(10) is some(number) and Size.of(number) is some(size) { return size }
+  fail BadLine { message: "{digits} is too large" }
+}
+
+fn Draft.add_setting(edit self, setting: Setting, number: Size, rest: Str) {
+  if not rest.is_empty() {
+    fail BadLine { message: "unexpected \"{rest}\" after the number" }
+  }
+
+  if @settings.has(setting) {
+    fail BadLine { message: "\"{setting.name}\" is given twice" }
+  }
+
+  if setting is :hand and number == 0 { fail BadLine { message: "a hand has at least 1 card" } }
+  @settings[setting] = number
+}
+
+fn Draft.add_card(edit self, copies: Size, description: Str) {
+  // The roles follow the last colon, since a card's name may have colons of its own.
+  (name, role_list) = description.cut_last(':')
+  if name.is_blank() {
+    fail BadLine { message: "expected the card's name after the number" }
+  }
+
+  key = unicode.name_key(name)
+  if @cards.has(key) {
+    fail BadLine { message: "the card \"{name.trim()}\" is listed twice" }
+  }
+
+  var roles = List<Text>()
+  if role_list is some(list) and not list.is_blank() {
+    for role in list.split(',') { roles.push_unique(parse_role(role)) }
+  }
+
+  @card_count = Size.of(@card_count + copies) else fail BadLine { message: "the deck is too large" }
+  @cards[key] = Card { copies, roles }
+}
+
+fn Draft.add_need(edit self, count: Size, name: Str) {
+  role = parse_role(name)
+  if @needs.has(role) {
+    fail BadLine { message: "the need for \"{role}\" is given twice" }
+  }
+
+  @needs[role] = Need { role, count }
+}
+
+// A comment or a second role that was taken for part of the name would quietly change the odds, so
+// the marks that would start one are refused.
+fn parse_role(name: Str) -> Text {
+  if name.is_blank() { fail BadLine { message: "a role's name is missing" } }
+  if name.has('#') {
+    fail BadLine { message: "a comment has to be on a line of its own" }
+  }
+
+  if name.has(',') or name.has(':') {
+    fail BadLine { message: "a need names one role, with no comma or colon" }
+  }
+
+  unicode.name_key(name)
+}
+
+fn Draft.finish(self) -> Deck {
+  hand = @settings.get(:hand) else fail whole_file("there's no hand size, such as \"hand 7\"")
+  redraws = @settings.get(:redraws) else 0
+  shrink = @settings.get(:shrink) else 0
+  if @needs.is_empty() {
+    fail whole_file("there's no need, such as \"need 2 resource\"")
+  }
+
+  if hand > @card_count {
+    fail whole_file("a hand of {hand} can't be dealt from {@card_count.with_noun("card", "cards")}")
+  }
+
+  if i128(redraws) * shrink > hand {
+    fail whole_file("a hand of {hand} is too small to shrink by {shrink} at every redraw")
+  }
+
+  Deck { cards: @cards.values(), needs: @needs.values(), rule: DealRule { hand, redraws, shrink } }
+}
+
+fn whole_file(message: Str) -> Mistake { Mistake { line: none, message } }

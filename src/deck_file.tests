@@ -1,0 +1,94 @@
+const sample = """
+  # Lines may come in any order.
+  need 2 resource
+  card 5 Forest: resource
+
+  card 2 Elf: resource, cheap attacker
+  card 3 Dragon
+  hand 4
+  redraws 2
+  shrink 1
+  need 1 cheap attacker
+  """
+
+test "reads every kind of line" {
+  expect parse(sample) == Deck {
+    cards: [
+      Card { copies: 5, roles: ["resource"] },
+      Card { copies: 2, roles: ["resource", "cheap attacker"] },
+      Card { copies: 3, roles: [] },
+    ],
+    needs: [Need { role: "resource", count: 2 }, Need { role: "cheap attacker", count: 1 }],
+    rule: DealRule { hand: 4, redraws: 2, shrink: 1 },
+  }
+}
+
+test "case, spacing, line endings and a byte-order mark make no difference" {
+  expect parse(sample.upper_ascii()) == parse(sample)
+  expect parse(sample.replace(" ", " \t\u{a0}")) == parse(sample)
+  expect parse("\u{feff}" + sample.replace("\n", "\r\n")) == parse(sample)
+}
+
+expect parse("hand 1\nneed 1 a\ncard 1 A").rule == DealRule { hand: 1, redraws: 0, shrink: 0 }
+
+fn roles_of(card_line: Str) -> List<Text> { parse("hand 1\nneed 1 a\n{card_line}").cards[0].roles }
+
+expect roles_of("card 1 Ward: Red, #2: a, b") == ["a", "b"]
+expect roles_of("card 1 Ward: Red:").is_empty()
+expect roles_of("card 1 Elf:a,A , É") == ["a", "é"]
+
+test "a bad line is refused, with its number" {
+  for (line, message) in [
+    ("cards 4 Elf", "expected card, need, hand, redraws or shrink, but found \"cards\""),
+    ("redraws", "expected a number after \"redraws\""),
+    ("card Elf: a", "expected a whole number, 0 or more, but found \"Elf:\""),
+    ("need -1 b", "expected a whole number, 0 or more, but found \"-1\""),
+    ("redraws 99999999999999999999", "99999999999999999999 is too large"),
+    ("redraws 9223372036854775807", "9223372036854775807 is too large"),
+    ("card 72057594037927936 Elf", "the deck is too large"),
+    ("redraws 2 smaller", "unexpected \"smaller\" after the number"),
+    ("shrink 1", "\"shrink\" is given twice"),
+    ("hand 0", "a hand has at least 1 card"),
+    ("card 4 : a", "expected the card's name after the number"),
+    ("card 4 FOREST : b", "the card \"FOREST\" is listed twice"),
+    ("card 4 Elf: a,, b", "a role's name is missing"),
+    ("card 4 Elf: a # the best", "a comment has to be on a line of its own"),
+    ("need 1", "a role's name is missing"),
+    ("need 1 b, c", "a need names one role, with no comma or colon"),
+    ("need 2 A", "the need for \"a\" is given twice"),
+  ] {
+    expect parse("card 9 Forest: a\nneed 1 a\nshrink 0\n\n{line}\nhand 7") fails Mistake {
+      line: 5,
+      message,
+    }
+  }
+}
+
+test "a file that's incomplete or can't be dealt is refused" {
+  for (text, message) in [
+    ("", "there's no hand size, such as \"hand 7\""),
+    ("hand 1\ncard 1 A", "there's no need, such as \"need 2 resource\""),
+    ("hand 2\nneed 1 a\ncard 1 A", "a hand of 2 can't be dealt from 1 card"),
+    (
+      "hand 5\nredraws 3\nshrink 2\nneed 1 a\ncard 9 A",
+      "a hand of 5 is too small to shrink by 2 at every redraw",
+    ),
+    (
+      "hand 5\nredraws 4294967296\nshrink 4294967296\nneed 1 a\ncard 9 A",
+      "a hand of 5 is too small to shrink by 4294967296 at every redraw",
+    ),
+  ] {
+    expect parse(text) fails Mistake { line: none, message }
+  }
+
+  expect parse([0xff]) fails Mistake { line: none, message: "the file isn't UTF-8 text" }
+}
+
+test "a damaged file is refused, or can still be dealt" (position: u16, new_byte: u8?) {
+  var contents = copy sample.bytes
+  index = Int(position) % contents.size
+  if new_byte is some(byte) { contents[index] = byte } else { contents.truncate(index) }
+
+  parsed = parse(contents) catch _ { return }
+  expect parsed.rule.hand_sizes().all(size => size <= deck.card_count(parsed.cards))
+}
