@@ -1,0 +1,115 @@
+// Counts the playable hands, without looking at any hand or trying any assignment.
+//
+// Call a set of needs *short* in a hand if fewer of the hand's cards can fill any of them than they
+// ask for together. By Hall's marriage theorem, some assignment meets every need exactly when no
+// set is short.
+//
+// A *chain* is a sequence of short sets, each strictly inside the next. Give it the sign +1 if its
+// length is even, and -1 if it's odd. A playable hand has only the empty chain, so its signs add up
+// to 1. Any other hand's add up to 0: uniting a short set with one that's shortest by the most
+// cards leaves it short, which pairs off the odd chains with the even ones. So the number of
+// playable hands is the sum of the signs of all chains in all hands.
+//
+// That sum is quick to find, since whether a chain is short depends only on the cards that can fill
+// its last set. Say that a set S asks for k cards, and n cards of the deck can fill any of it. Its
+// *weight* is the series that adds up the signs of the chains that end at S, over all choices from
+// those n cards, divided by (1 + x)^n. The empty set's weight is 1. For any other set:
+//
+//     weight(S) = -(the terms below x^k of (1 + x)^n * the weights of S's proper subsets) / (1 + x)^n
+//     playable hands = (1 + x)^(the deck's size) * the weights of all sets
+//
+// The work doubles with each need, and hardly depends on the size of the deck or on how many
+// different cards it has.
+import big { Integer }
+import ./deck { Card, Need }
+import ./series { Series }
+
+// A set of needs has bit i set if it has need i.
+type NeedSet = Int
+
+// The copies of a card, and the needs that they can fill.
+data Supply { fills: NeedSet, copies: Size }
+
+// Finds the weights of the sets of some needs.
+type Weigher {
+  counts: List<Size>,
+  supplies: List<Supply>,
+  terms: Size,
+  binomials: Map<Int, Series> = Map(),  // This caches (1 + x)^n by n.
+}
+
+// Returns the number of playable hands of each size, from 0 to `largest_hand`. Copies of a card
+// count as different cards, so all hands of one size are equally likely.
+pub fn playable_hands(cards: [Card], needs: [Need], largest_hand: Size) -> List<Integer> {
+  terms = largest_hand + 1
+  if needs.sum(need => i128(need.count)) > largest_hand { return Series.zero(terms).coefficients }
+
+  weight = total_weight(cards, needs.filter(need => need.count > 0), terms)
+  Series.binomial(deck.card_count(cards), terms).times(weight, terms).coefficients
+}
+
+// Returns the sum of the weights of all sets of these needs.
+fn total_weight(cards: [Card], needs: [Need], terms: Size) -> Series {
+  var weigher = Weigher {
+    counts: needs.map(need => need.count),
+    supplies: cards.map(card => Supply {
+      fills: needs_filled_by(card, needs),
+      copies: card.copies,
+    }),
+    terms,
+  }
+
+  var sums = List.filled(1 << needs.size, Series.zero(terms))
+  weigher.weigh_block(edit sums, 0)
+  sums[sums.size - 1]
+}
+
+fn needs_filled_by(card: Card, needs: [Need]) -> NeedSet {
+  var set = 0
+  for index, need in needs {
+    if card.can_fill(need) { set |= 1 << index }
+  }
+
+  set
+}
+
+// Weighs a block of sets, whose size is a power of two. `sums[i]` belongs to the set `first + i`.
+// On entry it's the total weight of that set's subsets before the block, and on return it's the
+// total weight of its subsets in the block, including itself.
+fn Weigher.weigh_block(edit self, edit sums: [Series], first: NeedSet) {
+  if sums.size == 1 {
+    sums[0] = @weight(first, sums[0])
+    return
+  }
+
+  // Each set in the upper half is one in the lower half with one more need. It takes in the lower
+  // half's weights twice, since weighing its half uses up the first lot and replaces it.
+  half = sums.size / 2
+  @weigh_block(edit sums[..half], first)
+  add_each(edit sums[half..], sums[..half])
+  @weigh_block(edit sums[half..], first + half)
+  add_each(edit sums[half..], sums[..half])
+}
+
+fn add_each(edit sums: [Series], others: [Series]) {
+  for index, other in others { sums[index].add(other) }
+}
+
+// `subsets` is the total weight of the set's proper subsets.
+fn Weigher.weight(edit self, set: NeedSet, subsets: Series) -> Series {
+  if set == 0 { return Series.binomial(0, @terms) }
+
+  var asked = 0
+  for index, count in @counts {
+    if (set >> index) & 1 == 1 { asked += count }
+  }
+
+  supplied = @supplies.sum(supply => if supply.fills & set == 0 { 0 } else { supply.copies })
+  short = subsets.times(@binomial(supplied), asked)
+  short.negated().times(@binomial(-supplied), @terms)
+}
+
+fn Weigher.binomial(edit self, n: Int) -> edit Series {
+  terms = @terms
+  @binomials.get_or_insert_by(n, () => Series.binomial(n, terms))
+}

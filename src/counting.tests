@@ -1,0 +1,120 @@
+import random
+
+fn card(copies: Size, roles: Str) -> Card {
+  Card { copies, roles: roles.words().map(role => "{role}") }
+}
+
+fn need(count: Size, role: Str) -> Need { Need { role, count } }
+
+fn count(cards: [Card], needs: [Need], hand: Size) -> Text {
+  playable_hands(cards, needs, hand)[hand].decimal()
+}
+
+test "a card with two roles meets only one need" {
+  needs = [need(1, "a"), need(1, "b")]
+  expect count([card(1, "a b"), card(5, "")], needs, 6) == "0"
+  expect count([card(2, "a b"), card(5, "")], needs, 2) == "1"
+}
+
+test "a flexible card is kept for the need that only it can meet" {
+  cards = [card(1, "a b"), card(1, "b c"), card(1, "a")]
+  expect count(cards, [need(1, "a"), need(1, "b"), need(1, "c")], 3) == "1"
+}
+
+test "two needs can be short together, though each alone and all together aren't" {
+  cards = [card(1, "a b"), card(2, "c")]
+  expect count(cards, [need(1, "a"), need(1, "b"), need(1, "c")], 3) == "0"
+}
+
+test "known counts" {
+  // Of the 2,598,960 poker hands, 1,712,304 have no ace.
+  expect count([card(4, "ace"), card(48, "")], [need(1, "ace")], 5) == "886656"
+
+  // This is 100 choose 50, less the one hand of only blanks. It doesn't fit in 64 bits.
+  expect count([card(50, "a"), card(50, "")], [need(1, "a")], 50)
+    == "100891344545564193334812497255"
+}
+
+test "needs that no hand can meet" {
+  expect count([card(9, "a")], [need(1, "b")], 5) == "0"
+  expect count([card(9, "a")], [need(6, "a")], 5) == "0"
+  expect count([card(9, "a")], [need(1 << 56, "a"), need(1 << 56, "b")], 5) == "0"
+}
+
+// The model follows the spec's words: it deals every hand, and tries every assignment.
+
+// `slots` has a role for each card that's still wanted.
+fn can_assign(hand: [List<Text>], slots: [Text]) -> Bool {
+  role = slots.first() else return true
+  for index, roles in hand {
+    if roles.has(role) and can_assign(hand[..index] + hand[index + 1..], slots[1..]) { return true }
+  }
+
+  false
+}
+
+fn count_by_dealing(cards: [Card], needs: [Need]) -> List<Integer> {
+  pile = cards.flat_map(each_card => List.filled(each_card.copies, each_card.roles))
+  slots = needs.flat_map(each_need => List.filled(each_need.count, each_need.role))
+  var counts = List.filled(pile.size + 1, 0)
+  for chosen in 0..1 << pile.size {
+    var hand = List<List<Text>>()
+    for index, roles in pile {
+      if (chosen >> index) & 1 == 1 { hand.push(roles) }
+    }
+
+    if can_assign(hand, slots) { counts[hand.size] += 1 }
+  }
+
+  counts.map(number => Integer.from_int(number))
+}
+
+const role_names: List<Text> = ["a", "b", "c", "d", "e"]
+
+// Returns up to 10 cards and their needs. Sparse and dense roles both occur, and the needs are few
+// enough that most decks have both playable and bad hands.
+fn random_deck(edit rng: random.Rng) -> (List<Card>, List<Need>) {
+  roles = role_names[..1 + rng.below(role_names.size)]
+  density = 1 + rng.below(3)
+  var cards = List<Card>()
+  while deck.card_count(cards) < 9 {
+    var own = List<Text>()
+    for role in roles {
+      if rng.below(5) < density { own.push(role) }
+    }
+
+    cards.push(Card { copies: rng.below(3), roles: own })
+  }
+
+  (cards, roles.map(role => need([0, 1, 1, 1, 1, 2, 2, 3][rng.below(8)], role)))
+}
+
+test "agrees with dealing every hand" (seed: u64) {
+  var rng = random.new(seed)
+  (cards, needs) = random_deck(edit rng)
+  for largest_hand, expected in count_by_dealing(cards, needs) {
+    expect playable_hands(cards, needs, largest_hand)[largest_hand] == expected
+    expect playable_hands(cards, needs, deck.card_count(cards))[largest_hand] == expected
+  }
+}
+
+test "agrees with dealing every hand, for every deck of four cards and three roles" {
+  kinds = ["", "a", "b", "c", "a b", "a c", "b c", "a b c"]
+  needs = [need(each(1, 2), "a"), need(1, "b"), need(each(0, 1), "c")]
+  for number in 0..1 << 12 {
+    picks = List.filled_by(4, place => (number >> (3 * place)) & 7)
+    if not picks.is_sorted() { continue }
+    cards = picks.map(pick => card(1, kinds[pick]))
+    expect playable_hands(cards, needs, 4) == count_by_dealing(cards, needs)
+  }
+}
+
+test "the order of cards, roles and needs makes no difference" (seed: u64) {
+  var rng = random.new(seed)
+  (cards, needs) = random_deck(edit rng)
+  var other_cards = copy cards, other_needs = copy needs
+  rng.shuffle(edit other_cards)
+  rng.shuffle(edit other_needs)
+  for edit other in other_cards { rng.shuffle(edit other.roles) }
+  expect playable_hands(other_cards, other_needs, 9) == playable_hands(cards, needs, 9)
+}
