@@ -5,6 +5,9 @@
   once it's dealt, or the chance that it's the first playable hand. The report gives both.
 - A smaller hand is dealt at its smaller size. A rule that deals a full hand and then puts cards
   back isn't covered, since SPEC.md doesn't describe one.
+- SPEC.md gives no limit, but the program has one: it refuses more than 22 needs that are linked by
+  shared cards, which takes a hand of 23 cards or more. Time and memory double with each such need,
+  and past that point a refusal seemed better than using up the machine's memory. Should it try?
 
 ## Rules that must always hold
 1. A hand counts as playable exactly when some assignment of its cards meets every need, with no

@@ -19,10 +19,17 @@
 //     playable hands = (1 + x)^(the deck's size) * the weights of all sets
 //
 // The work doubles with each need, and hardly depends on the size of the deck or on how many
-// different cards it has.
+// different cards it has. Groups of needs that share no card are weighed apart, and their weights
+// multiplied, so only the largest group matters.
 import big { Integer }
 import ./deck { Card, Need }
 import ./series { Series }
+
+// A group of this many needs takes about a minute and several gigabytes, and each further need
+// doubles both. A larger one is refused, so that it doesn't use up the machine's memory.
+pub const max_linked_needs = 22
+
+pub data TooManyLinkedNeeds { count: Size }
 
 // A set of needs has bit i set if it has need i.
 type NeedSet = Int
@@ -44,8 +51,34 @@ pub fn playable_hands(cards: [Card], needs: [Need], largest_hand: Size) -> List<
   terms = largest_hand + 1
   if needs.sum(need => i128(need.count)) > largest_hand { return Series.zero(terms).coefficients }
 
-  weight = total_weight(cards, needs.filter(need => need.count > 0), terms)
-  Series.binomial(deck.card_count(cards), terms).times(weight, terms).coefficients
+  groups = linked_groups(cards, needs.filter(need => need.count > 0))
+  for group in groups {
+    if group.size > max_linked_needs { fail TooManyLinkedNeeds { count: group.size } }
+  }
+
+  var hands = Series.binomial(deck.card_count(cards), terms)
+  for group in groups {
+    hands = hands.times(total_weight(cards, group, terms), terms)
+  }
+
+  hands.coefficients
+}
+
+// Splits the needs into as many groups as it can, such that no card can fill needs in two groups.
+fn linked_groups(cards: [Card], needs: [Need]) -> List<List<Need>> {
+  var groups: List<List<Need>> = needs.map(need => [need])
+  for card in cards {
+    if card.copies == 0 { continue }
+    var apart = List<List<Need>>(), linked = List<Need>()
+    for group in take groups {
+      if group.any(need => card.can_fill(need)) { linked.append(group) } else { apart.push(group) }
+    }
+
+    if not linked.is_empty() { apart.push(linked) }
+    groups = apart
+  }
+
+  groups
 }
 
 // Returns the sum of the weights of all sets of these needs.

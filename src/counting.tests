@@ -41,6 +41,25 @@ test "needs that no hand can meet" {
   expect count([card(9, "a")], [need(1 << 56, "a"), need(1 << 56, "b")], 5) == "0"
 }
 
+test "needs are grouped by the cards that link them" {
+  cards = [card(1, "a b"), card(1, "c d"), card(0, "d e"), card(1, "b c"), card(1, "")]
+  groups = linked_groups(cards, role_names.map(role => need(1, role)))
+  expect groups.map(group => group.map(member => member.role).sorted().join("")) == ["e", "abcd"]
+}
+
+test "many needs are quick if no card links them" {
+  cards = List.filled_by(40, index => card(2, "r{index}"))
+  needs = List.filled_by(40, index => need(1, "r{index}"))
+  expect count(cards, needs, 40) == "{1 << 40}"
+}
+
+test "too many linked needs are refused, unless no hand is large enough to meet them" {
+  cards = List.filled_by(23, index => card(2, "r{index} r{index + 1}"))
+  needs = List.filled_by(23, index => need(1, "r{index}"))
+  expect playable_hands(cards, needs, 23) fails TooManyLinkedNeeds { count: 23 }
+  expect count(cards, needs, 22) == "0"
+}
+
 // The model follows the spec's words: it deals every hand, and tries every assignment.
 
 // `slots` has a role for each card that's still wanted.
