@@ -1,0 +1,54 @@
+// Writes the odds for a person to read.
+import printf
+import unicode
+import ./chance { Chance }
+import ./deck { Deck, card_count }
+import ./odds { Odds }
+
+pub fn write(deck: Deck, odds: Odds) -> Text {
+  var sections: List<Text> = [deck_summary(deck)]
+  for at, size in deck.rule.hand_sizes() {
+    var section = "Attempt {at + 1}: {cards_text(size)}\n"
+    section += chance_line("This hand is playable", odds.playable[at])
+    if at > 0 {
+      section += chance_line("It's the first playable one", odds.first_playable[at])
+    }
+
+    sections.push(section)
+  }
+
+  sections.push(
+    "Overall\n"
+      + chance_line("Some hand is playable", odds.overall)
+      + chance_line("No hand is playable", odds.overall.opposite())
+  )
+  sections.join("\n")
+}
+
+// Says how the file was understood, so that a misspelled role stands out.
+fn deck_summary(deck: Deck) -> Text {
+  rows: List<List<Text>> = deck.needs.map(need => {
+    supply = card_count(deck.cards.filter(card => card.can_fill(need)))
+    ["  {need.count} {need.role}", "{cards_text(supply)} can fill this"]
+  })
+
+  var summary = "Deck: {cards_text(card_count(deck.cards))}\n\nA playable hand needs\n"
+  summary += unicode.format_table(rows, [])
+  unneeded = unneeded_roles(deck)
+  if not unneeded.is_empty() {
+    summary += "Roles that nothing needs: {printf.replace_control_chars(unneeded.join(", "))}\n"
+  }
+
+  summary
+}
+
+fn unneeded_roles(deck: Deck) -> List<Text> {
+  roles = Set.of(deck.cards.flat_map(card => card.roles))
+  roles.difference(Set.of(deck.needs.map(need => need.role))).keys().sorted()
+}
+
+fn chance_line(label: Str, chance: Chance) -> Text {
+  "  {label.pad_end(28)}{chance.percent_text().pad_start(8)}  {chance.fraction_text()}\n"
+}
+
+fn cards_text(count: Int) -> Text { count.with_noun("card", "cards") }
