@@ -31,6 +31,10 @@ pub const max_linked_needs = 22
 
 pub data TooManyLinkedNeeds { count: Size }
 
+pub fn TooManyLinkedNeeds.description(self) -> Text {
+  "{@count} needs are linked by shared cards, and only {max_linked_needs} can be counted together"
+}
+
 // A set of needs has bit i set if it has need i.
 type NeedSet = Int
 

@@ -5,6 +5,10 @@ import ./deck { Card, DealRule, Deck, Need }
 // Why a file was refused. `line` is none if no one line is at fault.
 pub data Mistake { line: Int?, message: Text }
 
+pub fn Mistake.description(self) -> Text {
+  if @line is some(number) { "line {number}: {@message}" } else { @message }
+}
+
 // The lines that give one number of the deal rule.
 type Setting = hand | redraws | shrink
 
