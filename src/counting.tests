@@ -137,3 +137,26 @@ test "the order of cards, roles and needs makes no difference" (seed: u64) {
   for edit other in other_cards { rng.shuffle(edit other.roles) }
   expect playable_hands(other_cards, other_needs, 9) == playable_hands(cards, needs, 9)
 }
+
+// For a full-size deck, the model deals each mix of kinds once, and counts the hands that have it.
+fn count_by_kinds(cards: [Card], slots: [Text], hand: [List<Text>], missing: Int) -> Int {
+  if missing == 0 { return Int(can_assign(hand, slots)) }
+  kind = cards.first() else return 0
+  var total = 0, ways = 1
+  for taken in 0..=min(kind.copies, missing) {
+    larger = hand + List.filled(taken, kind.roles)
+    total += ways * count_by_kinds(cards[1..], slots, larger, missing - taken)
+    ways = ways * (kind.copies - taken) / (taken + 1)
+  }
+
+  total
+}
+
+test "agrees with dealing every mix of kinds, for a deck of 60 cards" (seed: u64) {
+  var rng = random.new(seed)
+  (kinds, needs) = random_deck(edit rng)
+  cards = kinds.first_items(5).map(kind => Card { ..kind, copies: 1 + rng.below(12) })
+  full = cards + [card(60 - deck.card_count(cards), "")]
+  slots = needs.flat_map(each_need => List.filled(each_need.count, each_need.role))
+  expect count(full, needs, 7) == "{count_by_kinds(full, slots, [], 7)}"
+}

@@ -1,0 +1,28 @@
+#!/bin/sh
+# Runs 60-card decks that would be far too slow to count hand by hand. Each takes under a second.
+set -eu
+
+# Reads a deck from standard input, and checks its overall chance.
+expect_overall() {
+  timeout 30 "$PROGRAM" - > out
+  grep -q "Some hand is playable .*%  $1\$" out || { echo "expected $1, but got:"; cat out; exit 1; }
+}
+
+# No two cards are alike: card N has the roles that are N's binary digits. The answer came from a
+# separate program that matched cards to needs, and found 342,689,826 playable hands of 386,206,920.
+{
+  printf 'hand 7\nneed 1 r0\nneed 1 r1\nneed 1 r2\nneed 1 r3\nneed 1 r4\nneed 2 r5\n'
+  for card in $(seq 60); do
+    roles=
+    for role in 0 1 2 3 4 5; do
+      if [ $((card >> role & 1)) = 1 ]; then roles="$roles${roles:+, }r$role"; fi
+    done
+    echo "card 1 C$card: $roles"
+  done
+} | expect_overall 57114971/64367820
+
+# Jokers link 16 needs. There are C(28, j) * C(16, j) * 2^(16 - j) playable hands with j jokers.
+{
+  printf 'hand 16\ncard 28 Joker: %s\n' "$(seq -s , -f 'r%g' 16)"
+  for role in $(seq 16); do printf 'need 1 r%s\ncard 2 C%s: r%s\n' "$role" "$role" "$role"; done
+} | expect_overall 49389329597/174980556555
