@@ -71,6 +71,9 @@ fn Draft.add_setting(edit self, setting: Setting, number: Size, rest: Str) {
   }
 
   if setting is :hand and number == 0 { fail BadLine { message: "a hand has at least 1 card" } }
+
+  // The odds are kept in lists, with an item for each hand size and for each attempt.
+  if number >= Size.max_items() { fail BadLine { message: "{number} is too large" } }
   @settings[setting] = number
 }
 

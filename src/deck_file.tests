@@ -45,6 +45,7 @@ test "a bad line is refused, with its number" {
     ("need -1 b", "expected a whole number, 0 or more, but found \"-1\""),
     ("redraws 99999999999999999999", "99999999999999999999 is too large"),
     ("redraws 9223372036854775807", "9223372036854775807 is too large"),
+    ("hand 72057594037927936", "72057594037927936 is too large"),
     ("card 72057594037927936 Elf", "the deck is too large"),
     ("redraws 2 smaller", "unexpected \"smaller\" after the number"),
     ("shrink 1", "\"shrink\" is given twice"),

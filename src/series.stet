@@ -12,9 +12,10 @@ pub fn Series.zero(terms: Size) -> Series {
 // Returns (1 + x)^n, which counts the ways to choose from n cards. A negative n gives the series
 // that undoes a multiplication by (1 + x)^-n.
 pub fn Series.binomial(n: Int, terms: Size) -> Series {
-  var coefficients = List<Integer>(), next = Integer.from_int(1)
+  // Every term is allocated first, so that an absurd size fails at once and doesn't fill memory.
+  var coefficients = Series.zero(terms).coefficients, next = Integer.from_int(1)
   for k in 0..terms {
-    coefficients.push(next)
+    coefficients[k] = next
 
     // This division never leaves a remainder.
     division = next.mul_int(n - k).div_rem_floor(Integer.from_int(k + 1)) else panic("k + 1 > 0")

@@ -14,3 +14,9 @@ echo 'hand seven' | "$PROGRAM" - > out 2> err || code=$?
 test "$code" = 1
 test ! -s out
 grep -q '^hand-odds: line 1: ' err
+
+# A hand that no machine could count stops at once, with the code for running out of memory.
+code=0
+printf 'hand 100000000000000\nneed 1 a\ncard 100000000000000 A: a\n' > absurd.deck
+timeout 5 "$PROGRAM" absurd.deck > out 2> err || code=$?
+test "$code" = 102
