@@ -19,3 +19,13 @@
    earlier hand was bad. Another redraw never lowers my overall chance.
 5. A file that can't be understood is refused with the reason, and gets no odds.
 6. A deck of several dozen cards is answered quickly, even if no two cards are alike.
+
+## Other rules
+- A card's name, a role's need or a setting that's given twice is refused, and not added up.
+- A card may have 0 copies, and a need may ask for 0 cards.
+- A need that no card can fill, or that the hand is too small for, isn't a mistake: its odds are 0.
+- The first hand has at least 1 card, and no more than the deck. Redraws may shrink it to 0 cards,
+  but a rule that would go below 0 is refused.
+- A role's name can't contain `#`, a comma or a colon.
+- A percentage that's halfway between two hundredths rounds up.
+- The first attempt has no "first playable" line, since it would repeat the line above it.
