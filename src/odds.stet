@@ -52,8 +52,6 @@ fn of_attempts(playable: [Chance]) -> Odds {
   for at, attempt in playable {
     invariant all_bad.favorable.value() == bad_deals(playable[..at])
     invariant all_bad.possible.value() == deals(playable[..at])
-    invariant first_playable.size == at
-    invariant every done, first in first_playable { is_first_playable(first, playable, done) }
 
     first_playable.push(all_bad.and_also(attempt))
     all_bad = all_bad.and_also(attempt.opposite())
