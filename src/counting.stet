@@ -15,8 +15,10 @@
 // *weight* is the series that adds up the signs of the chains that end at S, over all choices from
 // those n cards, divided by (1 + x)^n. The empty set's weight is 1. For any other set:
 //
-//     weight(S) = -(the terms below x^k of (1 + x)^n * the weights of S's proper subsets) / (1 + x)^n
-//     playable hands = (1 + x)^(the deck's size) * the weights of all sets
+//     chains = (1 + x)^n * the total weight of S's proper subsets
+//     weight of S = -(the terms of chains below x^k) / (1 + x)^n
+//
+// The playable hands are then (1 + x)^(the deck's size) times the total weight of all sets.
 //
 // The work doubles with each need, and hardly depends on the size of the deck or on how many
 // different cards it has. Groups of needs that share no card are weighed apart, and their weights

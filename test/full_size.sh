@@ -5,7 +5,7 @@ set -eu
 # Reads a deck from standard input, and checks its overall chance.
 expect_overall() {
   timeout 30 "$PROGRAM" - > out
-  grep -q "Some hand is playable .*%  $1\$" out || { echo "expected $1, but got:"; cat out; exit 1; }
+  grep -q "Some hand is playable .*%  $1\$" out || { echo "expected $1 in: $(cat out)"; exit 1; }
 }
 
 # No two cards are alike: card N has the roles that are N's binary digits. The answer came from a
