@@ -1,4 +1,5 @@
 import random
+import ./model { can_assign, count_by_dealing, random_deck }
 
 fn card(copies: Size, roles: Str) -> Card {
   Card { copies, roles: roles.words().map(role => "{role}") }
@@ -43,7 +44,7 @@ test "needs that no hand can meet" {
 
 test "needs are grouped by the cards that link them" {
   cards = [card(1, "a b"), card(1, "c d"), card(0, "d e"), card(1, "b c"), card(1, "")]
-  groups = linked_groups(cards, role_names.map(role => need(1, role)))
+  groups = linked_groups(cards, "a b c d e".words().map(role => need(1, role)))
   expect groups.map(group => group.map(member => member.role).sorted().join("")) == ["e", "abcd"]
 }
 
@@ -60,58 +61,15 @@ test "too many linked needs are refused, unless no hand is large enough to meet 
   expect count(cards, needs, 22) == "0"
 }
 
-// The model follows the spec's words: it deals every hand, and tries every assignment.
-
-// `slots` has a role for each card that's still wanted.
-fn can_assign(hand: [List<Text>], slots: [Text]) -> Bool {
-  role = slots.first() else return true
-  for index, roles in hand {
-    if roles.has(role) and can_assign(hand[..index] + hand[index + 1..], slots[1..]) { return true }
-  }
-
-  false
-}
-
-fn count_by_dealing(cards: [Card], needs: [Need]) -> List<Integer> {
-  pile = cards.flat_map(each_card => List.filled(each_card.copies, each_card.roles))
-  slots = needs.flat_map(each_need => List.filled(each_need.count, each_need.role))
-  var counts = List.filled(pile.size + 1, 0)
-  for chosen in 0..1 << pile.size {
-    var hand = List<List<Text>>()
-    for index, roles in pile {
-      if (chosen >> index) & 1 == 1 { hand.push(roles) }
-    }
-
-    if can_assign(hand, slots) { counts[hand.size] += 1 }
-  }
-
-  counts.map(number => Integer.from_int(number))
-}
-
-const role_names: List<Text> = ["a", "b", "c", "d", "e"]
-
-// Returns up to 10 cards and their needs. Sparse and dense roles both occur, and the needs are few
-// enough that most decks have both playable and bad hands.
-fn random_deck(edit rng: random.Rng) -> (List<Card>, List<Need>) {
-  roles = role_names[..1 + rng.below(role_names.size)]
-  density = 1 + rng.below(3)
-  var cards = List<Card>()
-  while deck.card_count(cards) < 9 {
-    var own = List<Text>()
-    for role in roles {
-      if rng.below(5) < density { own.push(role) }
-    }
-
-    cards.push(Card { copies: rng.below(3), roles: own })
-  }
-
-  (cards, roles.map(role => need([0, 1, 1, 1, 1, 2, 2, 3][rng.below(8)], role)))
+fn count_all_sizes(cards: [Card], needs: [Need]) -> List<Integer> {
+  sizes = deck.card_count(cards) + 1
+  List.filled_by(sizes, size => Integer.from_int(count_by_dealing(cards, needs, size)))
 }
 
 test "agrees with dealing every hand" (seed: u64) {
   var rng = random.new(seed)
   (cards, needs) = random_deck(edit rng)
-  for largest_hand, expected in count_by_dealing(cards, needs) {
+  for largest_hand, expected in count_all_sizes(cards, needs) {
     expect playable_hands(cards, needs, largest_hand)[largest_hand] == expected
     expect playable_hands(cards, needs, deck.card_count(cards))[largest_hand] == expected
   }
@@ -124,7 +82,20 @@ test "agrees with dealing every hand, for every deck of four cards and three rol
     picks = List.filled_by(4, place => (number >> (3 * place)) & 7)
     if not picks.is_sorted() { continue }
     cards = picks.map(pick => card(1, kinds[pick]))
-    expect playable_hands(cards, needs, 4) == count_by_dealing(cards, needs)
+    expect playable_hands(cards, needs, 4) == count_all_sizes(cards, needs)
+  }
+}
+
+test "agrees with dealing every hand, for six to ten linked needs" (seed: u64) {
+  var rng = random.new(seed)
+  (cards, needs) = model.random_linked_deck(edit rng, 6 + rng.below(5))
+  expect linked_groups(cards, needs).size == 1
+
+  counts = playable_hands(cards, needs, deck.card_count(cards))
+  asked = model.slots_of(needs).size
+  expect counts[..asked].all(number => number.is_zero()) and not counts[asked].is_zero()
+  for size in asked..counts.size {
+    expect counts[size] == Integer.from_int(count_by_dealing(cards, needs, size))
   }
 }
 
@@ -157,6 +128,5 @@ test "agrees with dealing every mix of kinds, for a deck of 60 cards" (seed: u64
   (kinds, needs) = random_deck(edit rng)
   cards = kinds.first_items(5).map(kind => Card { ..kind, copies: 1 + rng.below(12) })
   full = cards + [card(60 - deck.card_count(cards), "")]
-  slots = needs.flat_map(each_need => List.filled(each_need.count, each_need.role))
-  expect count(full, needs, 7) == "{count_by_kinds(full, slots, [], 7)}"
+  expect count(full, needs, 7) == "{count_by_kinds(full, model.slots_of(needs), [], 7)}"
 }
