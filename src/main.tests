@@ -1,5 +1,7 @@
 // These tests run the real main on a simulated machine.
+import random
 import server/scenarios { CommandResult, run_command, start_command }
+import ./drawn_files
 
 const small_deck = "hand 2\nredraws 1\nneed 1 land\ncard 2 Forest: land\ncard 3 Dragon\n"
 
@@ -62,4 +64,27 @@ test "a reader that goes away is reported" with scenarios {
     process.close_output()
     expect process.wait_for_exit(1m) == 2
   })
+}
+
+// Runs a file that has to be accepted, and returns the report from its first attempt on.
+fn printed_odds(lines: [Text]) -> Text {
+  run = run_command("-", input: lines.join("\n"))
+  expect run.exit_code == 0 and run.stderr == ""
+  start = run.stdout.find_bytes("Attempt 1:") else panic("there's a first attempt")
+  run.stdout[start..]
+}
+
+test "a drawn file gets the odds of dealing every hand" (seed: u64) with scenarios {
+  var rng = random.new(seed)
+  game = drawn_files.random_game(edit rng)
+  lines = drawn_files.random_lines(edit rng, game)
+  with_tool(() => {
+    expect printed_odds(lines) == drawn_files.expected_odds(game)
+  })
+}
+
+test "most drawn files have odds that are neither none nor all" {
+  var rng = random.new(1)
+  reports = List.filled_by(100, _ => drawn_files.expected_odds(drawn_files.random_game(edit rng)))
+  expect reports.count(text => not text.ends_with("/1\n")) >= 60
 }

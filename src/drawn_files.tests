@@ -1,0 +1,109 @@
+// Drawn deck files, and a model of what the command should print for them.
+import random
+import ./deck { Card, DealRule, Deck }
+import ./model
+
+// Returns a deck of up to 10 cards, with a rule of up to three redraws. Odds of 0 or 1 would hide
+// most mistakes, so a deck whose first hand has them is usually drawn again.
+pub fn random_game(edit rng: random.Rng) -> Deck {
+  loop {
+    game = any_game(edit rng)
+    hands = model.count_by_dealing(game.cards, [], game.rule.hand)
+    playable = model.count_by_dealing(game.cards, game.needs, game.rule.hand)
+    if 0 < playable < hands or rng.below(12) == 0 { return game }
+  }
+}
+
+fn any_game(edit rng: random.Rng) -> Deck {
+  (cards, needs) = model.random_deck(edit rng)
+  hand = 9 - min(rng.below(9), rng.below(9))
+  redraws = rng.below(4)
+  shrink = rng.below(min(hand / max(redraws, 1), 3) + 1)
+
+  // A role may have no need.
+  kept = needs[min(rng.below(2), needs.size - 1)..]
+  Deck { cards, needs: kept, rule: DealRule { hand, redraws, shrink } }
+}
+
+// Returns the lines of a file for this deck. Each call draws a new order for the lines and for each
+// card's roles, and a new spelling for every word.
+pub fn random_lines(edit rng: random.Rng, game: Deck) -> List<Text> {
+  rule = game.rule
+  var lines: List<Text> = ["", "# need 1 more: card", "hand {rule.hand}"]
+  if rule.redraws > 0 or rng.below(2) == 0 { lines.push("redraws {rule.redraws}") }
+  if rule.shrink > 0 or rng.below(2) == 0 { lines.push("shrink {rule.shrink}") }
+  for need in game.needs { lines.push("need {need.count} role {need.role}") }
+  for index, card in game.cards { lines.push(card_line(edit rng, index, card)) }
+
+  rng.shuffle(edit lines)
+  for edit line in lines { line = respelled(edit rng, line) }
+  lines
+}
+
+fn card_line(edit rng: random.Rng, index: Int, card: Card) -> Text {
+  var roles: List<Text> = card.roles.map(role => "role {role}")
+  if rng.below(4) == 0 {
+    roles.extend(card.roles.first_items(1).map(role => "role {role}"))
+  }
+
+  rng.shuffle(edit roles)
+
+  start = "card {card.copies} Card #{index}"
+  if roles.is_empty() and rng.below(2) == 0 { return start }
+  subtitle = if rng.below(3) == 0 { ": role a, role b" } else { "" }
+  "{start}{subtitle}: {roles.join(", ")}"
+}
+
+fn respelled(edit rng: random.Rng, line: Str) -> Text {
+  var spelled = ""
+  for word in line.words() {
+    spelled += [" ", " ", "  ", "\t"][rng.below(4)]
+    spelled += if rng.below(3) == 0 { word.upper_ascii() } else { "{word}" }
+  }
+
+  spelled
+}
+
+// With at most 10 cards and four attempts, both numbers fit an Int.
+data Fraction { top: Int, bottom: Int }
+
+// Returns the report from its first attempt on. The overall chance is the sum of the ways to
+// succeed, where the program takes the opposite of failing every time.
+pub fn expected_odds(game: Deck) -> Text {
+  var report = "", size: Int = game.rule.hand
+  var deals = 1, bad_deals = 1, good_deals = 0
+  for attempt in 1..=game.rule.redraws + 1 {
+    hands = model.count_by_dealing(game.cards, [], size)
+    playable = model.count_by_dealing(game.cards, game.needs, size)
+    deals *= hands
+    good_deals = good_deals * hands + bad_deals * playable
+
+    report += "Attempt {attempt}: {size} {if size == 1 { "card" } else { "cards" }}\n"
+    report += odds_line("This hand is playable       ", Fraction { top: playable, bottom: hands })
+    if attempt > 1 {
+      first = Fraction { top: bad_deals * playable, bottom: deals }
+      report += odds_line("It's the first playable one ", first)
+    }
+
+    report += "\n"
+    bad_deals *= hands - playable
+    size -= game.rule.shrink
+  }
+
+  report += "Overall\n"
+  report += odds_line("Some hand is playable       ", Fraction { top: good_deals, bottom: deals })
+  report + odds_line("No hand is playable         ", Fraction { top: bad_deals, bottom: deals })
+}
+
+fn odds_line(label: Str, chance: Fraction) -> Text {
+  divisor = chance.bottom.gcd(chance.top)
+  "  {label}{percent(chance).pad_start(8)}  {chance.top / divisor}/{chance.bottom / divisor}\n"
+}
+
+fn percent(chance: Fraction) -> Text {
+  hundredths = (20_000 * chance.top + chance.bottom) / (2 * chance.bottom)
+  if hundredths == 0 and chance.top > 0 { return "<0.01%" }
+  if hundredths == 10_000 and chance.top < chance.bottom { return ">99.99%" }
+  digits = hundredths.zero_pad(3)
+  "{digits[..digits.size - 2]}.{digits[digits.size - 2..]}%"
+}
