@@ -1,7 +1,9 @@
 // These tests run the real main on a simulated machine.
 import random
 import server/scenarios { CommandResult, run_command, start_command }
+import ./deck { DealRule, Deck }
 import ./drawn_files
+import ./model
 
 const small_deck = "hand 2\nredraws 1\nneed 1 land\ncard 2 Forest: land\ncard 3 Dragon\n"
 
@@ -87,4 +89,34 @@ test "most drawn files have odds that are neither none nor all" {
   var rng = random.new(1)
   reports = List.filled_by(100, _ => drawn_files.expected_odds(drawn_files.random_game(edit rng)))
   expect reports.count(text => not text.ends_with("/1\n")) >= 60
+}
+
+test "the order of a file's lines and roles never changes the odds" (seed: u64) with scenarios {
+  var rng = random.new(seed)
+  (cards, needs) = model.random_linked_deck(edit rng, 2 + rng.below(7))
+  rule = DealRule { hand: needs.sum(need => need.count) + 2, redraws: 2, shrink: 1 }
+  for game in [Deck { cards, needs, rule }, drawn_files.random_game(edit rng)] {
+    lines = drawn_files.random_lines(edit rng, game)
+    reordered = drawn_files.random_lines(edit rng, game)
+    with_tool(() => {
+      printed = printed_odds(lines)
+      expect printed_odds(lines.reversed()) == printed
+      expect printed_odds(reordered) == printed
+    })
+  }
+}
+
+test "a file that repeats a line is refused, in any order" (seed: u64) with scenarios {
+  var rng = random.new(seed)
+  var lines = drawn_files.random_lines(edit rng, drawn_files.random_game(edit rng))
+  meaningful = lines.filter(line => not line.is_blank() and not line.trim().starts_with("#"))
+  repeated = meaningful[rng.below(meaningful.size)]
+  lines.insert(rng.below(lines.size + 1), repeated)
+  second = lines.find_last_where(line => line == repeated) else panic("it's there")
+  with_tool(() => {
+    run = run_command("-", input: lines.join("\n"))
+    expect run.exit_code == 1 and run.stdout == ""
+    expect run.stderr.starts_with("hand-odds: line {second + 1}: ")
+    expect run.stderr.ends_with(" twice\n")
+  })
 }
