@@ -26,6 +26,8 @@
 - A need that no card can fill, or that the hand is too small for, isn't a mistake: its odds are 0.
 - The first hand has at least 1 card, and no more than the deck. Redraws may shrink it to 0 cards,
   but a rule that would go below 0 is refused.
-- A role's name can't contain `#`, a comma or a colon.
+- A role's name can't contain `#`, a comma or a colon. A card's name can, but a `#` that stands
+  alone before the line's last colon is refused, since it looks like the start of a comment.
+- A line ends with a line feed, a carriage return or both.
 - A percentage that's halfway between two hundredths rounds up.
 - The first attempt has no "first playable" line, since it would repeat the line above it.

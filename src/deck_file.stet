@@ -25,7 +25,9 @@ type BadLine { message: Text }
 pub fn parse(contents: [u8]) -> Deck {
   text = contents.utf8() else fail Mistake { line: none, message: "the file isn't UTF-8 text" }
   var draft = Draft {}
-  for index, line in text.lines() {
+
+  // A lone carriage return ends a line too, or the next line would be read as part of that one.
+  for index, line in text.replace("\r\n", "\n").replace("\r", "\n").lines() {
     draft.add_line(line) catch e { fail Mistake { line: index + 1, message: e.message } }
   }
 
@@ -82,6 +84,11 @@ fn Draft.add_card(edit self, copies: Size, description: Str) {
   (name, role_list) = description.cut_last(':')
   if name.is_blank() {
     fail BadLine { message: "expected the card's name after the number" }
+  }
+
+  // The colon in a comment such as "# note: rare" would be taken for the start of the roles.
+  if role_list is not none and name.words().has("#") {
+    fail BadLine { message: "a comment has to be on a line of its own" }
   }
 
   key = unicode.name_key(name)

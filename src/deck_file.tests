@@ -29,12 +29,20 @@ test "case, spacing, line endings and a byte-order mark make no difference" {
   expect parse("\u{feff}" + sample.replace("\n", "\r\n")) == parse(sample)
 }
 
+test "a carriage return ends a line, so that it can't hide the next one" {
+  expect parse(sample.replace("\n", "\r")) == parse(sample)
+  expect parse("hand 1\nneed 1 a\ncard 4 Elf: a\rcard 3 Rat: b").cards.size == 2
+  expect parse("hand 1\nneed 1 a\ncard 1 Rat\n# Elves\rcard 4 Elf: a").cards.size == 2
+  expect parse("hand 1\r\nneed 1 a\rcard") fails Mistake { line: 3, .. }
+}
+
 expect parse("hand 1\nneed 1 a\ncard 1 A").rule == DealRule { hand: 1, redraws: 0, shrink: 0 }
 
 fn roles_of(card_line: Str) -> List<Text> { parse("hand 1\nneed 1 a\n{card_line}").cards[0].roles }
 
 expect roles_of("card 1 Ward: Red, #2: a, b") == ["a", "b"]
 expect roles_of("card 1 Ward: Red:").is_empty()
+expect roles_of("card 1 Ward # 2").is_empty()
 expect roles_of("card 1 Elf:a,A , É") == ["a", "é"]
 
 test "a bad line is refused, with its number" {
@@ -54,6 +62,8 @@ test "a bad line is refused, with its number" {
     ("card 4 FOREST : b", "the card \"FOREST\" is listed twice"),
     ("card 4 Elf: a,, b", "a role's name is missing"),
     ("card 4 Elf: a # the best", "a comment has to be on a line of its own"),
+    ("card 4 Elf: a # note: the best", "a comment has to be on a line of its own"),
+    ("card 4 Elf # used to be: a", "a comment has to be on a line of its own"),
     ("need 1", "a role's name is missing"),
     ("need 1 b, c", "a need names one role, with no comma or colon"),
     ("need 2 A", "the need for \"a\" is given twice"),
