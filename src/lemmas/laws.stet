@@ -187,3 +187,12 @@ pub proof fn product_with_one(a: [Int], terms: Int) {
   product_commutes(a, binomial(0, terms), terms)
   product_of_constant(binomial(0, terms), a, terms)
 }
+
+pub proof fn product_of_same_terms(a: [Int], b: [Int], c: [Int], terms: Int) {
+  require every k in 0..terms { term(a, k) == term(b, k) }
+  claim product(a, c, terms) == product(b, c, terms)
+
+  prove every k in 0..terms { product(a, c, terms)[k] == product(b, c, terms)[k] } by {
+    partial_product_is_linear(a, b, [], 0, 0, c, k, k + 1)
+  }
+}
