@@ -24,7 +24,11 @@
 // different cards it has. Groups of needs that share no card are weighed apart, and their weights
 // multiplied, so only the largest group matters.
 import big { Integer }
+import ./algebra { plus }
 import ./deck { Card, Need }
+import ./hands { pile_of }
+import ./lemmas/hall { can_fill_any, has_need }
+import ./lemmas/weights { Group, is_block }
 import ./series { Series }
 
 // A group of this many needs takes about a minute and several gigabytes, and each further need
@@ -43,13 +47,24 @@ type NeedSet = Int
 // The copies of a card, and the needs that they can fill.
 data Supply { fills: NeedSet, copies: Size }
 
+spec fn Supply.stands_for(self, card: Card, needs: [Need]) -> Bool {
+  @copies == card.copies and is_filled_set(@fills, card, needs)
+}
+
 // Finds the weights of the sets of some needs.
 type Weigher {
+  group: ProofOnly<Group>,
   counts: List<Size>,
   supplies: List<Supply>,
   terms: Size,
   binomials: Map<Int, Series> = Map(),  // This caches (1 + x)^n by n.
 }
+  claim @terms == @group.terms and @group.needs.size <= max_linked_needs
+  claim @counts == @group.needs.map(need => need.count)
+  claim @supplies.size == @group.cards.size
+  claim every at, supply in @supplies { supply.stands_for(@group.cards[at], @group.needs) }
+  claim every n, cached in @binomials { cached.values() == algebra.binomial(n, @terms) }
+  claim every method except [binomial] { @group == old @group }
 
 // Returns the number of playable hands of each size, from 0 to `largest_hand`. Copies of a card
 // count as different cards, so all hands of one size are equally likely.
@@ -89,7 +104,12 @@ fn linked_groups(cards: [Card], needs: [Need]) -> List<List<Need>> {
 
 // Returns the sum of the weights of all sets of these needs.
 fn total_weight(cards: [Card], needs: [Need], terms: Size) -> Series {
+  proved require needs.size <= max_linked_needs
+  claim result.values() == weights.playable_weight(cards, needs, terms)
+
+  spec group = Group { cards, needs, terms }
   var weigher = Weigher {
+    group: proof_only(group),
     counts: needs.map(need => need.count),
     supplies: cards.map(card => Supply {
       fills: needs_filled_by(card, needs),
@@ -99,13 +119,29 @@ fn total_weight(cards: [Card], needs: [Need], terms: Size) -> Series {
   }
 
   var sums = List.filled(1 << needs.size, Series.zero(terms))
+  prove every set in 0..sums.size { sums[set].values() == group.weight(set, 0, 0) } by {
+    group.no_sets_weigh_nothing(set)
+  }
+
   weigher.weigh_block(edit sums, 0)
+  proof group.all_sets_weigh_playable()
   sums[sums.size - 1]
 }
 
+spec fn is_filled_set(set: Int, card: Card, needs: [Need]) -> Bool {
+  hall.is_set(set) and every at in 0..62 {
+    has_need(set, at) == (at < needs.size and card.roles.has(needs[at].role))
+  }
+}
+
 fn needs_filled_by(card: Card, needs: [Need]) -> NeedSet {
+  claim if needs.size <= max_linked_needs { is_filled_set(result, card, needs) }
+
   var set = 0
   for index, need in needs {
+    invariant if needs.size <= max_linked_needs { is_filled_set(set, card, needs[..index]) }
+
+    proof if needs.size <= max_linked_needs { hall.needs_with(set, index) }
     if card.can_fill(need) { set |= 1 << index }
   }
 
@@ -116,6 +152,12 @@ fn needs_filled_by(card: Card, needs: [Need]) -> NeedSet {
 // On entry it's the total weight of that set's subsets before the block, and on return it's the
 // total weight of its subsets in the block, including itself.
 fn Weigher.weigh_block(edit self, edit sums: [Series], first: NeedSet) {
+  proved require is_block(first, sums.size)
+  proved require every i, sum in sums { sum.values() == @group.weight(first + i, 0, first) }
+  claim every i, sum in sums {
+    sum.values() == @group.weight(first + i, first, first + sums.size)
+  }
+
   if sums.size == 1 {
     sums[0] = @weight(first, sums[0])
     return
@@ -124,6 +166,11 @@ fn Weigher.weigh_block(edit self, edit sums: [Series], first: NeedSet) {
   // Each set in the upper half is one in the lower half with one more need. It takes in the lower
   // half's weights twice, since weighing its half uses up the first lot and replaces it.
   half = sums.size / 2
+  proof weights.halves_are_blocks(first, sums.size)
+  prove every i in 0..half { @group.halves_add_up(first, half, first + i) } by {
+    @group.add_lower_half(first, half, first + i)
+  }
+
   @weigh_block(edit sums[..half], first)
   add_each(edit sums[half..], sums[..half])
   @weigh_block(edit sums[half..], first + half)
@@ -131,19 +178,42 @@ fn Weigher.weigh_block(edit self, edit sums: [Series], first: NeedSet) {
 }
 
 fn add_each(edit sums: [Series], others: [Series]) {
-  for index, other in others { sums[index].add(other) }
+  claim every i, other in others {
+    sums[i].values() == plus((old sums)[i].values(), other.values())
+  }
+
+  for index, other in others {
+    invariant every i in 0..index {
+      sums[i].values() == plus((old sums)[i].values(), others[i].values())
+    }
+
+    invariant every i in index..sums.size { sums[i] == (old sums)[i] }
+
+    sums[index].add(other)
+  }
 }
 
 // `subsets` is the total weight of the set's proper subsets.
 fn Weigher.weight(edit self, set: NeedSet, subsets: Series) -> Series {
+  proved require hall.is_set(set) and subsets.values() == @group.weight(set, 0, set)
+  claim result.values() == @group.weight(set, set, set + 1)
+
+  proof @group.empty_set_weighs_one()
   if set == 0 { return Series.binomial(0, @terms) }
 
   var asked = 0
   for index, count in @counts {
+    invariant asked == hall.asked(@group.needs[..index], set)
+
     if (set >> index) & 1 == 1 { asked += count }
   }
 
   supplied = @supplies.sum(supply => if supply.fills & set == 0 { 0 } else { supply.copies })
+  proof {
+    supplies_add_up(@supplies, @group.cards, @group.needs, set)
+    @group.weight_from_subsets(set, supplied)
+  }
+
   short = subsets.times(@binomial(supplied), asked)
   short.negated().times(@binomial(-supplied), @terms)
 }
@@ -151,4 +221,19 @@ fn Weigher.weight(edit self, set: NeedSet, subsets: Series) -> Series {
 fn Weigher.binomial(edit self, n: Int) -> edit Series {
   terms = @terms
   @binomials.get_or_insert_by(n, () => Series.binomial(n, terms))
+}
+
+proof fn supplies_add_up(supplies: [Supply], cards: [Card], needs: [Need], set: Int) {
+  require hall.is_set(set), supplies.size == cards.size
+  require every at, supply in supplies { supply.stands_for(cards[at], needs) }
+  decreases cards.size
+  claim supplies.sum(supply => if supply.fills & set == 0 { 0 } else { supply.copies })
+    == hall.supplied(pile_of(cards), needs, set)
+
+  if cards.last() is some(card) {
+    last = cards.size - 1
+    supplies_add_up(supplies[..last], cards[..last], needs, set)
+    hall.sets_overlap(supplies[last].fills, set)
+    prove (supplies[last].fills & set != 0) == can_fill_any(card, needs, set)
+  }
 }

@@ -53,6 +53,29 @@ proof fn needs_of_single(single: Int, at: Int) {
   claim has_need(1 << single, at) == (at == single)
 }
 
+pub proof fn needs_with(set: Int, single: Int) {
+  require is_set(set), 0 <= single < 62
+  claim is_set(set | (1 << single))
+  claim every at in 0..62 {
+    has_need(set | (1 << single), at) == (has_need(set, at) or at == single)
+  } by {
+    needs_of_both(set, 1 << single, at)
+    needs_of_single(single, at)
+  }
+}
+
+pub proof fn sets_overlap(a: Int, b: Int) {
+  require is_set(a), is_set(b)
+  claim (a & b != 0) == any at in 0..62 { has_need(a, at) and has_need(b, at) }
+
+  prove every at in 0..62 { has_need(a & b, at) == (has_need(a, at) and has_need(b, at)) } by {
+    needs_of_both(a, b, at)
+  }
+
+  prove (a & b == 0) == every at in 0..62 { ((a & b) >> at) & 1 != 1 } by bits
+  prove every at in 0..62 { has_need(a & b, at) == (((a & b) >> at) & 1 == 1) }
+}
+
 proof fn needs_without(set: Int, single: Int, at: Int) {
   require has_need(set, single)
   claim 0 <= (set ^ (1 << single)) < set

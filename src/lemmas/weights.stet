@@ -237,14 +237,19 @@ proof fn halves_share_subsets(first: Int, half: Int, set: Int, part: Int) {
   prove set + half == set | half by bits
 }
 
-// A set in a block's upper half has the same subsets in the lower half as its twin there.
+// A set in a block's upper half has the same subsets in the lower half as its twin there, `set`.
+pub spec fn Group.halves_add_up(self, first: Int, half: Int, set: Int) -> Bool {
+  middle = first + half
+  end = middle + half
+  lower = @weight(set, first, middle)
+  @weight(set + half, 0, middle) == plus(@weight(set + half, 0, first), lower)
+    and @weight(set + half, first, end) == plus(@weight(set + half, middle, end), lower)
+    and @weight(set, first, end) == lower
+}
+
 pub proof fn Group.add_lower_half(self, first: Int, half: Int, set: Int) {
   require is_block(first, 2 * half), first <= set < first + half
-  claim @weight(set + half, 0, first + half)
-    == plus(@weight(set + half, 0, first), @weight(set, first, first + half))
-  claim @weight(set + half, first, first + 2 * half)
-    == plus(@weight(set + half, first + half, first + 2 * half), @weight(set, first, first + half))
-  claim @weight(set, first, first + 2 * half) == @weight(set, first, first + half)
+  claim @halves_add_up(first, half, set)
 
   middle = first + half
   twin = set + half
