@@ -26,7 +26,9 @@
 import big { Integer }
 import ./algebra { plus }
 import ./deck { Card, Need }
-import ./hands { pile_of }
+import ./hands { pile_of, playable_count }
+import ./lemmas/assignments { can_fill_one_of, is_among }
+import ./lemmas/groups as grouping { groups_served, needs_in, playable_series }
 import ./lemmas/hall { can_fill_any, has_need }
 import ./lemmas/weights { Group, is_block }
 import ./series { Series }
@@ -69,17 +71,47 @@ type Weigher {
 // Returns the number of playable hands of each size, from 0 to `largest_hand`. Copies of a card
 // count as different cards, so all hands of one size are equally likely.
 pub fn playable_hands(cards: [Card], needs: [Need], largest_hand: Size) -> List<Integer> {
+  // A hand counts exactly when some assignment of its cards meets every need.
+  claim if succeeds {
+    result.size == largest_hand + 1 and every size in 0..=largest_hand {
+      result[size].value() == playable_count(cards, needs, size)
+    }
+  }
+
+  // A deck is refused only if it has more than 22 needs, and its hand could meet them all.
+  claim if fails {
+    needs.count(need => need.count > 0) > 22 and needs.sum(need => need.count) <= largest_hand
+  }
+
   terms = largest_hand + 1
-  if needs.sum(need => i128(need.count)) > largest_hand { return Series.zero(terms).coefficients }
+  if needs.sum(need => i128(need.count)) > largest_hand {
+    prove every size in 0..terms { playable_count(cards, needs, size) == 0 } by {
+      grouping.small_hands_are_bad(cards, needs, size)
+    }
+
+    return Series.zero(terms).coefficients
+  }
 
   groups = linked_groups(cards, needs.filter(need => need.count > 0))
+  proof permutation_size(needs_in(groups), needs.filter(need => need.count > 0))
+  proof grouping.groups_are_no_larger(groups)
   for group in groups {
     if group.size > max_linked_needs { fail TooManyLinkedNeeds { count: group.size } }
   }
 
   var hands = Series.binomial(deck.card_count(cards), terms)
-  for group in groups {
+  proof grouping.series_without_needs(cards, terms)
+  for at, group in groups {
+    invariant hands.values() == playable_series(cards, needs_in(groups[..at]), terms)
+
+    proof grouping.series_with_next_group(cards, groups, at, terms)
     hands = hands.times(total_weight(cards, group, terms), terms)
+  }
+
+  prove is_among(needs_in(groups), needs) and is_among(needs, needs_in(groups))
+  proof grouping.series_counts_hands(cards, needs_in(groups), terms)
+  prove every size in 0..terms { hands.values()[size] == playable_count(cards, needs, size) } by {
+    grouping.same_needs_have_same_count(cards, needs_in(groups), needs, size)
   }
 
   hands.coefficients
@@ -87,11 +119,27 @@ pub fn playable_hands(cards: [Card], needs: [Need], largest_hand: Size) -> List<
 
 // Splits the needs into as many groups as it can, such that no card can fill needs in two groups.
 fn linked_groups(cards: [Card], needs: [Need]) -> List<List<Need>> {
+  claim is_permutation(needs_in(result), needs)
+  claim every card in cards { card.copies == 0 or groups_served(card, result) <= 1 }
+
   var groups: List<List<Need>> = needs.map(need => [need])
-  for card in cards {
+  for done, card in cards {
+    invariant is_permutation(needs_in(groups), needs)
+    invariant every other in cards[..done] {
+      other.copies == 0 or groups_served(other, groups) <= 1
+    }
+
     if card.copies == 0 { continue }
+    spec before = groups
     var apart = List<List<Need>>(), linked = List<Need>()
-    for group in take groups {
+    for at, group in take groups {
+      invariant is_permutation(needs_in(apart) + linked, needs_in(before[..at]))
+      invariant groups_served(card, apart) == 0
+      invariant every other in cards {
+        groups_served(other, apart) + Int(can_fill_one_of(other, linked))
+          <= groups_served(other, before[..at])
+      }
+
       if group.any(need => card.can_fill(need)) { linked.append(group) } else { apart.push(group) }
     }
 

@@ -92,6 +92,35 @@ pub proof fn tally_of_ones(pile: [Card], held: [Card], score: fn([Card]) -> Int,
   }
 }
 
+// Two scores have the same tally if they agree on the hands that can be dealt.
+pub proof fn tallies_agree(
+  pile: [Card],
+  held: [Card],
+  is_possible: fn(Card) -> Bool,
+  a: fn([Card]) -> Int,
+  b: fn([Card]) -> Int,
+  terms: Int,
+) {
+  require pile.all(is_possible), held.all(is_possible)
+  require every hand: Hand {
+    if hand.cards.all(is_possible) { a(hand.cards) == b(hand.cards) }
+  }
+
+  decreases pile.size
+  claim tally(pile, held, a, terms) == tally(pile, held, b, terms)
+
+  if pile.last() is some(card) {
+    tally_with_last_card(pile, held, a, terms)
+    tally_with_last_card(pile, held, b, terms)
+    tallies_agree(pile[..pile.size - 1], held, is_possible, a, b, terms)
+    tallies_agree(pile[..pile.size - 1], [card] + held, is_possible, a, b, terms)
+  } else {
+    tally_of_nothing(held, a, terms)
+    tally_of_nothing(held, b, terms)
+    prove a(Hand { cards: held }.cards) == b(held)
+  }
+}
+
 proof fn tallies_add(
   pile: [Card],
   held: [Card],
