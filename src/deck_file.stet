@@ -19,10 +19,15 @@ type Draft {
   needs: Map<Text, Need> = Map(),
   card_count: Size = 0,
 }
+  claim @card_count == @cards.values().sum(card => card.copies)
 
 type BadLine { message: Text }
 
+spec fn can_be_dealt(deck: Deck) -> Bool { deck.rule.hand <= deck.cards.sum(card => card.copies) }
+
 pub fn parse(contents: [u8]) -> Deck {
+  claim if succeeds { can_be_dealt(result) }
+
   text = contents.utf8() else fail Mistake { line: none, message: "the file isn't UTF-8 text" }
   var draft = Draft {}
 

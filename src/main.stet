@@ -20,6 +20,14 @@ fn print_odds(file: cli.FileOrDash) {
   // A file that's refused gets no odds.
   claim before io.write_stdout(_) { deck_file.parse returned _ }
 
+  // What's printed is the report for the deck that was read, and `write` takes only its exact odds.
+  claim before report.write(described, _) { deck_file.parse returned described }
+  claim before io.write_stdout(text) {
+    any report.write returned written { text == written.bytes }
+  }
+
+  claim if succeeds { io.write_stdout returned _ }
+
   deck = deck_file.parse(io.reader_or_stdin(file.path()).read_all())
   io.write_stdout(report.write(deck, odds.of_deck(deck)))
 }

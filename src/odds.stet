@@ -2,6 +2,8 @@
 import ./chance { Chance }
 import ./counting
 import ./deck { Deck, card_count }
+import ./hands { hand_count, playable_count }
+import ./lemmas/groups
 import ./series { Series }
 
 // Each list has an item for each attempt, in order.
@@ -11,10 +13,37 @@ pub data Odds {
   overall: Chance,               // that some hand is playable
 }
 
-// The deck needs at least as many cards as its first hand.
+// Whether these are the exact odds of this deck.
+pub spec fn Odds.are_for(self, deck: Deck) -> Bool {
+  @playable.size == deck.rule.redraws + 1
+    and every at, chance in @playable {
+      is_chance_at_size(chance, deck, deck.rule.hand - at * deck.rule.shrink)
+    }
+    and @first_playable.size == @playable.size
+    and every at, first in @first_playable { is_first_playable(first, @playable, at) }
+    and @overall.favorable.value() == deals(@playable) - bad_deals(@playable)
+    and @overall.possible.value() == deals(@playable)
+}
+
+// Whether `chance` is the playable hands of this size, out of all those that the whole deck has.
+spec fn is_chance_at_size(chance: Chance, deck: Deck, size: Int) -> Bool {
+  chance.favorable.value() == playable_count(deck.cards, deck.needs, size)
+    and chance.possible.value() == hand_count(deck.cards, size)
+}
+
 pub fn of_deck(deck: Deck) -> Odds {
+  proved require deck.rule.hand <= deck.cards.sum(card => card.copies)
+  claim if succeeds { result.are_for(deck) }
+  claim if fails { deck.needs.size > 22 and deck.rule.hand > 22 }
+
   playable_hands = counting.playable_hands(deck.cards, deck.needs, deck.rule.hand)
   all_hands = Series.binomial(card_count(deck.cards), deck.rule.hand + 1).coefficients
+  prove every size in 0..=deck.rule.hand {
+    all_hands[size].value() == hand_count(deck.cards, size)
+  } by {
+    groups.hands_are_choices(hands.pile_of(deck.cards), size)
+  }
+
   of_attempts(deck.rule.hand_sizes().map(size => Chance.new(playable_hands[size], all_hands[size])))
 }
 
@@ -70,4 +99,35 @@ pub proof fn another_redraw_never_hurts(playable: [Chance]) {
     of_attempts(playable[..playable.size - 1]).overall,
     of_attempts(playable).overall,
   )
+
+  bad_share_never_grows(playable)
+}
+
+// The same of two whole decks, which differ only in that the second allows one more redraw.
+pub proof fn another_redraw_never_hurts_a_deck(
+  deck: Deck,
+  odds: Odds,
+  longer: Deck,
+  longer_odds: Odds,
+) {
+  require longer.cards == deck.cards and longer.needs == deck.needs
+  require longer.rule.hand == deck.rule.hand and longer.rule.shrink == deck.rule.shrink
+  require longer.rule.redraws == deck.rule.redraws + 1
+  require odds.are_for(deck), longer_odds.are_for(longer)
+  claim is_at_most(odds.overall, longer_odds.overall)
+
+  prove every at, chance in odds.playable { chance == longer_odds.playable[at] } by {
+    chance.favorable.equals_by_value(longer_odds.playable[at].favorable)
+    chance.possible.equals_by_value(longer_odds.playable[at].possible)
+  }
+
+  prove odds.playable == longer_odds.playable[..odds.playable.size]
+
+  bad_share_never_grows(longer_odds.playable)
+}
+
+proof fn bad_share_never_grows(attempts: [Chance]) {
+  require attempts.size > 0
+  claim bad_deals(attempts) * deals(attempts[..attempts.size - 1])
+    <= bad_deals(attempts[..attempts.size - 1]) * deals(attempts)
 }

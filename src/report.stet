@@ -6,6 +6,8 @@ import ./deck { Deck, card_count }
 import ./odds { Odds }
 
 pub fn write(deck: Deck, odds: Odds) -> Text {
+  proved require odds.are_for(deck)
+
   var sections: List<Text> = [deck_summary(deck)]
   for at, size in deck.rule.hand_sizes() {
     var section = "Attempt {at + 1}: {cards_text(size)}\n"

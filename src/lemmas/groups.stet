@@ -1,5 +1,5 @@
 // The series of the playable hands, and how it's built up from groups of needs that share no card.
-import ../algebra { binomial, product }
+import ../algebra { binomial, choose, product }
 import ../deck { Card, Need }
 import ../hands { hands_of, is_playable, pile_of, playable_count }
 import ./assignments { can_fill_one_of, is_among }
@@ -18,6 +18,16 @@ pub proof fn series_counts_hands(cards: [Card], needs: [Need], terms: Int) {
   }
 
   tallies.tally_term(pile_of(cards), [], hand => Int(is_playable(hand, needs)), terms)
+}
+
+pub proof fn hands_are_choices(pile: [Card], size: Int) {
+  decreases pile.size
+  claim hands_of(pile, size).size == choose(pile.size, size)
+
+  if pile.size > 0 {
+    hands_are_choices(pile[..pile.size - 1], size)
+    hands_are_choices(pile[..pile.size - 1], size - 1)
+  }
 }
 
 pub proof fn series_without_needs(cards: [Card], terms: Int) {
