@@ -1,0 +1,228 @@
+// The order of the cards, of a card's roles and of the needs never changes the count. This also
+// checks `is_playable` itself, which takes the cards in order.
+import ../deck { Card, Need }
+import ../hands { after_giving, hands_of, is_playable, pile_of, playable_count }
+import ./groups
+import ./hall { need_served }
+
+pub proof fn order_of_needs_is_ignored(cards: [Card], a: [Need], b: [Need], size: Int) {
+  require is_permutation(a, b)
+  claim playable_count(cards, a, size) == playable_count(cards, b, size)
+
+  groups.same_needs_have_same_count(cards, a, b, size)
+}
+
+pub proof fn order_of_roles_is_ignored(a: [Card], b: [Card], needs: [Need], size: Int) {
+  require a.size == b.size
+  require every at, card in a {
+    card.copies == b[at].copies and is_permutation(card.roles, b[at].roles)
+  }
+
+  claim playable_count(a, needs, size) == playable_count(b, needs, size)
+
+  piles_are_alike(a, b)
+  alike_piles_deal_alike(pile_of(a), [], pile_of(b), [], needs, size)
+}
+
+pub proof fn order_of_cards_is_ignored(a: [Card], b: [Card], needs: [Need], size: Int) {
+  require is_permutation(a, b)
+  claim playable_count(a, needs, size) == playable_count(b, needs, size)
+
+  prove every card in pile_of(a) + pile_of(b) {
+    pile_of(a).count_of(card) == pile_of(b).count_of(card)
+  } by {
+    copies_in_pile(a, card)
+    copies_in_pile(b, card)
+    permutation_count_of(a, b, card)
+  }
+
+  shuffled_pile_deals_alike(pile_of(a), pile_of(b), [], needs, size)
+}
+
+// The number of ways to make `held` a playable hand, by adding `size` cards from the pile.
+spec fn ways(pile: [Card], held: [Card], needs: [Need], size: Int) -> Int {
+  hands_of(pile, size).count(hand => is_playable(hand + held, needs))
+}
+
+proof fn ways_with_last_card(pile: [Card], held: [Card], needs: [Need], size: Int) {
+  claim ways(pile, held, needs, size)
+    == if pile.last() is some(card) {
+      ways(pile[..pile.size - 1], held, needs, size)
+        + ways(pile[..pile.size - 1], [card] + held, needs, size - 1)
+    } else {
+      Int(size == 0 and is_playable(held, needs))
+    }
+}
+
+// Whether the cards at each position have the same roles, in any order.
+spec fn are_alike(a: [Card], b: [Card]) -> Bool {
+  a.size == b.size and every at, card in a { is_permutation(card.roles, b[at].roles) }
+}
+
+proof fn piles_are_alike(a: [Card], b: [Card]) {
+  require are_alike(a, b), every at, card in a { card.copies == b[at].copies }
+  decreases a.size
+  claim are_alike(pile_of(a), pile_of(b))
+
+  if a.size > 0 { piles_are_alike(a[..a.size - 1], b[..b.size - 1]) }
+}
+
+proof fn alike_hand_is_playable(a: [Card], b: [Card], needs: [Need]) {
+  require are_alike(a, b)
+  decreases a.size
+  claim is_playable(a, needs) == is_playable(b, needs)
+
+  if a.size > 0 {
+    last = a.size - 1
+    alike_hand_is_playable(a[..last], b[..last], needs)
+    prove every at, need in needs {
+      a[last].roles.has(need.role) == b[last].roles.has(need.role)
+        and if need.count > 0 {
+          is_playable(a[..last], after_giving(needs, at))
+            == is_playable(b[..last], after_giving(needs, at))
+        }
+    } by {
+      permutation_has_same_items(a[last].roles, b[last].roles)
+      if need.count > 0 {
+        alike_hand_is_playable(a[..last], b[..last], after_giving(needs, at))
+      }
+    }
+  }
+}
+
+proof fn alike_piles_deal_alike(
+  a: [Card],
+  a_held: [Card],
+  b: [Card],
+  b_held: [Card],
+  needs: [Need],
+  size: Int,
+) {
+  require are_alike(a, b), are_alike(a_held, b_held)
+  decreases a.size
+  claim ways(a, a_held, needs, size) == ways(b, b_held, needs, size)
+
+  ways_with_last_card(a, a_held, needs, size)
+  ways_with_last_card(b, b_held, needs, size)
+  if a.size > 0 {
+    last = a.size - 1
+    alike_piles_deal_alike(a[..last], a_held, b[..last], b_held, needs, size)
+    alike_piles_deal_alike(
+      a[..last],
+      [a[last]] + a_held,
+      b[..last],
+      [b[last]] + b_held,
+      needs,
+      size - 1,
+    )
+  } else {
+    alike_hand_is_playable(a_held, b_held, needs)
+  }
+}
+
+proof fn copies_in_pile(cards: [Card], card: Card) {
+  claim pile_of(cards).count_of(card) == cards.count_of(card) * card.copies
+
+  if cards.last() is some(last) {
+    copies_in_pile(cards[..cards.size - 1], card)
+    prove range_list(0, last.copies).map(_ => last).count_of(card)
+      == if identical(last, card) { last.copies } else { 0 }
+  }
+}
+
+// Two neighbors can change places, and keep the needs that they were given to.
+proof fn neighbors_swap(before: [Card], x: Card, y: Card, after: [Card], needs: [Need]) {
+  require is_playable(before + [x, y] + after, needs)
+  decreases after.size
+  claim is_playable(before + [y, x] + after, needs)
+
+  hand = before + [x, y] + after
+  rest = hand[..hand.size - 1]
+  if after.size > 0 {
+    fewer = after[..after.size - 1]
+    prove rest == before + [x, y] + fewer
+    prove (before + [y, x] + after)[..hand.size - 1] == before + [y, x] + fewer
+    if is_playable(rest, needs) {
+      neighbors_swap(before, x, y, fewer, needs)
+    } else {
+      neighbors_swap(before, x, y, fewer, after_giving(needs, need_served(hand, needs)))
+    }
+  } else {
+    prove rest == before + [x] and rest[..before.size] == before
+    prove (before + [y, x] + after)[..hand.size - 1] == before + [y]
+      and (before + [y])[..before.size] == before
+    if is_playable(rest, needs) {
+      if not is_playable(before, needs) {
+        prove is_playable(before + [y], after_giving(needs, need_served(rest, needs)))
+      } else {
+        prove is_playable(before + [y], needs)
+      }
+    } else {
+      for_y = need_served(hand, needs)
+      left = after_giving(needs, for_y)
+      if is_playable(before, left) {
+        prove is_playable(before + [y], needs)
+      } else {
+        for_x = need_served(rest, left)
+        prove after_giving(after_giving(needs, for_x), for_y) == after_giving(left, for_x)
+        prove is_playable(before + [y], after_giving(needs, for_x))
+      }
+    }
+  }
+}
+
+proof fn held_cards_swap(pile: [Card], x: Card, y: Card, held: [Card], needs: [Need], size: Int) {
+  claim ways(pile, [x] + ([y] + held), needs, size) == ways(pile, [y] + ([x] + held), needs, size)
+
+  prove every hand in hands_of(pile, size) {
+    is_playable(hand + ([x] + ([y] + held)), needs)
+      == is_playable(hand + ([y] + ([x] + held)), needs)
+  } by {
+    prove hand + ([x] + ([y] + held)) == hand + [x, y] + held
+    prove hand + ([y] + ([x] + held)) == hand + [y, x] + held
+    if is_playable(hand + [x, y] + held, needs) { neighbors_swap(hand, x, y, held, needs) }
+    if is_playable(hand + [y, x] + held, needs) { neighbors_swap(hand, y, x, held, needs) }
+  }
+}
+
+// Any card of the pile can be the one that's decided on first.
+proof fn ways_with_any_card(pile: [Card], at: Int, held: [Card], needs: [Need], size: Int) {
+  require 0 <= at < pile.size
+  decreases pile.size
+  claim ways(pile, held, needs, size)
+    == ways(pile.without(at), held, needs, size)
+      + ways(pile.without(at), [pile[at]] + held, needs, size - 1)
+
+  last = pile.size - 1
+  ways_with_last_card(pile, held, needs, size)
+  if at < last {
+    others = pile.without(at)
+    prove others[..last - 1] == pile[..last].without(at) and others[last - 1] == pile[last]
+    ways_with_any_card(pile[..last], at, held, needs, size)
+    ways_with_any_card(pile[..last], at, [pile[last]] + held, needs, size - 1)
+    ways_with_last_card(others, held, needs, size)
+    ways_with_last_card(others, [pile[at]] + held, needs, size - 1)
+    held_cards_swap(others[..last - 1], pile[at], pile[last], held, needs, size - 2)
+  } else {
+    prove pile.without(at) == pile[..last]
+  }
+}
+
+proof fn shuffled_pile_deals_alike(a: [Card], b: [Card], held: [Card], needs: [Need], size: Int) {
+  require is_permutation(a, b)
+  decreases a.size
+  claim ways(a, held, needs, size) == ways(b, held, needs, size)
+
+  permutation_size(a, b)
+  if a.last() is some(card) {
+    permutation_has_same_items(a, b)
+    at = b.find(card) else 0
+    prove b[at] == card
+    rest = a[..a.size - 1]
+    prove is_permutation(rest, b.without(at))
+    ways_with_last_card(a, held, needs, size)
+    ways_with_any_card(b, at, held, needs, size)
+    shuffled_pile_deals_alike(rest, b.without(at), held, needs, size)
+    shuffled_pile_deals_alike(rest, b.without(at), [card] + held, needs, size - 1)
+  }
+}
