@@ -48,6 +48,30 @@ test "needs are grouped by the cards that link them" {
   expect groups.map(group => group.map(member => member.role).sorted().join("")) == ["e", "abcd"]
 }
 
+// Returns the roles that can be reached from this one, by going from card to card.
+fn roles_linked_to(role: Str, cards: [Card]) -> List<Text> {
+  var reached: List<Text> = [role]
+  for _ in cards {
+    for each_card in cards {
+      if each_card.copies == 0 or not each_card.roles.any(own => reached.has(own)) { continue }
+      for own in each_card.roles { reached.push_unique(own) }
+    }
+  }
+
+  reached.sorted()
+}
+
+// A group that's too large would give the right count, but slowly, or would be refused.
+test "a group has only needs that really are linked" (seed: u64) {
+  var rng = random.new(seed)
+  needs = List.filled_by(30, index => need(1, "r{index}"))
+  cards =
+    List.filled_by(rng.below(40), _ => card(rng.below(3), "r{rng.below(30)} r{rng.below(30)}"))
+  for group in linked_groups(cards, needs) {
+    expect group.map(member => member.role).sorted() == roles_linked_to(group[0].role, cards)
+  }
+}
+
 test "many needs are quick if no card links them" {
   cards = List.filled_by(40, index => card(2, "r{index}"))
   needs = List.filled_by(40, index => need(1, "r{index}"))

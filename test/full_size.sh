@@ -26,3 +26,14 @@ expect_overall() {
   printf 'hand 16\ncard 28 Joker: %s\n' "$(seq -s , -f 'r%g' 16)"
   for role in $(seq 16); do printf 'need 1 r%s\ncard 2 C%s: r%s\n' "$role" "$role" "$role"; done
 } | expect_overall 49389329597/174980556555
+
+# No two cards are alike, and they link 12 needs: there's a card for every pair of roles but six.
+# Take the cards as the edges of a graph, and a hand is playable if each component has one cycle. A
+# separate program counted those graphs, and found 245,222,393,175 of 1,399,358,844,975.
+{
+  echo 'hand 12'
+  for a in $(seq 0 11); do
+    echo "need 1 r$a"
+    for b in $(seq $((a / 2 * 2 + 2)) 11); do echo "card 1 C$a-$b: r$a, r$b"; done
+  done
+} | expect_overall 3269631909/18658117933
