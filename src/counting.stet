@@ -23,6 +23,8 @@
 // The work doubles with each need, and hardly depends on the size of the deck or on how many
 // different cards it has. Groups of needs that share no card are weighed apart, and their weights
 // multiplied, so only the largest group matters.
+//
+// src/hands.stet defines what has to be counted, and src/lemmas/ proves this argument.
 import big { Integer }
 import ./algebra { plus }
 import ./deck { Card, Need }
@@ -176,6 +178,7 @@ fn total_weight(cards: [Card], needs: [Need], terms: Size) -> Series {
   sums[sums.size - 1]
 }
 
+// Whether the set has just the needs that the card can fill.
 spec fn is_filled_set(set: Int, card: Card, needs: [Need]) -> Bool {
   hall.is_set(set) and every at in 0..62 {
     has_need(set, at) == (at < needs.size and card.roles.has(needs[at].role))
@@ -183,13 +186,14 @@ spec fn is_filled_set(set: Int, card: Card, needs: [Need]) -> Bool {
 }
 
 fn needs_filled_by(card: Card, needs: [Need]) -> NeedSet {
-  claim if needs.size <= max_linked_needs { is_filled_set(result, card, needs) }
+  proved require needs.size <= max_linked_needs
+  claim is_filled_set(result, card, needs)
 
   var set = 0
   for index, need in needs {
-    invariant if needs.size <= max_linked_needs { is_filled_set(set, card, needs[..index]) }
+    invariant is_filled_set(set, card, needs[..index])
 
-    proof if needs.size <= max_linked_needs { hall.needs_with(set, index) }
+    proof hall.needs_with(set, index)
     if card.can_fill(need) { set |= 1 << index }
   }
 

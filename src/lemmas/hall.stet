@@ -3,6 +3,7 @@
 import ../deck { Card, Need }
 import ../hands { after_giving, is_playable, is_wanted }
 
+// A set has room for 62 needs, so that the number of all sets still fits an Int.
 pub spec fn is_set(set: Int) -> Bool { 0 <= set < 1 << 62 }
 
 pub spec fn has_need(set: Int, at: Int) -> Bool {
