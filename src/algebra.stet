@@ -53,10 +53,6 @@ pub spec fn binomial(n: Int, terms: Int) -> [Int] {
   range_list(0, terms).map(k => choose(n, k))
 }
 
-pub proof fn pascal_rule(n: Int, k: Int) {
-  claim choose(n + 1, k) == choose(n, k) + choose(n, k - 1)
-}
-
 pub proof fn next_choice(n: Int, k: Int) {
   require k >= 0
   decreases (k, max(n, -n))
@@ -65,13 +61,9 @@ pub proof fn next_choice(n: Int, k: Int) {
   if n > 0 {
     next_choice(n - 1, k)
     if k > 0 { next_choice(n - 1, k - 1) }
-    pascal_rule(n - 1, k)
-    pascal_rule(n - 1, k + 1)
   } else if n < 0 {
     next_choice(n + 1, k)
     if k > 0 { next_choice(n, k - 1) }
-    pascal_rule(n, k)
-    pascal_rule(n, k + 1)
   }
 }
 

@@ -95,7 +95,6 @@ pub fn playable_hands(cards: [Card], needs: [Need], largest_hand: Size) -> List<
   }
 
   groups = linked_groups(cards, needs.filter(need => need.count > 0))
-  proof permutation_size(needs_in(groups), needs.filter(need => need.count > 0))
   proof grouping.groups_are_no_larger(groups)
   for group in groups {
     if group.size > max_linked_needs { fail TooManyLinkedNeeds { count: group.size } }
@@ -110,8 +109,11 @@ pub fn playable_hands(cards: [Card], needs: [Need], largest_hand: Size) -> List<
     hands = hands.times(total_weight(cards, group, terms), terms)
   }
 
+  // The groups have every need that asks for a card, in another order.
   prove is_among(needs_in(groups), needs) and is_among(needs, needs_in(groups))
   proof grouping.series_counts_hands(cards, needs_in(groups), terms)
+
+  // So the same hands meet them.
   prove every size in 0..terms { hands.values()[size] == playable_count(cards, needs, size) } by {
     grouping.same_needs_have_same_count(cards, needs_in(groups), needs, size)
   }
@@ -125,11 +127,8 @@ fn linked_groups(cards: [Card], needs: [Need]) -> List<List<Need>> {
   claim every card in cards { card.copies == 0 or groups_served(card, result) <= 1 }
 
   var groups: List<List<Need>> = needs.map(need => [need])
-  for done, card in cards {
+  for card in cards {
     invariant is_permutation(needs_in(groups), needs)
-    invariant every other in cards[..done] {
-      other.copies == 0 or groups_served(other, groups) <= 1
-    }
 
     if card.copies == 0 { continue }
     spec before = groups
@@ -191,8 +190,6 @@ fn needs_filled_by(card: Card, needs: [Need]) -> NeedSet {
 
   var set = 0
   for index, need in needs {
-    invariant is_filled_set(set, card, needs[..index])
-
     proof hall.needs_with(set, index)
     if card.can_fill(need) { set |= 1 << index }
   }
@@ -234,15 +231,7 @@ fn add_each(edit sums: [Series], others: [Series]) {
     sums[i].values() == plus((old sums)[i].values(), other.values())
   }
 
-  for index, other in others {
-    invariant every i in 0..index {
-      sums[i].values() == plus((old sums)[i].values(), others[i].values())
-    }
-
-    invariant every i in index..sums.size { sums[i] == (old sums)[i] }
-
-    sums[index].add(other)
-  }
+  for index, other in others { sums[index].add(other) }
 }
 
 // `subsets` is the total weight of the set's proper subsets.

@@ -121,8 +121,6 @@ pub proof fn another_redraw_never_hurts_a_deck(
     chance.possible.equals_by_value(longer_odds.playable[at].possible)
   }
 
-  prove odds.playable == longer_odds.playable[..odds.playable.size]
-
   bad_share_never_grows(longer_odds.playable)
 }
 

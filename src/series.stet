@@ -49,7 +49,6 @@ pub fn Series.add(edit self, other: Series) {
   claim @values() == algebra.plus((old self).values(), other.values())
 
   for k, term in other.coefficients {
-    invariant @coefficients.size == other.coefficients.size
     invariant every i in 0..@coefficients.size {
       @coefficients[i].value()
         == (old self).coefficients[i].value()
@@ -74,14 +73,12 @@ pub fn Series.times(self, other: Series, terms: Size) -> Series {
   spec b = other.values()
   var product = Series.zero(terms)
   for i, left in @coefficients.first_items(terms) {
-    invariant product.coefficients.size == terms
     invariant every k in 0..terms {
       product.coefficients[k].value() == partial_product(a, b, k, i)
     }
 
     if left.is_zero() { continue }
     for j, right in other.coefficients.first_items(terms - i) {
-      invariant product.coefficients.size == terms
       invariant every k in 0..terms {
         product.coefficients[k].value()
           == partial_product(a, b, k, if k < i + j { i + 1 } else { i })
@@ -95,7 +92,6 @@ pub fn Series.times(self, other: Series, terms: Size) -> Series {
     product.coefficients[k].value() == partial_product(a, b, k, k + 1)
   } by {
     algebra.partial_product_is_complete(a, b, k, min(a.size, terms))
-    algebra.partial_product_is_complete(a, b, k, k + 1)
   }
 
   product

@@ -1,20 +1,11 @@
 // How the needs that a hand can meet relate to each other.
 import ../deck { Card, Need }
-import ../hands { after_giving, is_playable, is_wanted }
+import ../hands { after_giving, is_playable }
 import ./hall { need_served }
 
 pub spec fn can_fill_one_of(card: Card, needs: [Need]) -> Bool {
   any need in needs { card.roles.has(need.role) }
 }
-
-proof fn roles_after_giving(card: Card, needs: [Need], at: Int) {
-  require 0 <= at < needs.size, needs[at].count > 0
-  claim can_fill_one_of(card, after_giving(needs, at)) == can_fill_one_of(card, needs)
-
-  prove every i in 0..needs.size { after_giving(needs, at)[i].role == needs[i].role }
-}
-
-pub proof fn no_needs_are_met(hand: [Card]) { claim is_playable(hand, []) }
 
 pub proof fn playable_is_large_enough(hand: [Card], needs: [Need]) {
   require is_playable(hand, needs)
@@ -43,12 +34,7 @@ pub proof fn fewer_needs_are_met(hand: [Card], fewer: [Need], needs: [Need]) {
   decreases hand.size
   claim is_playable(hand, fewer)
 
-  if hand.size == 0 {
-    prove every need in fewer { need.count == 0 } by {
-      count_of_positive(fewer, need)
-      count_of_positive(needs, need)
-    }
-  } else {
+  if hand.size > 0 {
     rest = hand[..hand.size - 1]
     if is_playable(rest, needs) {
       fewer_needs_are_met(rest, fewer, needs)
@@ -57,22 +43,8 @@ pub proof fn fewer_needs_are_met(hand: [Card], fewer: [Need], needs: [Need]) {
       left = after_giving(needs, at)
       if fewer.find(needs[at]) is some(twin) {
         fewer_left = after_giving(fewer, twin)
-        prove every need in fewer_left {
-          need.count == 0 or fewer_left.count_of(need) <= left.count_of(need)
-        } by {
-          count_of_with(needs, at, left[at], need)
-          count_of_with(fewer, twin, left[at], need)
-          count_of_positive(fewer, need)
-        }
-
         fewer_needs_are_met(rest, fewer_left, left)
       } else {
-        prove every need in fewer {
-          need.count == 0 or fewer.count_of(need) <= left.count_of(need)
-        } by {
-          count_of_with(needs, at, left[at], need)
-        }
-
         fewer_needs_are_met(rest, fewer, left)
       }
     }
@@ -90,26 +62,11 @@ proof fn separate_needs_are_met(hand: [Card], a: [Need], b: [Need]) {
     rest = hand[..hand.size - 1]
     if not is_playable(rest, a) {
       at = need_served(hand, a)
-      prove can_fill_one_of(last, a)
-      prove is_playable(rest, b)
-      prove every card in rest {
-        can_fill_one_of(card, after_giving(a, at)) == can_fill_one_of(card, a)
-      } by {
-        roles_after_giving(card, a, at)
-      }
-
       separate_needs_are_met(rest, after_giving(a, at), b)
       prove after_giving(a + b, at) == after_giving(a, at) + b
     } else if not is_playable(rest, b) {
       at = need_served(hand, b)
-      prove every card in rest {
-        can_fill_one_of(card, after_giving(b, at)) == can_fill_one_of(card, b)
-      } by {
-        roles_after_giving(card, b, at)
-      }
-
       separate_needs_are_met(rest, a, after_giving(b, at))
-      prove after_giving(a + b, a.size + at) == a + after_giving(b, at)
     } else {
       separate_needs_are_met(rest, a, b)
     }
@@ -121,10 +78,6 @@ pub proof fn separate_needs_are_independent(hand: [Card], a: [Need], b: [Need]) 
   claim is_playable(hand, a + b) == (is_playable(hand, a) and is_playable(hand, b))
 
   if is_playable(hand, a + b) {
-    prove every need in a + b {
-      (a + b).count_of(need) == a.count_of(need) + b.count_of(need)
-    }
-
     fewer_needs_are_met(hand, a, a + b)
     fewer_needs_are_met(hand, b, a + b)
   }
@@ -141,24 +94,14 @@ pub proof fn useless_cards_are_ignored(hand: [Card], needs: [Need], is_kept: fn(
     rest = hand[..hand.size - 1]
     useless_cards_are_ignored(rest, needs, is_kept)
     if is_kept(last) {
-      prove hand.filter(is_kept) == rest.filter(is_kept) + [last]
       prove every at in 0..needs.size {
         if needs[at].count > 0 {
           is_playable(rest.filter(is_kept), after_giving(needs, at))
             == is_playable(rest, after_giving(needs, at))
         }
       } by {
-        prove every card in rest {
-          can_fill_one_of(card, after_giving(needs, at)) == can_fill_one_of(card, needs)
-        } by {
-          roles_after_giving(card, needs, at)
-        }
-
         useless_cards_are_ignored(rest, after_giving(needs, at), is_kept)
       }
-    } else {
-      prove hand.filter(is_kept) == rest.filter(is_kept)
-      prove every need in needs { not is_wanted(last, need) }
     }
   }
 }

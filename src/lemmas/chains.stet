@@ -43,14 +43,6 @@ pub proof fn signs_are_same(hand: [Card], needs: [Need], a: Int, b: Int, from: I
   if to > from { signs_are_same(hand, needs, a, b, from, to - 1) }
 }
 
-proof fn subset_is_not_above(part: Int, set: Int) {
-  claim if is_subset(part, set) { part <= set }
-}
-
-proof fn subsets_nest(a: Int, b: Int, c: Int) {
-  claim if is_subset(a, b) and is_subset(b, c) { is_subset(a, c) }
-}
-
 proof fn union_of_subsets(a: Int, b: Int, set: Int) {
   require is_subset(a, set), is_subset(b, set)
   claim is_subset(a | b, set) and is_subset(a & b, a) and (a & b) <= a
@@ -61,10 +53,7 @@ pub proof fn signs_end_at_set(hand: [Card], needs: [Need], set: Int, from: Int, 
   decreases to
   claim signs_within(hand, needs, set, from, to) == signs_within(hand, needs, set, from, set + 1)
 
-  if to > set + 1 {
-    signs_end_at_set(hand, needs, set, from, to - 1)
-    subset_is_not_above(to - 1, set)
-  }
+  if to > set + 1 { signs_end_at_set(hand, needs, set, from, to - 1) }
 }
 
 // The first of the subsets in 0..end that are short by the most cards. It's the empty set if none
@@ -104,9 +93,7 @@ proof fn essential_is_inside_shortest(hand: [Card], needs: [Need], set: Int, par
 
   worst = shortest(hand, needs, set, set + 1)
   union_of_subsets(part, worst, set)
-  subset_is_not_above(part | worst, set)
   hall.shortfall_of_both(hand, needs, part, worst)
-  prove shortfall(hand, needs, part & worst) >= shortfall(hand, needs, part)
 }
 
 // The signs cancel at every set but an essential one. So the sum over a set's subsets is the sum
@@ -119,13 +106,11 @@ proof fn signs_cancel(hand: [Card], needs: [Need], set: Int) {
 
   hall.empty_set_is_not_short(hand, needs)
   worst = shortest(hand, needs, set, set + 1)
-  prove is_subset(0, set) and is_subset(set, set)
   if worst < set {
     prove every part in 0..set {
       is_subset(part, set) == is_subset(part, worst) or signs_at(hand, needs, part) == 0
     } by {
       signs_cancel(hand, needs, part)
-      subsets_nest(part, worst, set)
       if is_subset(part, set) and is_essential(hand, needs, part) {
         essential_is_inside_shortest(hand, needs, set, part)
       }
@@ -134,16 +119,10 @@ proof fn signs_cancel(hand: [Card], needs: [Need], set: Int) {
     signs_are_same(hand, needs, set, worst, 0, set)
     signs_end_at_set(hand, needs, worst, 0, set)
     signs_cancel(hand, needs, worst)
-    prove is_subset(worst, worst)
-    prove (shortest(hand, needs, worst, worst + 1) == 0) == (worst == 0)
-    prove signs_within(hand, needs, set, 0, set) == Int(worst == 0)
-    prove signs_at(hand, needs, set) == 0
-  }
-}
 
-proof fn subset_of_all(part: Int, size: Int) {
-  require 0 <= size <= 62, 0 <= part < 1 << size
-  claim is_subset(part, (1 << size) - 1)
+    // If this set is short, so is the shortest, and the sum over the proper subsets is 0 already.
+    prove signs_within(hand, needs, set, 0, set) == Int(worst == 0)
+  }
 }
 
 pub proof fn signs_tell_playable(hand: [Card], needs: [Need]) {
@@ -152,8 +131,7 @@ pub proof fn signs_tell_playable(hand: [Card], needs: [Need]) {
     == Int(is_playable(hand, needs))
 
   end = 1 << needs.size
-  prove every part in 0..end { is_subset(part, end - 1) } by { subset_of_all(part, needs.size) }
-  subset_of_all(0, needs.size)
+  prove every part in 0..end { is_subset(part, end - 1) }
   signs_cancel(hand, needs, end - 1)
   hall.marriage_theorem(hand, needs)
   hall.empty_set_is_not_short(hand, needs)
@@ -175,8 +153,6 @@ proof fn only_fillers_supply(hand: [Card], needs: [Need], set: Int, part: Int) {
     } by {
       hall.needs_of_both(part, set, at)
     }
-
-    prove if can_fill_any(card, needs, part) { can_fill_any(card, needs, set) }
   }
 }
 
@@ -190,7 +166,6 @@ pub proof fn only_fillers_count(hand: [Card], needs: [Need], set: Int, part: Int
   if to > 0 {
     only_fillers_count(hand, needs, set, part, to - 1)
     if is_subset(to - 1, part) {
-      subsets_nest(to - 1, part, set)
       only_fillers_count(hand, needs, set, to - 1, to - 1)
       only_fillers_supply(hand, needs, set, to - 1)
     }

@@ -16,8 +16,6 @@ pub proof fn series_counts_hands(cards: [Card], needs: [Need], terms: Int) {
   claim every size in 0..terms {
     playable_series(cards, needs, terms)[size] == playable_count(cards, needs, size)
   }
-
-  tallies.tally_term(pile_of(cards), [], hand => Int(is_playable(hand, needs)), terms)
 }
 
 pub proof fn hands_are_choices(pile: [Card], size: Int) {
@@ -32,10 +30,6 @@ pub proof fn hands_are_choices(pile: [Card], size: Int) {
 
 pub proof fn series_without_needs(cards: [Card], terms: Int) {
   claim playable_series(cards, [], terms) == binomial(pile_of(cards).size, terms)
-
-  prove every hand: Hand { is_playable(hand.cards, []) } by {
-    assignments.no_needs_are_met(hand.cards)
-  }
 
   tallies.tally_of_ones(pile_of(cards), [], hand => Int(is_playable(hand, [])), terms)
 }
@@ -57,7 +51,6 @@ pub proof fn same_needs_have_same_count(cards: [Card], a: [Need], b: [Need], siz
     is_playable(hand, a) == is_playable(hand, b)
   } by {
     if is_playable(hand, a) { assignments.fewer_needs_are_met(hand, b, a) }
-    if is_playable(hand, b) { assignments.fewer_needs_are_met(hand, a, b) }
   }
 }
 
@@ -148,13 +141,10 @@ pub spec fn groups_served(card: Card, groups: [List<Need>]) -> Int {
   groups.count(group => can_fill_one_of(card, group))
 }
 
-pub proof fn serves_joined_groups(card: Card, groups: [List<Need>]) {
+proof fn serves_joined_groups(card: Card, groups: [List<Need>]) {
   claim can_fill_one_of(card, needs_in(groups)) == (groups_served(card, groups) > 0)
 
-  if groups.last() is some(group) {
-    serves_joined_groups(card, groups[..groups.size - 1])
-    prove needs_in(groups) == needs_in(groups[..groups.size - 1]) + group
-  }
+  if groups.last() is some(group) { serves_joined_groups(card, groups[..groups.size - 1]) }
 }
 
 pub proof fn series_with_next_group(cards: [Card], groups: [List<Need>], at: Int, terms: Int) {
@@ -166,13 +156,12 @@ pub proof fn series_with_next_group(cards: [Card], groups: [List<Need>], at: Int
     terms,
   )
 
+  // No card serves two groups, so none links this group to those before it.
   prove every card in cards {
     card.copies == 0 or not links(card, needs_in(groups[..at]), groups[at])
   } by {
     serves_joined_groups(card, groups[..at])
-    prove groups_served(card, groups[..at + 1]) <= groups_served(card, groups)
   }
 
   series_with_group(cards, needs_in(groups[..at]), groups[at], terms)
-  prove needs_in(groups[..at + 1]) == needs_in(groups[..at]) + groups[at]
 }

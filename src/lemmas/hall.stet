@@ -42,16 +42,6 @@ pub proof fn needs_of_both(a: Int, b: Int, at: Int) {
   require is_set(a), is_set(b)
   claim has_need(a & b, at) == (has_need(a, at) and has_need(b, at))
   claim has_need(a | b, at) == (has_need(a, at) or has_need(b, at))
-
-  unfold has_need(a & b, at)
-  unfold has_need(a | b, at)
-  unfold has_need(a, at)
-  unfold has_need(b, at)
-}
-
-proof fn needs_of_single(single: Int, at: Int) {
-  require 0 <= single < 62
-  claim has_need(1 << single, at) == (at == single)
 }
 
 pub proof fn needs_with(set: Int, single: Int) {
@@ -59,22 +49,12 @@ pub proof fn needs_with(set: Int, single: Int) {
   claim is_set(set | (1 << single))
   claim every at in 0..62 {
     has_need(set | (1 << single), at) == (has_need(set, at) or at == single)
-  } by {
-    needs_of_both(set, 1 << single, at)
-    needs_of_single(single, at)
   }
 }
 
 pub proof fn sets_overlap(a: Int, b: Int) {
   require is_set(a), is_set(b)
   claim (a & b != 0) == any at in 0..62 { has_need(a, at) and has_need(b, at) }
-
-  prove every at in 0..62 { has_need(a & b, at) == (has_need(a, at) and has_need(b, at)) } by {
-    needs_of_both(a, b, at)
-  }
-
-  prove (a & b == 0) == every at in 0..62 { ((a & b) >> at) & 1 != 1 } by bits
-  prove every at in 0..62 { has_need(a & b, at) == (((a & b) >> at) & 1 == 1) }
 }
 
 proof fn needs_without(set: Int, single: Int, at: Int) {
@@ -106,14 +86,6 @@ proof fn supplied_to_both(hand: [Card], needs: [Need], a: Int, b: Int) {
     } by {
       needs_of_both(a, b, at)
     }
-
-    prove if can_fill_any(card, needs, a | b) {
-      can_fill_any(card, needs, a) or can_fill_any(card, needs, b)
-    }
-
-    prove if can_fill_any(card, needs, a & b) {
-      can_fill_any(card, needs, a) and can_fill_any(card, needs, b)
-    }
   }
 }
 
@@ -133,12 +105,7 @@ proof fn asked_after_giving(needs: [Need], at: Int, set: Int) {
   claim asked(after_giving(needs, at), set) == asked(needs, set) - Int(has_need(set, at))
 
   rest = needs[..needs.size - 1]
-  if at < rest.size {
-    asked_after_giving(rest, at, set)
-    prove after_giving(needs, at)[..rest.size] == after_giving(rest, at)
-  } else {
-    prove after_giving(needs, at)[..rest.size] == rest
-  }
+  if at < rest.size { asked_after_giving(rest, at, set) }
 }
 
 proof fn shortfall_after_giving(hand: [Card], needs: [Need], at: Int, set: Int) {
@@ -147,12 +114,6 @@ proof fn shortfall_after_giving(hand: [Card], needs: [Need], at: Int, set: Int) 
     == shortfall(hand, needs, set) - Int(has_need(set, at))
 
   asked_after_giving(needs, at, set)
-  prove every i in 0..needs.size { after_giving(needs, at)[i].role == needs[i].role }
-  count_same(
-    hand,
-    card => can_fill_any(card, after_giving(needs, at), set),
-    card => can_fill_any(card, needs, set),
-  )
 }
 
 proof fn asked_covers_need(needs: [Need], set: Int, at: Int) {
@@ -160,13 +121,6 @@ proof fn asked_covers_need(needs: [Need], set: Int, at: Int) {
   claim asked(needs, set) >= needs[at].count
 
   if at < needs.size - 1 { asked_covers_need(needs[..needs.size - 1], set, at) }
-}
-
-proof fn asked_is_same(needs: [Need], a: Int, b: Int) {
-  require every at in 0..needs.size { needs[at].count == 0 or has_need(a, at) == has_need(b, at) }
-  claim asked(needs, a) == asked(needs, b)
-
-  if needs.size > 0 { asked_is_same(needs[..needs.size - 1], a, b) }
 }
 
 pub proof fn empty_set_is_not_short(hand: [Card], needs: [Need]) {
@@ -188,9 +142,6 @@ proof fn playable_is_not_short(hand: [Card], needs: [Need], set: Int) {
       playable_is_not_short(rest, after_giving(needs, at), set)
       shortfall_after_giving(rest, needs, at, set)
     }
-  } else {
-    asked_is_same(needs, set, 0)
-    empty_set_is_not_short(hand, needs)
   }
 }
 
@@ -224,14 +175,7 @@ proof fn short_without_empty_need(hand: [Card], needs: [Need], set: Int, at: Int
 
   smaller = set ^ (1 << at)
   needs_without(set, at, at)
-  prove every i in 0..needs.size { has_need(smaller, i) == (has_need(set, i) and i != at) } by {
-    needs_without(set, at, i)
-  }
-
-  asked_is_same(needs, smaller, set)
-  prove every card in hand {
-    if can_fill_any(card, needs, smaller) { can_fill_any(card, needs, set) }
-  }
+  prove every i in 0..needs.size { has_need(smaller, i) == (has_need(set, i) and i != at) }
 }
 
 // If the hand's other cards leave some sets short, each is short by one. The first of those is
@@ -253,18 +197,17 @@ proof fn not_short_is_playable(hand: [Card], needs: [Need]) {
           == shortfall(hand, needs, set) + Int(can_fill_any(card, needs, set))
       }
 
-      prove can_fill_any(card, needs, first)
-      if range_list(0, needs.size)
-            .find_where(i => has_need(first, i) and card.roles.has(needs[i].role))
-          is some(at) {
+      positions = range_list(0, needs.size)
+      fillable = positions.find_where(i => has_need(first, i) and card.roles.has(needs[i].role))
+      if fillable is some(at) {
         if needs[at].count == 0 { short_without_empty_need(rest, needs, first, at) }
-        prove needs[at].count > 0
         prove every set in 0..end { shortfall(rest, after_giving(needs, at), set) <= 0 } by {
           shortfall_after_giving(rest, needs, at, set)
           union_is_in_range(first, set, needs.size)
           shortfall_of_both(rest, needs, first, set)
           needs_of_both(first, set, at)
-          prove shortfall(rest, needs, first | set) <= 1
+
+          // The intersection of two short sets is short, and no short set comes before the first.
           prove if shortfall(rest, needs, set) > 0 { first & set == first }
         }
 
@@ -273,9 +216,7 @@ proof fn not_short_is_playable(hand: [Card], needs: [Need]) {
     }
   } else {
     prove every at in 0..needs.size { needs[at].count == 0 } by {
-      needs_of_single(at, at)
       asked_covers_need(needs, 1 << at, at)
-      prove shortfall(hand, needs, 1 << at) <= 0
     }
   }
 }

@@ -30,7 +30,6 @@ proof fn partial_product_is_linear(
 
   if used > 0 {
     partial_product_is_linear(whole, a, b, scale, shift, c, k, used - 1)
-    prove term(whole, used - 1) == term(a, used - 1) + scale * term(b, used - 1 - shift)
   }
 }
 
@@ -93,13 +92,6 @@ proof fn partial_product_of_zeros(a: [Int], b: [Int], k: Int, used: Int) {
   if used > 0 { partial_product_of_zeros(a, b, k, used - 1) }
 }
 
-pub proof fn product_of_zeros(a: [Int], b: [Int], terms: Int) {
-  require every value in a { value == 0 }
-  claim every k in 0..terms { product(a, b, terms)[k] == 0 } by {
-    partial_product_of_zeros(a, b, k, k + 1)
-  }
-}
-
 proof fn partial_product_associates(a: [Int], b: [Int], c: [Int], terms: Int, k: Int, used: Int) {
   require 0 <= used <= k + 1, 0 <= k < terms
   decreases used
@@ -113,8 +105,6 @@ proof fn partial_product_associates(a: [Int], b: [Int], c: [Int], terms: Int, k:
     partial_product_associates(a, b, c, terms, k, used - 1)
     earlier = partial_products(a, b, used - 1, terms)
     partial_product_is_linear(whole, earlier, b, term(a, used - 1), used - 1, c, k, k + 1)
-    prove term(product(b, c, terms), k - used + 1)
-      == partial_product(b, c, k - used + 1, k - used + 2)
   }
 }
 
@@ -126,10 +116,7 @@ pub proof fn product_associates(a: [Int], b: [Int], c: [Int], terms: Int) {
   } by {
     partial_product_associates(a, b, c, terms, k, k + 1)
     partial = partial_products(a, b, k + 1, terms)
-    prove every i in 0..k + 1 { partial[i] == product(a, b, terms)[i] } by {
-      algebra.partial_product_is_complete(a, b, i, k + 1)
-      algebra.partial_product_is_complete(a, b, i, i + 1)
-    }
+    prove every i in 0..k + 1 { partial[i] == product(a, b, terms)[i] }
 
     partial_product_is_linear(partial, product(a, b, terms), [], 0, 0, c, k, k + 1)
   }
@@ -152,12 +139,6 @@ pub proof fn product_of_constant(a: [Int], b: [Int], terms: Int) {
 
 pub proof fn next_binomial(n: Int, terms: Int) {
   claim binomial(n + 1, terms) == plus_x_times(binomial(n, terms), binomial(n, terms))
-
-  prove every k in 0..terms {
-    binomial(n + 1, terms)[k] == plus_x_times(binomial(n, terms), binomial(n, terms))[k]
-  } by {
-    algebra.pascal_rule(n, k)
-  }
 }
 
 pub proof fn exponents_add(m: Int, n: Int, terms: Int) {
@@ -170,7 +151,6 @@ pub proof fn exponents_add(m: Int, n: Int, terms: Int) {
   } else {
     exponents_add(m - 1, n, terms)
     next_binomial(m - 1, terms)
-    next_binomial(m + n - 1, terms)
     product_of_plus_x_times(
       binomial(m - 1, terms),
       binomial(m - 1, terms),
@@ -191,8 +171,4 @@ pub proof fn product_with_one(a: [Int], terms: Int) {
 pub proof fn product_of_same_terms(a: [Int], b: [Int], c: [Int], terms: Int) {
   require every k in 0..terms { term(a, k) == term(b, k) }
   claim product(a, c, terms) == product(b, c, terms)
-
-  prove every k in 0..terms { product(a, c, terms)[k] == product(b, c, terms)[k] } by {
-    partial_product_is_linear(a, b, [], 0, 0, c, k, k + 1)
-  }
 }

@@ -32,8 +32,9 @@ pub proof fn order_of_cards_is_ignored(a: [Card], b: [Card], needs: [Need], size
     pile_of(a).count_of(card) == pile_of(b).count_of(card)
   } by {
     copies_in_pile(a, card)
+
+    // The other deck lists the card as often, so its pile has as many.
     copies_in_pile(b, card)
-    permutation_count_of(a, b, card)
   }
 
   shuffled_pile_deals_alike(pile_of(a), pile_of(b), [], needs, size)
@@ -82,7 +83,6 @@ proof fn alike_hand_is_playable(a: [Card], b: [Card], needs: [Need]) {
             == is_playable(b[..last], after_giving(needs, at))
         }
     } by {
-      permutation_has_same_items(a[last].roles, b[last].roles)
       if need.count > 0 {
         alike_hand_is_playable(a[..last], b[..last], after_giving(needs, at))
       }
@@ -102,8 +102,6 @@ proof fn alike_piles_deal_alike(
   decreases a.size
   claim ways(a, a_held, needs, size) == ways(b, b_held, needs, size)
 
-  ways_with_last_card(a, a_held, needs, size)
-  ways_with_last_card(b, b_held, needs, size)
   if a.size > 0 {
     last = a.size - 1
     alike_piles_deal_alike(a[..last], a_held, b[..last], b_held, needs, size)
@@ -123,11 +121,7 @@ proof fn alike_piles_deal_alike(
 proof fn copies_in_pile(cards: [Card], card: Card) {
   claim pile_of(cards).count_of(card) == cards.count_of(card) * card.copies
 
-  if cards.last() is some(last) {
-    copies_in_pile(cards[..cards.size - 1], card)
-    prove range_list(0, last.copies).map(_ => last).count_of(card)
-      == if identical(last, card) { last.copies } else { 0 }
-  }
+  if cards.last() is some(last) { copies_in_pile(cards[..cards.size - 1], card) }
 }
 
 // Two neighbors can change places, and keep the needs that they were given to.
@@ -140,7 +134,6 @@ proof fn neighbors_swap(before: [Card], x: Card, y: Card, after: [Card], needs: 
   rest = hand[..hand.size - 1]
   if after.size > 0 {
     fewer = after[..after.size - 1]
-    prove rest == before + [x, y] + fewer
     prove (before + [y, x] + after)[..hand.size - 1] == before + [y, x] + fewer
     if is_playable(rest, needs) {
       neighbors_swap(before, x, y, fewer, needs)
@@ -151,13 +144,7 @@ proof fn neighbors_swap(before: [Card], x: Card, y: Card, after: [Card], needs: 
     prove rest == before + [x] and rest[..before.size] == before
     prove (before + [y, x] + after)[..hand.size - 1] == before + [y]
       and (before + [y])[..before.size] == before
-    if is_playable(rest, needs) {
-      if not is_playable(before, needs) {
-        prove is_playable(before + [y], after_giving(needs, need_served(rest, needs)))
-      } else {
-        prove is_playable(before + [y], needs)
-      }
-    } else {
+    if not is_playable(rest, needs) {
       for_y = need_served(hand, needs)
       left = after_giving(needs, for_y)
       if is_playable(before, left) {
@@ -178,10 +165,7 @@ proof fn held_cards_swap(pile: [Card], x: Card, y: Card, held: [Card], needs: [N
     is_playable(hand + ([x] + ([y] + held)), needs)
       == is_playable(hand + ([y] + ([x] + held)), needs)
   } by {
-    prove hand + ([x] + ([y] + held)) == hand + [x, y] + held
-    prove hand + ([y] + ([x] + held)) == hand + [y, x] + held
     if is_playable(hand + [x, y] + held, needs) { neighbors_swap(hand, x, y, held, needs) }
-    if is_playable(hand + [y, x] + held, needs) { neighbors_swap(hand, y, x, held, needs) }
   }
 }
 
@@ -197,14 +181,9 @@ proof fn ways_with_any_card(pile: [Card], at: Int, held: [Card], needs: [Need], 
   ways_with_last_card(pile, held, needs, size)
   if at < last {
     others = pile.without(at)
-    prove others[..last - 1] == pile[..last].without(at) and others[last - 1] == pile[last]
     ways_with_any_card(pile[..last], at, held, needs, size)
     ways_with_any_card(pile[..last], at, [pile[last]] + held, needs, size - 1)
-    ways_with_last_card(others, held, needs, size)
-    ways_with_last_card(others, [pile[at]] + held, needs, size - 1)
     held_cards_swap(others[..last - 1], pile[at], pile[last], held, needs, size - 2)
-  } else {
-    prove pile.without(at) == pile[..last]
   }
 }
 
@@ -213,13 +192,10 @@ proof fn shuffled_pile_deals_alike(a: [Card], b: [Card], held: [Card], needs: [N
   decreases a.size
   claim ways(a, held, needs, size) == ways(b, held, needs, size)
 
-  permutation_size(a, b)
   if a.last() is some(card) {
     permutation_has_same_items(a, b)
     at = b.find(card) else 0
-    prove b[at] == card
     rest = a[..a.size - 1]
-    prove is_permutation(rest, b.without(at))
     ways_with_last_card(a, held, needs, size)
     ways_with_any_card(b, at, held, needs, size)
     shuffled_pile_deals_alike(rest, b.without(at), held, needs, size)

@@ -1,6 +1,6 @@
 // A *score* gives a number to each hand, and its *tally* is the series that adds up the scores of
 // the hands of each size.
-import ../algebra { binomial, choose, plus, product }
+import ../algebra { binomial, plus, product }
 import ../deck { Card }
 import ../hands { hands_of }
 import ./laws { plus_x_times }
@@ -85,10 +85,6 @@ pub proof fn tally_of_ones(pile: [Card], held: [Card], score: fn([Card]) -> Int,
     tally_with_last_card(pile, held, score, terms)
     tally_of_ones(pile[..pile.size - 1], held, score, terms)
     tally_of_ones(pile[..pile.size - 1], [card] + held, score, terms)
-    laws.next_binomial(pile.size - 1, terms)
-  } else {
-    tally_of_nothing(held, score, terms)
-    prove score(Hand { cards: held }.cards) == 1
   }
 }
 
@@ -110,14 +106,9 @@ pub proof fn tallies_agree(
   claim tally(pile, held, a, terms) == tally(pile, held, b, terms)
 
   if pile.last() is some(card) {
-    tally_with_last_card(pile, held, a, terms)
     tally_with_last_card(pile, held, b, terms)
     tallies_agree(pile[..pile.size - 1], held, is_possible, a, b, terms)
     tallies_agree(pile[..pile.size - 1], [card] + held, is_possible, a, b, terms)
-  } else {
-    tally_of_nothing(held, a, terms)
-    tally_of_nothing(held, b, terms)
-    prove a(Hand { cards: held }.cards) == b(held)
   }
 }
 
@@ -137,14 +128,8 @@ proof fn tallies_add(
   if pile.last() is some(card) {
     tally_with_last_card(pile, held, whole, terms)
     tally_with_last_card(pile, held, a, terms)
-    tally_with_last_card(pile, held, b, terms)
     tallies_add(pile[..pile.size - 1], held, whole, a, b, terms)
     tallies_add(pile[..pile.size - 1], [card] + held, whole, a, b, terms)
-  } else {
-    tally_of_nothing(held, whole, terms)
-    tally_of_nothing(held, a, terms)
-    tally_of_nothing(held, b, terms)
-    prove whole(Hand { cards: held }.cards) == a(held) + b(held)
   }
 }
 
@@ -253,7 +238,6 @@ pub proof fn weight_without_ignored(
   tallies_multiply(pile, [], matters, score, score, _ => 1, terms)
   tally_of_ones(ignored, [], _ => 1, terms)
   kept = tally(pile.filter(matters), [], score, terms)
-  prove pile.size == ignored.size + pile.filter(matters).size
   laws.product_associates(kept, binomial(ignored.size, terms), binomial(-pile.size, terms), terms)
   laws.exponents_add(ignored.size, -pile.size, terms)
 }

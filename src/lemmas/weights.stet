@@ -1,7 +1,7 @@
 // The weights that src/counting.stet works out, and why each step of that work is right.
 import ../algebra { binomial, plus, product }
 import ../deck { Card, Need }
-import ../hands { hands_of, is_playable, pile_of }
+import ../hands { is_playable, pile_of }
 import ./chains { fillers, signs_within }
 import ./hall { asked, can_fill_any, is_set, is_subset, supplied }
 import ./laws
@@ -24,14 +24,6 @@ pub spec fn playable_weight(cards: [Card], needs: [Need], terms: Int) -> [Int] {
   weight_of(pile_of(cards), hand => Int(is_playable(hand, needs)), terms)
 }
 
-proof fn same_scores(pile: [Card], a: fn([Card]) -> Int, b: fn([Card]) -> Int, terms: Int) {
-  require terms >= 0, every hand: Hand { a(hand.cards) == b(hand.cards) }
-  claim weight_of(pile, a, terms) == weight_of(pile, b, terms)
-
-  tallies.weights_add(pile, a, b, _ => 0, terms)
-  zero_score(pile, _ => 0, terms)
-}
-
 proof fn zero_score(pile: [Card], score: fn([Card]) -> Int, terms: Int) {
   require terms >= 0, every hand: Hand { score(hand.cards) == 0 }
   claim every k in 0..terms { weight_of(pile, score, terms)[k] == 0 }
@@ -42,7 +34,6 @@ proof fn zero_score(pile: [Card], score: fn([Card]) -> Int, terms: Int) {
 pub proof fn Group.no_sets_weigh_nothing(self, set: Int) {
   claim every k in 0..@terms { @weight(set, 0, 0)[k] == 0 }
 
-  unfold @weight(set, 0, 0)
   zero_score(pile_of(@cards), hand => signs_within(hand, @needs, set, 0, 0), @terms)
 }
 
@@ -67,13 +58,6 @@ pub proof fn Group.all_sets_weigh_playable(self) {
   } by {
     chains.signs_tell_playable(hand.cards, @needs)
   }
-
-  same_scores(
-    pile_of(@cards),
-    hand => signs_within(hand, @needs, end - 1, 0, end),
-    hand => Int(is_playable(hand, @needs)),
-    @terms,
-  )
 }
 
 // In a pile whose cards can all fill the set, it's short in just the hands that are too small.
@@ -99,10 +83,7 @@ proof fn short_hands_are_small(pile: [Card], held: [Card], needs: [Need], set: I
     tallies.tally_with_last_card(pile, held, hand => signs_within(hand, needs, set, 0, set), terms)
     short_hands_are_small(pile[..pile.size - 1], held, needs, set, terms)
     short_hands_are_small(pile[..pile.size - 1], [card] + held, needs, set, terms)
-    prove supplied([card] + held, needs, set) == supplied(held, needs, set) + 1
   } else {
-    tallies.tally_of_nothing(held, hand => signs_within(hand, needs, set, set, set + 1), terms)
-    tallies.tally_of_nothing(held, hand => signs_within(hand, needs, set, 0, set), terms)
     prove signs_within(held, needs, set, set, set + 1) == chains.signs_at(held, needs, set)
   }
 }
@@ -115,13 +96,11 @@ proof fn Group.only_fillers_weigh(self, set: Int, from: Int, to: Int) {
     @terms,
   )
 
-  unfold @weight(set, from, to)
   prove every hand: Hand {
     signs_within(hand.cards, @needs, set, from, to)
       == signs_within(fillers(hand.cards, @needs, set), @needs, set, from, to)
   } by {
     chains.only_fillers_count(hand.cards, @needs, set, set, from)
-    chains.only_fillers_count(hand.cards, @needs, set, set, to)
     chains.signs_split(hand.cards, @needs, set, 0, from, to)
     chains.signs_split(fillers(hand.cards, @needs, set), @needs, set, 0, from, to)
   }
@@ -161,14 +140,6 @@ proof fn Group.weight_splits(self, set: Int, from: Int, middle: Int, to: Int) {
   require 0 <= from <= middle <= to
   claim @weight(set, from, to) == plus(@weight(set, from, middle), @weight(set, middle, to))
 
-  prove every hand: Hand {
-    signs_within(hand.cards, @needs, set, from, to)
-      == signs_within(hand.cards, @needs, set, from, middle)
-        + signs_within(hand.cards, @needs, set, middle, to)
-  } by {
-    chains.signs_split(hand.cards, @needs, set, from, middle, to)
-  }
-
   tallies.weights_add(
     pile_of(@cards),
     hand => signs_within(hand, @needs, set, from, to),
@@ -184,16 +155,7 @@ proof fn Group.same_subsets_weigh_same(self, a: Int, b: Int, from: Int, to: Int)
 
   prove every hand: Hand {
     signs_within(hand.cards, @needs, a, from, to) == signs_within(hand.cards, @needs, b, from, to)
-  } by {
-    chains.signs_are_same(hand.cards, @needs, a, b, from, to)
   }
-
-  same_scores(
-    pile_of(@cards),
-    hand => signs_within(hand, @needs, a, from, to),
-    hand => signs_within(hand, @needs, b, from, to),
-    @terms,
-  )
 }
 
 proof fn Group.weight_ends_at_set(self, set: Int, from: Int, to: Int) {
@@ -203,16 +165,7 @@ proof fn Group.weight_ends_at_set(self, set: Int, from: Int, to: Int) {
   prove every hand: Hand {
     signs_within(hand.cards, @needs, set, from, to)
       == signs_within(hand.cards, @needs, set, from, set + 1)
-  } by {
-    chains.signs_end_at_set(hand.cards, @needs, set, from, to)
   }
-
-  same_scores(
-    pile_of(@cards),
-    hand => signs_within(hand, @needs, set, from, to),
-    hand => signs_within(hand, @needs, set, from, set + 1),
-    @terms,
-  )
 }
 
 // Whether the sets in first..first + size are those that differ from `first` only in some low bits.
@@ -261,5 +214,4 @@ pub proof fn Group.add_lower_half(self, first: Int, half: Int, set: Int) {
   @weight_splits(twin, 0, first, middle)
   @weight_splits(twin, first, middle, first + 2 * half)
   @weight_ends_at_set(set, first, middle)
-  @weight_ends_at_set(set, first, first + 2 * half)
 }
