@@ -76,21 +76,37 @@ time depends mostly on how many `need` lines are linked to each other by cards t
 
 ## What's proved, and what's tested
 
-Proved:
-- Given each attempt's chance, the chance of being the first playable hand and the overall chance
-  are exact, and another redraw never lowers the overall chance.
-- There's one attempt more than there are redraws, and the hand sizes follow the rule.
+Proved, for a deck of any size:
+- **The count of playable hands is exact.** It's the number that you'd get by dealing every hand and
+  trying every assignment, with no card used twice. src/hands.stet defines that number, and
+  src/lemmas/ shows that the quick count agrees.
+- The order of the cards, of a card's roles and of the needs never changes that count.
+- There's one attempt more than there are redraws. Each attempt's chance is the playable hands of
+  the size that the rule gives it, out of all the hands of that size in the whole deck.
+- The chance of being the first playable hand and the overall chance are exact, and another redraw
+  never lowers the overall chance.
 - The number in a percentage is the exact chance, rounded to the nearest hundredth. It's 0 or 100
   only if that's exact.
-- No report is printed for a file that the parser refused.
+- The report is made from those odds, for the deck that the parser returned. No report is printed
+  for a file that the parser refused.
+- The parser never accepts a hand that's larger than the deck. A deck that it accepts is refused for
+  its linked needs only if it has more than 22 needs, and a hand of more than 22 cards.
 
-Checked on every run: a count of playable hands is between none and all of them, and reducing a
-fraction leaves no remainder.
+The proofs start at the deck that the parser returns, and stop at the numbers that the report is
+written from. They're about runs that finish, so they don't rule out a crash, a long wait or running
+out of memory. They rely on the claims of Stet's own libraries, including its big integers.
+
+Checked on every run: reducing a fraction leaves no remainder, so it keeps its value.
 
 Only tested:
-- **The count of playable hands.** It's compared with dealing every hand and trying every assignment
-  for small decks, and with independent counts for 60-card decks. Shuffling the order of cards,
-  roles and needs doesn't change it.
-- Reading the file, finding each attempt's chance from the counts, reducing fractions to lowest
-  terms, and the text of the report.
+- Reading the file, which includes refusing a bad one, and the text of the report, which includes
+  putting each number on the right line and reducing it to lowest terms. Drawn files of up to 10
+  cards go through the whole command, and every line of odds is compared with a model that deals
+  every hand.
+- That the order of a file's lines and roles, their case and their spacing don't change the odds
+  that are printed.
+- That only needs which really are linked are counted together, or toward the limit of 22.
 - Speed, in test/full_size.sh and slow/most_linked_needs.sh.
+
+The count is also tested against that model, with up to 10 linked needs, and against independent
+counts for 60-card decks. That would catch a mistake in src/hands.stet's own definition.
