@@ -27,6 +27,7 @@ fn print_odds(file: cli.FileOrDash) {
   }
 
   claim if succeeds { io.write_stdout returned _ }
+  claim never uses Console except [io.write_stdout]
 
   deck = deck_file.parse(io.reader_or_stdin(file.path()).read_all())
   io.write_stdout(report.write(deck, odds.of_deck(deck)))
