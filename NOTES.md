@@ -8,6 +8,8 @@
 - SPEC.md gives no limit, but the program has one: it refuses more than 22 needs that are linked by
   shared cards, which takes a hand of 23 cards or more. Time and memory double with each such need,
   and past that point a refusal seemed better than using up the machine's memory. Should it try?
+- A card's name may contain `#` and colons, so `card 4 Elf: a #note: best` is read as a card with
+  the one role "best", and not as a comment. Should a name be refused any `#`, as a role is?
 
 ## Rules that must always hold
 1. A hand counts as playable exactly when some assignment of its cards meets every need, with no
