@@ -64,6 +64,11 @@ test "a bad line is refused, with its number" {
     ("card 4 Elf: a # the best", "a comment has to be on a line of its own"),
     ("card 4 Elf: a # note: the best", "a comment has to be on a line of its own"),
     ("card 4 Elf # used to be: a", "a comment has to be on a line of its own"),
+    ("card 4 Elf: a #note: the best", "a comment has to be on a line of its own"),
+    ("card 4 Elf: a# note: the best", "a comment has to be on a line of its own"),
+    ("card 4 Elf: a ## to do:", "a comment has to be on a line of its own"),
+    ("card 4 Elf: a #1 pick: the best", "a comment has to be on a line of its own"),
+    ("card 4 Elf #was: a", "a comment has to be on a line of its own"),
     ("need 1", "a role's name is missing"),
     ("need 1 b, c", "a need names one role, with no comma or colon"),
     ("need 2 A", "the need for \"a\" is given twice"),
