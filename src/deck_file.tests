@@ -1,3 +1,6 @@
+import random
+import ./drawn_files
+
 const sample = """
   # Lines may come in any order.
   need 2 resource
@@ -107,4 +110,25 @@ test "a damaged file is refused, or can still be dealt" (position: u16, new_byte
 
   parsed = parse(contents) catch _ { return }
   expect parsed.rule.hand_sizes().all(size => size <= deck.card_count(parsed.cards))
+}
+
+test "a comment at the end of a line is refused, or changes nothing" (seed: u64) {
+  var rng = random.new(seed)
+  var lines = drawn_files.random_lines(edit rng, drawn_files.random_game(edit rng))
+  intended = parse(lines.join("\n"))
+
+  pieces = [" ", "#", ":", ",", "1", "note", "role a"]
+  comment = List.filled_by(rng.below(6), _ => pieces[rng.below(pieces.size)]).join("")
+  at = rng.below(lines.size)
+
+  // Before a line's first colon, "#1" is a card's number and not a comment.
+  if comment.starts_with("1") and not lines[at].has(':') { return }
+  lines[at] += ["#", " #"][rng.below(2)] + comment
+
+  parsed = parse(lines.join("\n")) catch mistake {
+    expect mistake.line == at + 1
+    return
+  }
+
+  expect parsed == intended
 }
