@@ -8,8 +8,8 @@
 - SPEC.md gives no limit, but the program has one: it refuses more than 22 needs that are linked by
   shared cards, which takes a hand of 23 cards or more. Time and memory double with each such need,
   and past that point a refusal seemed better than using up the machine's memory. Should it try?
-- A card's name may contain `#` and colons, so `card 4 Elf: a #note: best` is read as a card with
-  the one role "best", and not as a comment. Should a name be refused any `#`, as a role is?
+- A card's name may have a number such as `#17`, so `card 4 Elf #1 pick: a` is read as a card with
+  the role "a", and not as one with a comment. Should a name be refused any `#`, as a role is?
 
 ## Rules that must always hold
 1. A hand counts as playable exactly when some assignment of its cards meets every need, with no
@@ -28,8 +28,9 @@
 - A need that no card can fill, or that the hand is too small for, isn't a mistake: its odds are 0.
 - The first hand has at least 1 card, and no more than the deck. Redraws may shrink it to 0 cards,
   but a rule that would go below 0 is refused.
-- A role's name can't contain `#`, a comma or a colon. A card's name can, but a `#` that stands
-  alone before the line's last colon is refused, since it looks like the start of a comment.
+- A role's name can't contain `#`, a comma or a colon. A card's name can, but on a line that has a
+  colon, a `#` has to come before the first colon and be followed by a digit. Any other is refused,
+  since it looks like the start of a comment.
 - A line ends with a line feed, a carriage return or both.
 - A percentage that's halfway between two hundredths rounds up.
 - The first attempt has no "first playable" line, since it would repeat the line above it.

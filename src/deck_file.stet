@@ -92,7 +92,7 @@ fn Draft.add_card(edit self, copies: Size, description: Str) {
   }
 
   // The colon in a comment such as "# note: rare" would be taken for the start of the roles.
-  if role_list is not none and name.words().has("#") {
+  if role_list is not none and could_have_comment(name) {
     fail BadLine { message: "a comment has to be on a line of its own" }
   }
 
@@ -108,6 +108,13 @@ fn Draft.add_card(edit self, copies: Size, description: Str) {
 
   @card_count = Size.of(@card_count + copies) else fail BadLine { message: "the deck is too large" }
   @cards[key] = Card { copies, roles }
+}
+
+// A # can number a card, as in "Android #17". After a colon, it could as well follow the roles.
+fn could_have_comment(name: Str) -> Bool {
+  (title, subtitle) = name.cut(':')
+  if subtitle is some(rest) and rest.has('#') { return true }
+  title.split('#').list()[1..].any(after => after.get(0) is not some('0'..='9'))
 }
 
 fn Draft.add_need(edit self, count: Size, name: Str) {

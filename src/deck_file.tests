@@ -43,7 +43,8 @@ expect parse("hand 1\nneed 1 a\ncard 1 A").rule == DealRule { hand: 1, redraws: 
 
 fn roles_of(card_line: Str) -> List<Text> { parse("hand 1\nneed 1 a\n{card_line}").cards[0].roles }
 
-expect roles_of("card 1 Ward: Red, #2: a, b") == ["a", "b"]
+expect roles_of("card 1 Ward #2: Red, Blue: a, b") == ["a", "b"]
+expect roles_of("card 1 #1 Fan: a") == ["a"]
 expect roles_of("card 1 Ward: Red:").is_empty()
 expect roles_of("card 1 Ward # 2").is_empty()
 expect roles_of("card 1 Elf:a,A , É") == ["a", "é"]
@@ -72,6 +73,7 @@ test "a bad line is refused, with its number" {
     ("card 4 Elf: a ## to do:", "a comment has to be on a line of its own"),
     ("card 4 Elf: a #1 pick: the best", "a comment has to be on a line of its own"),
     ("card 4 Elf #was: a", "a comment has to be on a line of its own"),
+    ("card 1 Ward: Red, #2: a, b", "a comment has to be on a line of its own"),
     ("need 1", "a role's name is missing"),
     ("need 1 b, c", "a need names one role, with no comma or colon"),
     ("need 2 A", "the need for \"a\" is given twice"),
