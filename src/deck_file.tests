@@ -39,6 +39,11 @@ test "a carriage return ends a line, so that it can't hide the next one" {
   expect parse("hand 1\r\nneed 1 a\rcard") fails Mistake { line: 3, .. }
 }
 
+test "a word processor's line break can't hide the next line" {
+  expect parse("hand 1\nneed 1 a\ncard 4 Elf: a\u{2028}card 3 Rat: b").cards.size == 2
+  expect parse("hand 1\nneed 1 a\ncard 1 Rat\n# Elves\u{b}card 4 Elf: a").cards.size == 2
+}
+
 expect parse("hand 1\nneed 1 a\ncard 1 A").rule == DealRule { hand: 1, redraws: 0, shrink: 0 }
 
 fn roles_of(card_line: Str) -> List<Text> { parse("hand 1\nneed 1 a\n{card_line}").cards[0].roles }
