@@ -44,6 +44,27 @@ test "a word processor's line break can't hide the next line" {
   expect parse("hand 1\nneed 1 a\ncard 1 Rat\n# Elves\u{b}card 4 Elf: a").cards.size == 2
 }
 
+fn chars_where(is_wanted: fn(Char) -> Bool) -> List<Char> {
+  var chars = List<Char>()
+  for code in 0..=0x10ffff {
+    if Char.of(u32(code)) is some(char) and is_wanted(char) { chars.push(char) }
+  }
+
+  chars
+}
+
+test "every whitespace character is a space within a line, or else ends the line" {
+  for space in chars_where(char => char.is_space()) {
+    stands_for = if space == '\t' or unicode.category(space) is :space_separator {
+      " "
+    } else {
+      "\n"
+    }
+
+    expect parse(sample.replace(stands_for, "{space}")) == parse(sample)
+  }
+}
+
 expect parse("hand 1\nneed 1 a\ncard 1 A").rule == DealRule { hand: 1, redraws: 0, shrink: 0 }
 
 fn roles_of(card_line: Str) -> List<Text> { parse("hand 1\nneed 1 a\n{card_line}").cards[0].roles }
