@@ -31,6 +31,7 @@
 - A role's name can't contain `#`, a comma or a colon. A card's name can, but on a line that has a
   colon, a `#` has to come before the first colon and be followed by a digit. Any other is refused,
   since it looks like the start of a comment.
-- A line ends with a line feed, a carriage return or both.
+- A line ends with a line feed, a carriage return or both, or with another of Unicode's line breaks:
+  a vertical tab, a form feed, U+0085, U+2028 or U+2029.
 - A percentage that's halfway between two hundredths rounds up.
 - The first attempt has no "first playable" line, since it would repeat the line above it.

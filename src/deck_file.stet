@@ -29,14 +29,18 @@ pub fn parse(contents: [u8]) -> Deck {
   claim if succeeds { can_be_dealt(result) }
 
   text = contents.utf8() else fail Mistake { line: none, message: "the file isn't UTF-8 text" }
+  plain = text.trim_prefix("\u{feff}").replace("\r\n", "\n")
   var draft = Draft {}
-
-  // A lone carriage return ends a line too, or the next line would be read as part of that one.
-  for index, line in text.replace("\r\n", "\n").replace("\r", "\n").lines() {
+  for index, line in unicode.split_where(plain, ends_line) {
     draft.add_line(line) catch e { fail Mistake { line: index + 1, message: e.message } }
   }
 
   draft.finish()
+}
+
+// These are all of Unicode's line breaks. One that was taken for a space would hide the next line.
+fn ends_line(char: Char) -> Bool {
+  char is '\n' | '\u{b}' | '\u{c}' | '\r' | '\u{85}' | '\u{2028}' | '\u{2029}'
 }
 
 fn Draft.add_line(edit self, line: Str) {
