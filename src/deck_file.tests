@@ -75,6 +75,13 @@ expect roles_of("card 1 Ward: Red:").is_empty()
 expect roles_of("card 1 Ward # 2").is_empty()
 expect roles_of("card 1 Elf:a,A , É") == ["a", "é"]
 
+test "a role that looks the same is the same" {
+  expect roles_of("card 1 Elf: a\u{200b}") == ["a"]
+
+  // Some keyboards add U+FE0F to an emoji, and some don't.
+  expect roles_of("card 1 Elf: ⚔\u{fe0f}") == roles_of("card 1 Elf: ⚔")
+}
+
 test "a bad line is refused, with its number" {
   for (line, message) in [
     ("cards 4 Elf", "expected card, need, hand, redraws or shrink, but found \"cards\""),
