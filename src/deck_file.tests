@@ -65,6 +65,22 @@ test "every whitespace character is a space within a line, or else ends the line
   }
 }
 
+test "an invisible character makes no difference, wherever it is" {
+  intended = parse(sample)
+  for mark in chars_where(char => unicode.is_default_ignorable(char)) {
+    // Tags can be seen, since they choose which flag an emoji shows.
+    if mark is '\u{e0020}'..='\u{e007f}' { continue }
+    marked = sample.char_list().map(char => "{mark}{char}").join("") + "{mark}"
+    expect parse(marked) == intended
+  }
+}
+
+test "the flags of England and Scotland are different roles" {
+  england = "\u{1f3f4}\u{e0067}\u{e0062}\u{e0065}\u{e006e}\u{e0067}\u{e007f}"
+  scotland = "\u{1f3f4}\u{e0067}\u{e0062}\u{e0073}\u{e0063}\u{e0074}\u{e007f}"
+  expect roles_of("card 1 Fan: {england}, {scotland}") == [england, scotland]
+}
+
 expect parse("hand 1\nneed 1 a\ncard 1 A").rule == DealRule { hand: 1, redraws: 0, shrink: 0 }
 
 fn roles_of(card_line: Str) -> List<Text> { parse("hand 1\nneed 1 a\n{card_line}").cards[0].roles }
