@@ -33,5 +33,7 @@
   since it looks like the start of a comment.
 - A line ends with a line feed, a carriage return or both, or with another of Unicode's line breaks:
   a vertical tab, a form feed, U+0085, U+2028 or U+2029.
+- Invisible characters, such as a zero-width space, a direction mark or an emoji's variation
+  selector, are ignored anywhere in the file. The tags that tell two flag emoji apart are kept.
 - A percentage that's halfway between two hundredths rounds up.
 - The first attempt has no "first playable" line, since it would repeat the line above it.

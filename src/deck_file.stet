@@ -29,13 +29,19 @@ pub fn parse(contents: [u8]) -> Deck {
   claim if succeeds { can_be_dealt(result) }
 
   text = contents.utf8() else fail Mistake { line: none, message: "the file isn't UTF-8 text" }
-  plain = text.trim_prefix("\u{feff}").replace("\r\n", "\n")
+  plain = unicode.split_where(text, is_invisible).join("").replace("\r\n", "\n")
   var draft = Draft {}
   for index, line in unicode.split_where(plain, ends_line) {
     draft.add_line(line) catch e { fail Mistake { line: index + 1, message: e.message } }
   }
 
   draft.finish()
+}
+
+// One of these would keep apart two names that look the same. They include the byte-order mark, but
+// not the tags that tell one flag emoji from another.
+fn is_invisible(char: Char) -> Bool {
+  unicode.is_default_ignorable(char) and char is not '\u{e0020}'..='\u{e007f}'
 }
 
 // These are all of Unicode's line breaks. One that was taken for a space would hide the next line.
