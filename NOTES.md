@@ -10,6 +10,13 @@
   and past that point a refusal seemed better than using up the machine's memory. Should it try?
 - A card's name may have a number such as `#17`, so `card 4 Elf #1 pick: a` is read as a card with
   the role "a", and not as one with a comment. Should a name be refused any `#`, as a role is?
+- Since a name may be any text, a slip can make a role part of it, and lower the odds with no error.
+  `card 4 Forest land` has no role, and nor has the same line with a full-width colon. In
+  `card 4 Elf: a, cost:1`, the only role is "1". The report shows this only in its count of the
+  cards that can fill each need. Should it also list the cards that fill none?
+- There's no limit on redraws, and the exact fractions grow with each one. With 60 cards, 999 take
+  under a second, but 9,999 take minutes and print 580 MB, and far more would use up the memory.
+  Should there be a limit, or a way to ask for unlimited redraws?
 
 ## Rules that must always hold
 1. A hand counts as playable exactly when some assignment of its cards meets every need, with no
@@ -31,6 +38,8 @@
 - A role's name can't contain `#`, a comma or a colon. A card's name can, but on a line that has a
   colon, a `#` has to come before the first colon and be followed by a digit. Any other is refused,
   since it looks like the start of a comment.
+- Roles that are only alike, such as with a straight and a curly apostrophe, are different roles.
+  Case follows Unicode's default rules, so Turkish ı doesn't match I, and nor does i match İ.
 - A line ends with a line feed, a carriage return or both, or with another of Unicode's line breaks:
   a vertical tab, a form feed, U+0085, U+2028 or U+2029.
 - Invisible characters, such as a zero-width space, a direction mark or an emoji's variation

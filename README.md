@@ -65,14 +65,16 @@ wrong command line or a failure to read or write, and 102 if there isn't enough 
 
 Lines may come in any order. Names and roles may contain spaces, and their case doesn't matter. The
 roles follow a line's last colon, so if a card has a colon in its name and no role, end its line
-with another colon. The report lists any role that nothing needs, which helps to spot a misspelling.
+with another colon. On a line with a colon, `#` can only number the card, as in `Android #17: ally`.
+The report lists any role that nothing needs, which helps to spot a misspelling.
 
 ## Speed
 
 The count doesn't go through the hands, and src/counting.stet explains what it does instead. Its
 time depends mostly on how many `need` lines are linked to each other by cards that they share. With
-60 different cards, 7 such needs take under a millisecond, 12 take 0.02 s, 16 take 0.6 s and 20 take
-13 s. The most that it accepts is 22, which takes about a minute and 5 GB.
+60 different cards and a hand of one card for each need, 7 such needs take under a millisecond, 12
+take 0.02 s, 16 take 0.6 s and 20 take 13 s. The most that it accepts is 22, which takes about a
+minute and 5 GB. A hand that's twice as large takes about twice the time and memory.
 
 ## What's proved, and what's tested
 
@@ -104,7 +106,7 @@ Only tested:
   cards go through the whole command, and every line of odds is compared with a model that deals
   every hand.
 - That the order of a file's lines and roles, their case and their spacing don't change the odds
-  that are printed.
+  that are printed, and that invisible characters and the kind of line break don't change the deck.
 - That only needs which really are linked are counted together, or toward the limit of 22.
 - Speed, in test/full_size.sh and slow/most_linked_needs.sh.
 
