@@ -2,7 +2,7 @@ import random
 import ./model { can_assign, count_by_dealing, random_deck }
 
 fn card(copies: Size, roles: Str) -> Card {
-  Card { copies, roles: roles.words().map(role => "{role}") }
+  Card { name: "Card", copies, roles: roles.words().map(role => "{role}") }
 }
 
 fn need(count: Size, role: Str) -> Need { Need { role, count } }

@@ -1,7 +1,7 @@
 // What a deck file describes: the cards, what a playable hand needs, and how hands are dealt.
 
 // One kind of card. Each copy can fill any one of the roles.
-pub data Card { copies: Size, roles: List<Text> }
+pub data Card { name: Text, copies: Size, roles: List<Text> }
 
 // A playable hand gives `count` of its cards to this role, and to no other need.
 pub data Need { role: Text, count: Size }

@@ -117,7 +117,7 @@ fn Draft.add_card(edit self, copies: Size, description: Str) {
   }
 
   @card_count = Size.of(@card_count + copies) else fail BadLine { message: "the deck is too large" }
-  @cards[key] = Card { copies, roles }
+  @cards[key] = Card { name: name.trim(), copies, roles }
 }
 
 // A # can number a card, as in "Android #17". After a colon, it could as well follow the roles.

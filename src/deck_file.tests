@@ -17,17 +17,22 @@ const sample = """
 test "reads every kind of line" {
   expect parse(sample) == Deck {
     cards: [
-      Card { copies: 5, roles: ["resource"] },
-      Card { copies: 2, roles: ["resource", "cheap attacker"] },
-      Card { copies: 3, roles: [] },
+      Card { name: "Forest", copies: 5, roles: ["resource"] },
+      Card { name: "Elf", copies: 2, roles: ["resource", "cheap attacker"] },
+      Card { name: "Dragon", copies: 3, roles: [] },
     ],
     needs: [Need { role: "resource", count: 2 }, Need { role: "cheap attacker", count: 1 }],
     rule: DealRule { hand: 4, redraws: 2, shrink: 1 },
   }
 }
 
-test "case, spacing, line endings and a byte-order mark make no difference" {
-  expect parse(sample.upper_ascii()) == parse(sample)
+test "case makes no difference, except that a card's name keeps it" {
+  var intended = parse(sample)
+  for edit card in intended.cards { card.name = card.name.upper_ascii() }
+  expect parse(sample.upper_ascii()) == intended
+}
+
+test "spacing, line endings and a byte-order mark make no difference" {
   expect parse(sample.replace(" ", " \t\u{a0}")) == parse(sample)
   expect parse("\u{feff}" + sample.replace("\n", "\r\n")) == parse(sample)
 }
@@ -90,6 +95,14 @@ expect roles_of("card 1 #1 Fan: a") == ["a"]
 expect roles_of("card 1 Ward: Red:").is_empty()
 expect roles_of("card 1 Ward # 2").is_empty()
 expect roles_of("card 1 Elf:a,A , É") == ["a", "é"]
+
+fn name_of(card_line: Str) -> Text { parse("hand 1\nneed 1 a\n{card_line}").cards[0].name }
+
+expect name_of("card 1 \u{a0} ZOMBIE \t\u{200b} Hor\u{200b}de\u{3000} : a") == "ZOMBIE Horde"
+expect name_of("card 1 Ward #2: Red, Blue: a, b") == "Ward #2: Red, Blue"
+expect name_of("card 1 Ward : Red :") == "Ward : Red"
+expect name_of("card 1 Elf #1 pick: a") == "Elf #1 pick"
+expect name_of("card 1 Ward # 2 ") == "Ward # 2"
 
 test "a role that looks the same is the same" {
   expect roles_of("card 1 Elf: a\u{200b}") == ["a"]
@@ -163,10 +176,12 @@ test "a damaged file is refused, or can still be dealt" (position: u16, new_byte
   expect parsed.rule.hand_sizes().all(size => size <= deck.card_count(parsed.cards))
 }
 
-test "a comment at the end of a line is refused, or changes nothing" (seed: u64) {
+fn is_card_line(line: Str) -> Bool { line.trim().lower_ascii().starts_with("card") }
+
+test "a comment at the end of a line is refused, or changes at most a name" (seed: u64) {
   var rng = random.new(seed)
   var lines = drawn_files.random_lines(edit rng, drawn_files.random_game(edit rng))
-  intended = parse(lines.join("\n"))
+  var intended = parse(lines.join("\n"))
 
   pieces = [" ", "#", ":", ",", "1", "note", "role a"]
   comment = List.filled_by(rng.below(6), _ => pieces[rng.below(pieces.size)]).join("")
@@ -174,8 +189,15 @@ test "a comment at the end of a line is refused, or changes nothing" (seed: u64)
 
   // Before a line's first colon, "#1" is a card's number and not a comment.
   if comment.starts_with("1") and not lines[at].has(':') { return }
-  lines[at] += ["#", " #"][rng.below(2)] + comment
+  ending = ["#", " #"][rng.below(2)] + comment
 
+  // With no colon, the rest of a card's line is its name.
+  if is_card_line(lines[at]) and not lines[at].has(':') {
+    edit card = intended.cards[lines[..at].count(line => is_card_line(line))]
+    card.name = (card.name + ending).words().list().join(" ")
+  }
+
+  lines[at] += ending
   parsed = parse(lines.join("\n")) catch mistake {
     expect mistake.line == at + 1
     return

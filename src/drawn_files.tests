@@ -33,14 +33,14 @@ pub fn random_lines(edit rng: random.Rng, game: Deck) -> List<Text> {
   if rule.redraws > 0 or rng.below(2) == 0 { lines.push("redraws {rule.redraws}") }
   if rule.shrink > 0 or rng.below(2) == 0 { lines.push("shrink {rule.shrink}") }
   for need in game.needs { lines.push("need {need.count} role {need.role}") }
-  for index, card in game.cards { lines.push(card_line(edit rng, index, card)) }
+  for card in game.cards { lines.push(card_line(edit rng, card)) }
 
   rng.shuffle(edit lines)
   for edit line in lines { line = respelled(edit rng, line) }
   lines
 }
 
-fn card_line(edit rng: random.Rng, index: Int, card: Card) -> Text {
+fn card_line(edit rng: random.Rng, card: Card) -> Text {
   var roles: List<Text> = card.roles.map(role => "role {role}")
   if rng.below(4) == 0 {
     roles.extend(card.roles.first_items(1).map(role => "role {role}"))
@@ -48,7 +48,7 @@ fn card_line(edit rng: random.Rng, index: Int, card: Card) -> Text {
 
   rng.shuffle(edit roles)
 
-  start = "card {card.copies} Card #{index}"
+  start = "card {card.copies} {card.name}"
   if roles.is_empty() and rng.below(2) == 0 { return start }
   subtitle = if rng.below(3) == 0 { ": role a, role b" } else { "" }
   "{start}{subtitle}: {roles.join(", ")}"

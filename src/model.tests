@@ -45,7 +45,7 @@ pub fn random_deck(edit rng: random.Rng) -> (List<Card>, List<Need>) {
       if rng.below(5) < density { own.push(role) }
     }
 
-    cards.push(Card { copies: rng.below(3), roles: own })
+    cards.push(Card { name: "Card #{cards.size}", copies: rng.below(3), roles: own })
   }
 
   (cards, roles.map(role => Need { role, count: [0, 1, 1, 1, 1, 2, 2, 3][rng.below(8)] }))
@@ -58,12 +58,13 @@ pub fn random_linked_deck(edit rng: random.Rng, need_count: Size) -> (List<Card>
   for index in 0..need_count {
     count = if rng.below(6) == 0 { 2 } else { 1 }
     needs.push(Need { role: "r{index}", count })
-    cards.push(Card { copies: count, roles: ["r{index}", "r{rng.below(max(index, 1))}"] })
+    roles: List<Text> = ["r{index}", "r{rng.below(max(index, 1))}"]
+    cards.push(Card { name: "Card #{cards.size}", copies: count, roles })
   }
 
   for _ in 0..3 {
     roles: List<Text> = List.filled_by(rng.below(4), _ => "r{rng.below(need_count)}")
-    cards.push(Card { copies: 1, roles })
+    cards.push(Card { name: "Card #{cards.size}", copies: 1, roles })
   }
 
   rng.shuffle(edit cards)
