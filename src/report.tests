@@ -52,3 +52,130 @@ test "a misspelled role stands out" {
 test "a role's name can't control the terminal" {
   expect not report_for("hand 1\nneed 1 a\u{1b}[2J\ncard 1 A: b\u{1b}[2J").has('\u{1b}')
 }
+
+test "a card with a forgotten colon is listed as filling no need" {
+  file = """
+    hand 7
+    need 2 land
+    card 20 Forest: land
+    card 4 Island land
+    card 36 Other
+    """
+  expect report_for(file) == """
+    Deck: 60 cards
+
+    A playable hand needs
+      2 land  20 cards can fill this
+
+    Cards that fill no need
+      4 Island land
+      36 Other
+
+    Attempt 1: 7 cards
+      This hand is playable         75.30%  1466/1947
+
+    Overall
+      Some hand is playable         75.30%  1466/1947
+      No hand is playable           24.70%  481/1947
+
+    """
+}
+
+test "a card with a full-width colon, or a colon after its roles, is listed" {
+  file = """
+    hand 7
+    redraws 1
+    shrink 1
+    need 2 land
+    card 36 Other
+    card 16 Forest: land
+    card 4 Swamp\u{ff1a}land
+    card 4 Island: land, cost:1
+    """
+  expect report_for(file) == """
+    Deck: 60 cards
+
+    A playable hand needs
+      2 land  16 cards can fill this
+    Roles that nothing needs: 1
+
+    Cards that fill no need
+      36 Other
+      4 Swamp\u{ff1a}land
+      4 Island: land, cost
+
+    Attempt 1: 7 cards
+      This hand is playable         60.83%  177986/292581
+
+    Attempt 2: 6 cards
+      This hand is playable         51.19%  16642/32509
+      It's the first playable one   20.05%  1907089990/9511515729
+
+    Overall
+      Some hand is playable         80.88%  854804096/1056835081
+      No hand is playable           19.12%  202030985/1056835081
+
+    """
+}
+
+test "the list is left out if every card that has a copy fills a need" {
+  file = """
+    hand 3
+    need 1 land
+    need 1 attacker
+    card 4 Forest: land
+    card 0 Sideboard card
+    card 3 Wolf: attacker, beast
+    card 1 Elf: land, attacker
+    """
+  expect report_for(file) == """
+    Deck: 8 cards
+
+    A playable hand needs
+      1 land      5 cards can fill this
+      1 attacker  4 cards can fill this
+    Roles that nothing needs: beast
+
+    Attempt 1: 3 cards
+      This hand is playable         91.07%  51/56
+
+    Overall
+      Some hand is playable         91.07%  51/56
+      No hand is playable            8.93%  5/56
+
+    """
+}
+
+test "a listed card has its name as it was read, and a need for 0 cards counts" {
+  file = """
+    hand 4
+    card 2   ZOMBIE \t Hor\u{200b}de  : undead
+    card 1 Circle of Protection: Red:
+    card 3 Bolt: removal
+    card 5 Forest: Land
+    card 1 Android #17: ally
+    need 1 land
+    need 0 removal
+    """
+  expect report_for(file) == """
+    Deck: 12 cards
+
+    A playable hand needs
+      1 land     5 cards can fill this
+      0 removal  3 cards can fill this
+    Roles that nothing needs: ally, undead
+
+    Cards that fill no need
+      2 ZOMBIE Horde
+      1 Circle of Protection: Red
+      1 Android #17
+
+    Attempt 1: 4 cards
+      This hand is playable         92.93%  92/99
+
+    Overall
+      Some hand is playable         92.93%  92/99
+      No hand is playable            7.07%  7/99
+
+    """
+}
