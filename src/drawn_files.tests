@@ -64,6 +64,57 @@ fn respelled(edit rng: random.Rng, line: Str) -> Text {
   spelled
 }
 
+const name_words: List<Text> = [
+  "Elf",
+  "OF",
+  "the",
+  "Éowyn",
+  "E\u{301}lan",
+  "森",
+  "a\u{1b}[2J",
+  "\u{9b}",
+]
+
+// Returns a card's line, which may have a slip in it, and the card that it has to be read as.
+pub fn card_with_slips(edit rng: random.Rng, meant: Card) -> (Text, Card) {
+  words = List.filled_by(rng.below(3), _ => name_words[rng.below(name_words.size)])
+  name = (words + [meant.name]).join(" ")
+  roles = meant.roles.map(role => "role {role}").join(", ")
+  (description, card) = match rng.below(9) {
+    0 => ("{name} {roles}", Card { ..meant, name: "{name} {roles}".trim(), roles: [] })
+    1 => ("{name}\u{ff1a}{roles}", Card { ..meant, name: "{name}\u{ff1a}{roles}", roles: [] })
+    2 => ("{name}: {roles}, cost:1", Card { ..meant, name: "{name}: {roles}, cost", roles: ["1"] })
+    3 => ("{name} : {roles}", Card { ..meant, name })
+    else => ("{name}: {roles}", Card { ..meant, name })
+  }
+
+  (with_noise(edit rng, "card {card.copies} {description} "), card)
+}
+
+// Draws a run of white space for each space, and adds invisible characters.
+fn with_noise(edit rng: random.Rng, line: Str) -> Text {
+  var noisy = ""
+  for char in line.chars {
+    noisy += if char == ' ' { [" ", "  ", "\t", "\u{a0} "][rng.below(4)] } else { "{char}" }
+    if rng.below(8) == 0 { noisy += ["\u{200b}", "\u{202e}", "\u{fe0f}"][rng.below(3)] }
+  }
+
+  noisy
+}
+
+// Returns the report's list of the cards that fill no need, with the blank line below it.
+pub fn expected_list(game: Deck) -> Text {
+  named = game.needs.map(need => need.role)
+  var list = ""
+  for card in game.cards {
+    if card.copies == 0 or card.roles.any(role => named.has(role)) { continue }
+    shown = card.name.replace("\u{1b}", "\u{fffd}").replace("\u{9b}", "\u{fffd}")
+    list += "  {card.copies} {shown.words().list().join(" ")}\n"
+  }
+
+  if list.is_empty() { "" } else { "Cards that fill no need\n{list}\n" }
+}
+
 // With at most 10 cards and four attempts, both numbers fit an Int.
 data Fraction { top: Int, bottom: Int }
 

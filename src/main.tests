@@ -85,6 +85,32 @@ test "a drawn file gets the odds of dealing every hand" (seed: u64) with scenari
   })
 }
 
+test "every card fills a need or is listed, whatever slips a file has" (seed: u64) with scenarios {
+  var rng = random.new(seed)
+  var game = drawn_files.random_game(edit rng)
+  var lines = drawn_files.random_lines(edit rng, Deck { ..game, cards: [] })
+  rng.shuffle(edit game.cards)
+
+  // The cards' lines keep their order, among the others.
+  var at = 0
+  for edit card in game.cards {
+    (line, as_read) = drawn_files.card_with_slips(edit rng, card)
+    card = as_read
+    at = min(at + rng.below(3), lines.size)
+    lines.insert(at, line)
+    at += 1
+  }
+
+  with_tool(() => {
+    run = run_command("-", input: lines.join("\n"))
+    expect run.exit_code == 0 and run.stderr == ""
+
+    // The first two sections are the deck's size and its needs.
+    after_needs = run.stdout.split_text("\n\n").list()[2..].join("\n\n")
+    expect after_needs == drawn_files.expected_list(game) + drawn_files.expected_odds(game)
+  })
+}
+
 test "most drawn files have odds that are neither none nor all" {
   var rng = random.new(1)
   reports = List.filled_by(100, _ => drawn_files.expected_odds(drawn_files.random_game(edit rng)))
