@@ -10,10 +10,6 @@
   and past that point a refusal seemed better than using up the machine's memory. Should it try?
 - A card's name may have a number such as `#17`, so `card 4 Elf #1 pick: a` is read as a card with
   the role "a", and not as one with a comment. Should a name be refused any `#`, as a role is?
-- Since a name may be any text, a slip can make a role part of it, and lower the odds with no error.
-  `card 4 Forest land` has no role, and nor has the same line with a full-width colon. In
-  `card 4 Elf: a, cost:1`, the only role is "1". The report shows this only in its count of the
-  cards that can fill each need. Should it also list the cards that fill none?
 - There's no limit on redraws, and the exact fractions grow with each one. With 60 cards, 999 take
   under a second, but 9,999 take minutes and print 580 MB, and far more would use up the memory.
   Should there be a limit, or a way to ask for unlimited redraws?
@@ -28,10 +24,16 @@
    earlier hand was bad. Another redraw never lowers my overall chance.
 5. A file that can't be understood is refused with the reason, and gets no odds.
 6. A deck of several dozen cards is answered quickly, even if no two cards are alike.
+7. Every card in my deck either can fill a need or is in the report's list of those that fill none,
+   and never both.
 
 ## Other rules
 - A card's name, a role's need or a setting that's given twice is refused, and not added up.
 - A card may have 0 copies, and a need may ask for 0 cards.
+- A card that can fill a need for 0 cards isn't listed under "Cards that fill no need".
+- A listed card's name keeps its case. It has no space at either end, one space for each run of white
+  space, and none of the invisible characters that are ignored.
+- The report shows a control character in a name or a role as U+FFFD.
 - A need that no card can fill, or that the hand is too small for, isn't a mistake: its odds are 0.
 - The first hand has at least 1 card, and no more than the deck. Redraws may shrink it to 0 cards,
   but a rule that would go below 0 is refused.

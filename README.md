@@ -29,6 +29,9 @@ And its report is:
       2 resource        24 cards can fill this
       1 cheap attacker  12 cards can fill this
 
+    Cards that fill no need
+      28 Everything else
+
     Attempt 1: 7 cards
       This hand is playable         66.74%  715972/1072797
 
@@ -67,6 +70,12 @@ Lines may come in any order. Names and roles may contain spaces, and their case 
 roles follow a line's last colon, so if a card has a colon in its name and no role, end its line
 with another colon. On a line with a colon, `#` can only number the card, as in `Android #17: ally`.
 The report lists any role that nothing needs, which helps to spot a misspelling.
+
+A name may be any text, so a slip can make a role part of a name, and lower the odds with no error.
+`card 4 Island land`, with its colon forgotten, is a card called "Island land" that has no role. A
+full-width colon does the same, and in `card 4 Island: land, cost:1` the only role is "1". Look for
+such a card under "Cards that fill no need". That lists, in the file's order, each card that has at
+least one copy and no role that a `need` line names. It's left out if there's no such card.
 
 ## Speed
 

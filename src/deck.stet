@@ -24,6 +24,12 @@ pub fn DealRule.hand_sizes(self) -> List<Size> {
 
 pub data Deck { cards: List<Card>, needs: List<Need>, rule: DealRule }
 
+// Leaves out a card with no copies, which isn't in the deck.
+pub fn Deck.cards_that_fill_no_need(self) -> List<Card> {
+  needed = Set.of(@needs.map(need => need.role))
+  @cards.filter(card => card.copies > 0 and not card.roles.any(role => needed.has(role)))
+}
+
 pub fn card_count(cards: [Card]) -> Size { cards.sum(card => card.copies) }
 
 expect DealRule { hand: 7 }.hand_sizes() == [7]

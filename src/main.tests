@@ -13,6 +13,9 @@ const small_report = """
   A playable hand needs
     1 land  2 cards can fill this
 
+  Cards that fill no need
+    3 Dragon
+
   Attempt 1: 2 cards
     This hand is playable         70.00%  7/10
 

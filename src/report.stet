@@ -2,13 +2,18 @@
 import printf
 import unicode
 import ./chance { Chance }
-import ./deck { Deck, card_count }
+import ./deck { Card, Deck, card_count }
 import ./odds { Odds }
 
 pub fn write(deck: Deck, odds: Odds) -> Text {
   proved require odds.are_for(deck)
 
   var sections: List<Text> = [deck_summary(deck)]
+  unneeded = deck.cards_that_fill_no_need()
+  if not unneeded.is_empty() {
+    sections.push("Cards that fill no need\n" + card_lines(unneeded))
+  }
+
   for at, size in deck.rule.hand_sizes() {
     var section = "Attempt {at + 1}: {cards_text(size)}\n"
     section += chance_line("This hand is playable", odds.playable[at])
@@ -47,6 +52,10 @@ fn deck_summary(deck: Deck) -> Text {
 fn unneeded_roles(deck: Deck) -> List<Text> {
   roles = Set.of(deck.cards.flat_map(card => card.roles))
   roles.difference(Set.of(deck.needs.map(need => need.role))).keys().sorted()
+}
+
+fn card_lines(cards: [Card]) -> Text {
+  cards.map(card => "  {card.copies} {printf.replace_control_chars(card.name)}\n").join("")
 }
 
 fn chance_line(label: Str, chance: Chance) -> Text {

@@ -26,6 +26,9 @@ test "the report has the deck, each attempt and the overall odds" {
       1 land      3 cards can fill this
       1 attacker  2 cards can fill this
 
+    Cards that fill no need
+      1 Dragon
+
     Attempt 1: 3 cards
       This hand is playable         90.00%  9/10
 
@@ -51,6 +54,11 @@ test "a misspelled role stands out" {
 
 test "a role's name can't control the terminal" {
   expect not report_for("hand 1\nneed 1 a\u{1b}[2J\ncard 1 A: b\u{1b}[2J").has('\u{1b}')
+}
+
+test "a card's name can't control the terminal" {
+  report = report_for("hand 1\nneed 1 a\ncard 1 \u{0}A\u{1b}[2J\u{9b}\u{7f}\u{1f}")
+  expect report.contains("\n  1 \u{fffd}A\u{fffd}[2J\u{fffd}\u{fffd}\u{fffd}\n\nAttempt 1")
 }
 
 test "a card with a forgotten colon is listed as filling no need" {
