@@ -55,6 +55,16 @@ test "a deck that's refused exits with 1, and prints no odds" with scenarios {
   })
 }
 
+test "more than 1000 redraws are refused" with scenarios {
+  with_tool(() => {
+    expect run_command("-", input: "hand 1\nneed 1 land\ncard 1 Forest: land\nredraws 1001\n")
+      == refused(1, "line 4: there can be at most 1000 redraws")
+
+    deck = "hand 7\nredraws 9999\nneed 2 land\ncard 24 Forest: land\ncard 36 Other\n"
+    expect run_command("-", input: deck) == refused(1, "line 2: there can be at most 1000 redraws")
+  })
+}
+
 test "a missing file or a wrong command line exits with 2" with scenarios {
   with_tool(() => {
     expect run_command("x") == refused(2, "\"x\": no such file or folder")
