@@ -27,6 +27,7 @@ spec fn can_be_dealt(deck: Deck) -> Bool { deck.rule.hand <= deck.cards.sum(card
 
 pub fn parse(contents: [u8]) -> Deck {
   claim if succeeds { can_be_dealt(result) }
+  claim if succeeds { result.rule.redraws <= 1000 }
 
   text = contents.utf8() else fail Mistake { line: none, message: "the file isn't UTF-8 text" }
   plain = unicode.split_where(text, is_invisible).join("").replace("\r\n", "\n")

@@ -167,6 +167,23 @@ test "a file that's incomplete or can't be dealt is refused" {
   expect parse([0xff]) fails Mistake { line: none, message: "the file isn't UTF-8 text" }
 }
 
+test "up to 1000 redraws are accepted, and more are refused on whichever line they are" {
+  lines: List<Text> = ["hand 1", "need 1 a", "card 1 A"]
+  for redraws in List.filled_by(1100, n => n) + List.filled_by(45, power => 1000 << power) {
+    for at in 0..=lines.size {
+      file = (lines[..at] + ["redraws {redraws}"] + lines[at..]).join("\n")
+      if redraws <= 1000 {
+        expect parse(file).rule.redraws == redraws
+      } else {
+        expect parse(file) fails Mistake {
+          line: at + 1,
+          message: "there can be at most 1000 redraws",
+        }
+      }
+    }
+  }
+}
+
 test "a damaged file is refused, or can still be dealt" (position: u16, new_byte: u8?) {
   var contents = copy sample.bytes
   index = Int(position) % contents.size

@@ -33,6 +33,7 @@ spec fn is_chance_at_size(chance: Chance, deck: Deck, size: Int) -> Bool {
 
 pub fn of_deck(deck: Deck) -> Odds {
   proved require deck.rule.hand <= deck.cards.sum(card => card.copies)
+  proved require deck.rule.redraws <= 1000  // The exact fractions grow with every attempt.
   claim if succeeds { result.are_for(deck) }
   claim if fails { deck.needs.size > 22 and deck.rule.hand > 22 }
 
