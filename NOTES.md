@@ -10,9 +10,6 @@
   and past that point a refusal seemed better than using up the machine's memory. Should it try?
 - A card's name may have a number such as `#17`, so `card 4 Elf #1 pick: a` is read as a card with
   the role "a", and not as one with a comment. Should a name be refused any `#`, as a role is?
-- There's no limit on redraws, and the exact fractions grow with each one. With 60 cards, 999 take
-  under a second, but 9,999 take minutes and print 580 MB, and far more would use up the memory.
-  Should there be a limit, or a way to ask for unlimited redraws?
 
 ## Rules that must always hold
 1. A hand counts as playable exactly when some assignment of its cards meets every need, with no
@@ -37,6 +34,8 @@
 - A need that no card can fill, or that the hand is too small for, isn't a mistake: its odds are 0.
 - The first hand has at least 1 card, and no more than the deck. Redraws may shrink it to 0 cards,
   but a rule that would go below 0 is refused.
+- More than 1000 redraws are refused at their line, before anything is counted. There's no form for
+  unlimited redraws.
 - A role's name can't contain `#`, a comma or a colon. A card's name can, but on a line that has a
   colon, a `#` has to come before the first colon and be followed by a digit. Any other is refused,
   since it looks like the start of a comment.

@@ -62,7 +62,7 @@ wrong command line or a failure to read or write, and 102 if there isn't enough 
 | `card N NAME` | The deck has N cards with no role. |
 | `need N ROLE` | A playable hand gives N cards to this role. A file has at least one need. |
 | `hand N` | The first hand has N cards. This is required. |
-| `redraws N` | A bad hand may be shuffled back and replaced N times. The default is 0. |
+| `redraws N` | A bad hand may be shuffled back and replaced N times, at most 1000. The default is 0. |
 | `shrink N` | Each new hand has N fewer cards than the last. The default is 0. |
 | `# …` | A comment, on a line of its own. |
 

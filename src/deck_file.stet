@@ -2,6 +2,9 @@
 import unicode
 import ./deck { Card, DealRule, Deck, Need }
 
+// The exact fractions grow with each redraw. With 60 cards, 9,999 would take minutes to print.
+const max_redraws = 1000
+
 // Why a file was refused. `line` is none if no one line is at fault.
 pub data Mistake { line: Int?, message: Text }
 
@@ -20,6 +23,7 @@ type Draft {
   card_count: Size = 0,
 }
   claim @card_count == @cards.values().sum(card => card.copies)
+  claim if @settings.get(:redraws) is some(redraws) { redraws <= max_redraws }
 
 type BadLine { message: Text }
 
@@ -89,8 +93,11 @@ fn Draft.add_setting(edit self, setting: Setting, number: Size, rest: Str) {
   }
 
   if setting is :hand and number == 0 { fail BadLine { message: "a hand has at least 1 card" } }
+  if setting is :redraws and number > max_redraws {
+    fail BadLine { message: "there can be at most {max_redraws} redraws" }
+  }
 
-  // The odds are kept in lists, with an item for each hand size and for each attempt.
+  // The odds are kept in lists, with an item for each hand size.
   if number >= Size.max_items() { fail BadLine { message: "{number} is too large" } }
   @settings[setting] = number
 }

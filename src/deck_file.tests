@@ -121,6 +121,7 @@ test "a bad line is refused, with its number" {
     ("redraws 9223372036854775807", "9223372036854775807 is too large"),
     ("hand 72057594037927936", "72057594037927936 is too large"),
     ("card 72057594037927936 Elf", "the deck is too large"),
+    ("redraws 4294967296", "there can be at most 1000 redraws"),
     ("redraws 2 smaller", "unexpected \"smaller\" after the number"),
     ("shrink 1", "\"shrink\" is given twice"),
     ("hand 0", "a hand has at least 1 card"),
@@ -157,7 +158,7 @@ test "a file that's incomplete or can't be dealt is refused" {
       "a hand of 5 is too small to shrink by 2 at every redraw",
     ),
     (
-      "hand 5\nredraws 4294967296\nshrink 4294967296\nneed 1 a\ncard 9 A",
+      "hand 5\nredraws 1000\nshrink 4294967296\nneed 1 a\ncard 9 A",
       "a hand of 5 is too small to shrink by 4294967296 at every redraw",
     ),
   ] {

@@ -37,3 +37,15 @@ expect_overall() {
     for b in $(seq $((a / 2 * 2 + 2)) 11); do echo "card 1 C$a-$b: r$a, r$b"; done
   done
 } | expect_overall 3269631909/18658117933
+
+# The most redraws that are accepted. One more is refused.
+deck='hand 7\nredraws %s\nneed 2 land\ncard 24 Forest: land\ncard 36 Other\n'
+printf "$deck" 1000 | timeout 30 "$PROGRAM" - > out
+test "$(grep -c '^Attempt ' out)" = 1001
+grep -q '^  Some hand is playable  *>99.99%' out
+
+code=0
+printf "$deck" 1001 | timeout 30 "$PROGRAM" - > out 2> err || code=$?
+test "$code" = 1
+test ! -s out
+grep -qx 'hand-odds: line 2: there can be at most 1000 redraws' err
