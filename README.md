@@ -98,14 +98,18 @@ Proved, for a deck of any size:
   never lowers the overall chance.
 - The number in a percentage is the exact chance, rounded to the nearest hundredth. It's 0 or 100
   only if that's exact.
+- The cards that are picked for the list of those that fill no need are just the ones that have a
+  copy and no needed role, in the deck's order. So each card in the deck either can fill a need or is
+  picked, and never both.
 - The report is made from those odds, for the deck that the parser returned. No report is printed
   for a file that the parser refused.
-- The parser never accepts a hand that's larger than the deck. A deck that it accepts is refused for
-  its linked needs only if it has more than 22 needs, and a hand of more than 22 cards.
+- The parser never accepts more than 1000 redraws, or a hand that's larger than the deck. A deck that
+  it accepts is refused for its linked needs only if it has more than 22 needs, and a hand of more
+  than 22 cards.
 
-The proofs start at the deck that the parser returns, and stop at the numbers that the report is
-written from. They're about runs that finish, so they don't rule out a crash, a long wait or running
-out of memory. They rely on the claims of Stet's own libraries, including its big integers.
+The proofs start at the deck that the parser returns, and stop at the numbers and cards that the
+report is written from. They're about runs that finish, so they don't rule out a crash, a long wait
+or running out of memory. They rely on the claims of Stet's own libraries, including its big integers.
 
 Checked on every run: reducing a fraction leaves no remainder, so it keeps its value.
 
@@ -114,6 +118,9 @@ Only tested:
   putting each number on the right line and reducing it to lowest terms. Drawn files of up to 10
   cards go through the whole command, and every line of odds is compared with a model that deals
   every hand.
+- Printing the list of cards that fill no need, in the file's order, with each name as it was read
+  and no raw control character. Drawn files with slips in them are compared with a model.
+- That every number of redraws up to 1000 is accepted, and that a refusal names the line.
 - That the order of a file's lines and roles, their case and their spacing don't change the odds
   that are printed, and that invisible characters and the kind of line break don't change the deck.
 - That only needs which really are linked are counted together, or toward the limit of 22.

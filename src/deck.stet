@@ -26,6 +26,15 @@ pub data Deck { cards: List<Card>, needs: List<Need>, rule: DealRule }
 
 // Leaves out a card with no copies, which isn't in the deck.
 pub fn Deck.cards_that_fill_no_need(self) -> List<Card> {
+  // Each card in the deck either can fill a need or is listed, and never both.
+  claim every card in @cards {
+    card.copies == 0 or result.has(card) != any need in @needs { card.roles.has(need.role) }
+  }
+
+  // Nothing else is listed, and the cards keep their order.
+  claim result
+    == @cards.filter(card => card.copies > 0 and not @needs.any(need => card.can_fill(need)))
+
   needed = Set.of(@needs.map(need => need.role))
   @cards.filter(card => card.copies > 0 and not card.roles.any(role => needed.has(role)))
 }
