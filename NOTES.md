@@ -1,15 +1,8 @@
 # Notes
 
 ## Open questions
-- "The chance of success at each attempt" can mean the chance that the attempt's hand is playable
-  once it's dealt, or the chance that it's the first playable hand. The report gives both.
-- A smaller hand is dealt at its smaller size. A rule that deals a full hand and then puts cards
-  back isn't covered, since SPEC.md doesn't describe one.
-- SPEC.md gives no limit, but the program has one: it refuses more than 22 needs that are linked by
-  shared cards, which takes a hand of 23 cards or more. Time and memory double with each such need,
-  and past that point a refusal seemed better than using up the machine's memory. Should it try?
-- A card's name may have a number such as `#17`, so `card 4 Elf #1 pick: a` is read as a card with
-  the role "a", and not as one with a comment. Should a name be refused any `#`, as a role is?
+- The limit on redraws doesn't bound the work for a very large deck and hand. With 1,000 cards and a
+  hand of 100, 1000 redraws take over a minute and print 95 MB. That's accepted. Should it be?
 
 ## Rules that must always hold
 1. A hand counts as playable exactly when some assignment of its cards meets every need, with no
@@ -28,17 +21,18 @@
 - A card's name, a role's need or a setting that's given twice is refused, and not added up.
 - A card may have 0 copies, and a need may ask for 0 cards.
 - A card that can fill a need for 0 cards isn't listed under "Cards that fill no need".
-- A listed card's name keeps its case. It has no space at either end, one space for each run of white
-  space, and none of the invisible characters that are ignored.
+- A listed card's name keeps its case. It has no space at either end, one space for each run of
+  white space, and none of the invisible characters that are ignored.
 - The report shows a control character in a name or a role as U+FFFD.
 - A need that no card can fill, or that the hand is too small for, isn't a mistake: its odds are 0.
 - The first hand has at least 1 card, and no more than the deck. Redraws may shrink it to 0 cards,
   but a rule that would go below 0 is refused.
+- A smaller hand is dealt at its smaller size, and not as a full hand with cards put back.
 - More than 1000 redraws are refused at their line, before anything is counted. There's no form for
   unlimited redraws.
 - A role's name can't contain `#`, a comma or a colon. A card's name can, but on a line that has a
   colon, a `#` has to come before the first colon and be followed by a digit. Any other is refused,
-  since it looks like the start of a comment.
+  since it looks like the start of a comment. So `card 4 Elf #1 pick: a` is a name and a role.
 - Roles that are only alike, such as with a straight and a curly apostrophe, are different roles.
   Case follows Unicode's default rules, so Turkish ı doesn't match I, and nor does i match İ.
 - A line ends with a line feed, a carriage return or both, or with another of Unicode's line breaks:

@@ -85,6 +85,10 @@ time depends mostly on how many `need` lines are linked to each other by cards t
 take 0.02 s, 16 take 0.6 s and 20 take 13 s. The most that it accepts is 22, which takes about a
 minute and 5 GB. A hand that's twice as large takes about twice the time and memory.
 
+The exact fractions grow with each redraw. With 60 cards, the most that it accepts, 1000, take under
+a second, and print 3 MB for a hand of 7. With 1,000 cards and a hand of 100, they take over a
+minute.
+
 ## What's proved, and what's tested
 
 Proved, for a deck of any size:
@@ -99,17 +103,18 @@ Proved, for a deck of any size:
 - The number in a percentage is the exact chance, rounded to the nearest hundredth. It's 0 or 100
   only if that's exact.
 - The cards that are picked for the list of those that fill no need are just the ones that have a
-  copy and no needed role, in the deck's order. So each card in the deck either can fill a need or is
-  picked, and never both.
+  copy and no needed role, in the deck's order. So each card in the deck either can fill a need or
+  is picked, and never both.
 - The report is made from those odds, for the deck that the parser returned. No report is printed
   for a file that the parser refused.
-- The parser never accepts more than 1000 redraws, or a hand that's larger than the deck. A deck that
-  it accepts is refused for its linked needs only if it has more than 22 needs, and a hand of more
-  than 22 cards.
+- The parser never accepts more than 1000 redraws, or a hand that's larger than the deck. A deck
+  that it accepts is refused for its linked needs only if it has more than 22 needs, and a hand of
+  more than 22 cards.
 
 The proofs start at the deck that the parser returns, and stop at the numbers and cards that the
 report is written from. They're about runs that finish, so they don't rule out a crash, a long wait
-or running out of memory. They rely on the claims of Stet's own libraries, including its big integers.
+or running out of memory. They rely on the claims of Stet's own libraries, including its big
+integers.
 
 Checked on every run: reducing a fraction leaves no remainder, so it keeps its value.
 
