@@ -1,13 +1,13 @@
 # Notes
 
 ## Open questions
-- The limit on redraws doesn't bound the work for a very large deck and hand. With 1,000 cards and a
-  hand of 100, 1000 redraws take over a minute and print 95 MB. That's accepted. Should it be?
+- A card with 0 copies isn't in the deck, but if it has two limited roles, it's still refused
+  together with `putback`, since the ticket makes no exception for it. Should it be let through?
 
 ## Rules that must always hold
-1. A hand counts as playable exactly when some assignment of its cards meets every need, with no
-   card used twice.
-2. The order of the cards, roles and needs in my file never changes the odds.
+1. A hand is playable exactly when some one choice of cards to keep is within every limit and meets
+   every need, with no card used twice.
+2. The order of the cards, roles, needs and limits in my file never changes the odds.
 3. The odds are exact. Nothing is rounded until it's shown as a percentage, and a percentage never
    says that something is certain or impossible when it isn't.
 4. Each redraw is dealt from the whole deck, at the size that my rule gives, and only after every
@@ -16,9 +16,12 @@
 6. A deck of several dozen cards is answered quickly, even if no two cards are alike.
 7. Every card in my deck either can fill a need or is in the report's list of those that fill none,
    and never both.
+8. Adding or tightening a limit never raises an attempt's chance of a playable hand.
+9. A file with no `limit` or `putback` line gets the report that it got before there were any.
 
 ## Other rules
-- A card's name, a role's need or a setting that's given twice is refused, and not added up.
+- A card's name, a role's need, a role's limit or a setting that's given twice is refused, and not
+  added up.
 - A card may have 0 copies, and a need may ask for 0 cards.
 - A card that can fill a need for 0 cards isn't listed under "Cards that fill no need".
 - A listed card's name keeps its case. It has no space at either end, one space for each run of
@@ -26,10 +29,14 @@
 - The report shows a control character in a name or a role as U+FFFD.
 - A need that no card can fill, or that the hand is too small for, isn't a mistake: its odds are 0.
 - The first hand has at least 1 card, and no more than the deck. Redraws may shrink it to 0 cards,
-  but a rule that would go below 0 is refused.
-- A smaller hand is dealt at its smaller size, and not as a full hand with cards put back.
+  or keep 0 cards, but a rule that would go below 0 is refused.
+- With `shrink`, a smaller hand is dealt at its smaller size, and all of it is kept. With `putback`,
+  it's dealt at full size, and exactly as many cards go back as the rule says, even if they're good.
+- A limit that clashes with the needs, or whose role no card has, isn't a mistake.
+- If several cards have two limited roles, a file with `putback` is refused for the first of them.
+- Cards that share a limited role link their needs only if some attempt puts cards back.
 - More than 1000 redraws are refused at their line, before anything is counted. There's no form for
-  unlimited redraws.
+  unlimited redraws. Up to 1000 are accepted for a deck of any size, however long they take.
 - A role's name can't contain `#`, a comma or a colon. A card's name can, but on a line that has a
   colon, a `#` has to come before the first colon and be followed by a digit. Any other is refused,
   since it looks like the start of a comment. So `card 4 Elf #1 pick: a` is a name and a role.
