@@ -27,10 +27,10 @@ pub spec fn product(a: [Int], b: [Int], terms: Int) -> [Int] {
 pub spec fn plus(a: [Int], b: [Int]) -> [Int] {
   opaque
 
-  claim result.size == a.size
-  claim every k in 0..a.size { result[k] == a[k] + term(b, k) }
+  claim result.size == max(a.size, b.size)
+  claim every k in 0..result.size { result[k] == term(a, k) + term(b, k) }
 
-  range_list(0, a.size).map(k => a[k] + term(b, k))
+  range_list(0, max(a.size, b.size)).map(k => term(a, k) + term(b, k))
 }
 
 // n choose k, by Pascal's triangle, which is run backward for a negative n.

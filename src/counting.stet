@@ -256,7 +256,7 @@ fn Weigher.weight(edit self, set: NeedSet, subsets: Series) -> Series {
   }
 
   short = subsets.times(@binomial(supplied), asked)
-  short.negated().times(@binomial(-supplied), @terms)
+  short.negated(asked).times(@binomial(-supplied), @terms)
 }
 
 fn Weigher.binomial(edit self, n: Int) -> edit Series {

@@ -44,25 +44,33 @@ pub fn Series.binomial(n: Int, terms: Size) -> Series {
   Series { coefficients }
 }
 
+pub fn Series.is_zero(self) -> Bool {
+  claim result == every value in @values() { value == 0 }
+
+  @coefficients.all(term => term.is_zero())
+}
+
+// Terms that one of the two doesn't have are 0.
 pub fn Series.add(edit self, other: Series) {
-  require other.coefficients.size == @coefficients.size
   claim @values() == algebra.plus((old self).values(), other.values())
 
+  @coefficients.grow_to(other.coefficients.size, Integer.from_int(0))
+  spec before = @coefficients
   for k, term in other.coefficients {
     invariant every i in 0..@coefficients.size {
       @coefficients[i].value()
-        == (old self).coefficients[i].value()
-          + if i < k { other.coefficients[i].value() } else { 0 }
+        == before[i].value() + if i < k { other.coefficients[i].value() } else { 0 }
     }
 
     if not term.is_zero() { @coefficients[k] = @coefficients[k].add(term) }
   }
 }
 
-pub fn Series.negated(self) -> Series {
-  claim result.values() == @values().map(value => -value)
+// Returns the first `terms` terms, with their signs changed.
+pub fn Series.negated(self, terms: Size) -> Series {
+  claim result.values() == @values()[..min(terms, @coefficients.size)].map(value => -value)
 
-  Series { coefficients: @coefficients.map(term => term.neg()) }
+  Series { coefficients: @coefficients.first_items(terms).map(term => term.neg()) }
 }
 
 // Returns the first `terms` terms of the product. Terms that a factor doesn't have are 0.

@@ -8,7 +8,8 @@ expect Series.binomial(-2, 5) == series_of([1, -2, 3, -4, 5])
 expect Series.binomial(100, 51).coefficients[50].decimal() == "100891344545564193334812497256"
 expect series_of([1, 2]).times(series_of([3, 0, -1]), 5) == series_of([3, 6, -1, -2, 0])
 expect series_of([1, 2]).times(series_of([3, 0, -1]), 1) == series_of([3])
-expect series_of([1, 0, -2]).negated() == series_of([-1, 0, 2])
+expect series_of([1, 0, -2]).negated(4) == series_of([-1, 0, 2])
+expect series_of([1, 0, -2]).negated(1) == series_of([-1])
 
 test "multiplying powers of 1 + x adds their exponents" (a: i16, b: i16) {
   expect Series.binomial(a, 12).times(Series.binomial(b, 12), 12) == Series.binomial(Int(a) + b, 12)
@@ -18,4 +19,11 @@ test "adding works term by term" {
   var sum = series_of([1, 2, 3])
   sum.add(series_of([0, -2, 4]))
   expect sum == series_of([1, 0, 7])
+}
+
+test "adding a longer series adds its other terms too" {
+  var sum = series_of([1])
+  sum.add(series_of([1, 2, 3]))
+  sum.add(series_of([0, 1]))
+  expect sum == series_of([2, 3, 3])
 }
