@@ -11,29 +11,27 @@
 // playable hands is the sum of the signs of all chains in all hands.
 //
 // That sum is quick to find, since whether a chain is short depends only on the cards that can fill
-// its last set. Say that a set S asks for k cards, and n cards of the deck can fill any of it. Its
-// *weight* is the series that adds up the signs of the chains that end at S, over all choices from
-// those n cards, divided by (1 + x)^n. The empty set's weight is 1. For any other set:
+// its last set. A set S's *weight* is the census that adds up the signs of the chains that end at
+// S, over all hands. The empty set's weight counts every hand. For any other set, let `idle` be the
+// census of the ways to choose from the cards that can't fill any of it. Then:
 //
-//     chains = (1 + x)^n * the total weight of S's proper subsets
-//     weight of S = -(the terms of chains below x^k) / (1 + x)^n
+//     chains = the total weight of S's proper subsets / idle
+//     weight of S = -(the hands of chains in which S is short) * idle
 //
-// The playable hands are then (1 + x)^(the deck's size) times the total weight of all sets.
+// The playable hands are then the total weight of all sets.
 //
 // The work doubles with each need, and hardly depends on the size of the deck or on how many
-// different cards it has. Groups of needs that share no card are weighed apart, and their weights
-// multiplied, so only the largest group matters.
+// different cards it has. Groups of needs that share no card are weighed apart, each with its own
+// cards, and the results multiplied, so only the largest group matters.
 //
 // src/hands.stet defines what has to be counted, and src/lemmas/ proves this argument.
 import big { Integer }
-import ./algebra { plus }
+import ./census { Census, Kind, Scope }
 import ./deck { Card, Need }
-import ./hands { pile_of, playable_count }
-import ./lemmas/assignments { can_fill_one_of, is_among }
-import ./lemmas/groups as grouping { groups_served, needs_in, playable_series }
-import ./lemmas/hall { can_fill_any, has_need }
-import ./lemmas/weights { Group, is_block }
-import ./series { Series }
+import ./hands { playable_count }
+import ./lemmas/assignments { can_fill_one_of }
+import ./lemmas/groups { groups_served, needs_in }
+import ./lemmas/hall { has_need }
 
 // A group of this many needs takes about a minute and several gigabytes, and each further need
 // doubles both. A larger one is refused, so that it doesn't use up the machine's memory.
@@ -51,24 +49,13 @@ type NeedSet = Int
 // The copies of a card, and the needs that they can fill.
 data Supply { fills: NeedSet, copies: Size }
 
-spec fn Supply.stands_for(self, card: Card, needs: [Need]) -> Bool {
-  @copies == card.copies and is_filled_set(@fills, card, needs)
-}
-
 // Finds the weights of the sets of some needs.
 type Weigher {
-  group: ProofOnly<Group>,
   counts: List<Size>,
   supplies: List<Supply>,
-  terms: Size,
-  binomials: Map<Int, Series> = Map(),  // This caches (1 + x)^n by n.
+  scope: Scope,
+  binomials: Map<(Kind, Int), Census> = Map(),  // This caches Census.binomial.
 }
-  claim @terms == @group.terms and @group.needs.size <= max_linked_needs
-  claim @counts == @group.needs.map(need => need.count)
-  claim @supplies.size == @group.cards.size
-  claim every at, supply in @supplies { supply.stands_for(@group.cards[at], @group.needs) }
-  claim every n, cached in @binomials { cached.values() == algebra.binomial(n, @terms) }
-  claim every method except [binomial] { @group == old @group }
 
 // Returns the number of playable hands of each size, from 0 to `largest_hand`. Copies of a card
 // count as different cards, so all hands of one size are equally likely.
@@ -85,40 +72,31 @@ pub fn playable_hands(cards: [Card], needs: [Need], largest_hand: Size) -> List<
     needs.count(need => need.count > 0) > 22 and needs.sum(need => need.count) <= largest_hand
   }
 
-  terms = largest_hand + 1
-  if needs.sum(need => i128(need.count)) > largest_hand {
-    prove every size in 0..terms { playable_count(cards, needs, size) == 0 } by {
-      grouping.small_hands_are_bad(cards, needs, size)
-    }
-
-    return Series.zero(terms).coefficients
+  scope = Scope { allowed: [0, 0, 0, 0], most_put_back: 0, terms: largest_hand + 1 }
+  playable = if needs.sum(need => i128(need.count)) > largest_hand {
+    Census.zero()
+  } else {
+    meeting_needs(cards, needs.filter(need => need.count > 0), scope)
   }
 
-  groups = linked_groups(cards, needs.filter(need => need.count > 0))
-  proof grouping.groups_are_no_larger(groups)
+  List.filled_by(scope.terms, size => playable.hands(size, 0, scope))
+}
+
+// Returns the census of the hands that can meet the needs.
+fn meeting_needs(cards: [Card], needs: [Need], scope: Scope) -> Census {
+  groups = linked_groups(cards, needs)
   for group in groups {
     if group.size > max_linked_needs { fail TooManyLinkedNeeds { count: group.size } }
   }
 
-  var hands = Series.binomial(deck.card_count(cards), terms)
-  proof grouping.series_without_needs(cards, terms)
-  for at, group in groups {
-    invariant hands.values() == playable_series(cards, needs_in(groups[..at]), terms)
-
-    proof grouping.series_with_next_group(cards, groups, at, terms)
-    hands = hands.times(total_weight(cards, group, terms), terms)
+  var hands = Census.binomial(0, 0, scope)
+  for group in groups {
+    own = cards.filter(card => group.any(need => card.can_fill(need)))
+    hands = hands.times(total_weight(own, group, scope), scope)
   }
 
-  // The groups have every need that asks for a card, in another order.
-  prove is_among(needs_in(groups), needs) and is_among(needs, needs_in(groups))
-  proof grouping.series_counts_hands(cards, needs_in(groups), terms)
-
-  // So the same hands meet them.
-  prove every size in 0..terms { hands.values()[size] == playable_count(cards, needs, size) } by {
-    grouping.same_needs_have_same_count(cards, needs_in(groups), needs, size)
-  }
-
-  hands.coefficients
+  idle = cards.filter(card => not needs.any(need => card.can_fill(need)))
+  Weigher.new(idle, [], scope).times_idle(hands, 0, 1, scope)
 }
 
 // Splits the needs into as many groups as it can, such that no card can fill needs in two groups.
@@ -152,29 +130,22 @@ fn linked_groups(cards: [Card], needs: [Need]) -> List<List<Need>> {
 }
 
 // Returns the sum of the weights of all sets of these needs.
-fn total_weight(cards: [Card], needs: [Need], terms: Size) -> Series {
-  proved require needs.size <= max_linked_needs
-  claim result.values() == weights.playable_weight(cards, needs, terms)
+fn total_weight(cards: [Card], needs: [Need], scope: Scope) -> Census {
+  var weigher = Weigher.new(cards, needs, scope)
+  var sums = List.filled(1 << needs.size, Census.zero())
+  weigher.weigh_block(edit sums, 0)
+  sums[sums.size - 1]
+}
 
-  spec group = Group { cards, needs, terms }
-  var weigher = Weigher {
-    group: proof_only(group),
+fn Weigher.new(cards: [Card], needs: [Need], scope: Scope) -> Weigher {
+  Weigher {
     counts: needs.map(need => need.count),
     supplies: cards.map(card => Supply {
       fills: needs_filled_by(card, needs),
       copies: card.copies,
     }),
-    terms,
+    scope,
   }
-
-  var sums = List.filled(1 << needs.size, Series.zero(terms))
-  prove every set in 0..sums.size { sums[set].values() == group.weight(set, 0, 0) } by {
-    group.no_sets_weigh_nothing(set)
-  }
-
-  weigher.weigh_block(edit sums, 0)
-  proof group.all_sets_weigh_playable()
-  sums[sums.size - 1]
 }
 
 // Whether the set has just the needs that the card can fill.
@@ -200,13 +171,7 @@ fn needs_filled_by(card: Card, needs: [Need]) -> NeedSet {
 // Weighs a block of sets, whose size is a power of two. `sums[i]` belongs to the set `first + i`.
 // On entry it's the total weight of that set's subsets before the block, and on return it's the
 // total weight of its subsets in the block, including itself.
-fn Weigher.weigh_block(edit self, edit sums: [Series], first: NeedSet) {
-  proved require is_block(first, sums.size)
-  proved require every i, sum in sums { sum.values() == @group.weight(first + i, 0, first) }
-  claim every i, sum in sums {
-    sum.values() == @group.weight(first + i, first, first + sums.size)
-  }
-
+fn Weigher.weigh_block(edit self, edit sums: [Census], first: NeedSet) {
   if sums.size == 1 {
     sums[0] = @weight(first, sums[0])
     return
@@ -215,66 +180,41 @@ fn Weigher.weigh_block(edit self, edit sums: [Series], first: NeedSet) {
   // Each set in the upper half is one in the lower half with one more need. It takes in the lower
   // half's weights twice, since weighing its half uses up the first lot and replaces it.
   half = sums.size / 2
-  proof weights.halves_are_blocks(first, sums.size)
-  prove every i in 0..half { @group.halves_add_up(first, half, first + i) } by {
-    @group.add_lower_half(first, half, first + i)
-  }
-
   @weigh_block(edit sums[..half], first)
   add_each(edit sums[half..], sums[..half])
   @weigh_block(edit sums[half..], first + half)
   add_each(edit sums[half..], sums[..half])
 }
 
-fn add_each(edit sums: [Series], others: [Series]) {
-  claim every i, other in others {
-    sums[i].values() == plus((old sums)[i].values(), other.values())
-  }
-
+fn add_each(edit sums: [Census], others: [Census]) {
   for index, other in others { sums[index].add(other) }
 }
 
 // `subsets` is the total weight of the set's proper subsets.
-fn Weigher.weight(edit self, set: NeedSet, subsets: Series) -> Series {
-  proved require hall.is_set(set) and subsets.values() == @group.weight(set, 0, set)
-  claim result.values() == @group.weight(set, set, set + 1)
-
-  proof @group.empty_set_weighs_one()
-  if set == 0 { return Series.binomial(0, @terms) }
+fn Weigher.weight(edit self, set: NeedSet, subsets: Census) -> Census {
+  scope = @scope
+  if set == 0 {
+    return @times_idle(Census.binomial(0, 0, scope), set, 1, scope)
+  }
 
   var asked = 0
   for index, count in @counts {
-    invariant asked == hall.asked(@group.needs[..index], set)
-
     if (set >> index) & 1 == 1 { asked += count }
   }
 
-  supplied = @supplies.sum(supply => if supply.fills & set == 0 { 0 } else { supply.copies })
-  proof {
-    supplies_add_up(@supplies, @group.cards, @group.needs, set)
-    @group.weight_from_subsets(set, supplied)
-  }
-
-  short = subsets.times(@binomial(supplied), asked)
-  short.negated(asked).times(@binomial(-supplied), @terms)
+  // No larger hand can be short.
+  small = Scope { ..scope, terms: min(scope.terms, asked + scope.most_put_back) }
+  chains = @times_idle(subsets, set, -1, small)
+  @times_idle(chains.negated_below(asked, scope), set, 1, scope)
 }
 
-fn Weigher.binomial(edit self, n: Int) -> edit Series {
-  terms = @terms
-  @binomials.get_or_insert_by(n, () => Series.binomial(n, terms))
+// Multiplies by the census of the cards that can't fill any of the set, or divides if `sign` is -1.
+fn Weigher.times_idle(edit self, hands: Census, set: NeedSet, sign: Int, scope: Scope) -> Census {
+  idle = @supplies.sum(supply => if supply.fills & set == 0 { supply.copies } else { 0 })
+  @binomial(0, sign * idle).times(hands, scope)
 }
 
-proof fn supplies_add_up(supplies: [Supply], cards: [Card], needs: [Need], set: Int) {
-  require hall.is_set(set), supplies.size == cards.size
-  require every at, supply in supplies { supply.stands_for(cards[at], needs) }
-  decreases cards.size
-  claim supplies.sum(supply => if supply.fills & set == 0 { 0 } else { supply.copies })
-    == hall.supplied(pile_of(cards), needs, set)
-
-  if cards.last() is some(card) {
-    last = cards.size - 1
-    supplies_add_up(supplies[..last], cards[..last], needs, set)
-    hall.sets_overlap(supplies[last].fills, set)
-    prove (supplies[last].fills & set != 0) == can_fill_any(card, needs, set)
-  }
+fn Weigher.binomial(edit self, kind: Kind, n: Int) -> edit Census {
+  scope = @scope
+  @binomials.get_or_insert_by((kind, n), () => Census.binomial(kind, n, scope))
 }

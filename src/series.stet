@@ -62,8 +62,24 @@ pub fn Series.add(edit self, other: Series) {
         == before[i].value() + if i < k { other.coefficients[i].value() } else { 0 }
     }
 
-    if not term.is_zero() { @coefficients[k] = @coefficients[k].add(term) }
+    if not term.is_zero() { add_to(edit @coefficients[k], term) }
   }
+}
+
+// Adding is most of the work of a count. Most numbers fit in one limb, and then it needs no memory.
+fn add_to(edit sum: Integer, term: Integer) {
+  claim sum.value() == (old sum).value() + term.value()
+
+  if sum.magnitude.limbs is [own] and term.magnitude.limbs is [other] {
+    total = if sum.negative == term.negative { i128(own) + other } else { i128(own) - other }
+    if u64.of(total.abs()) is some(limb) and limb > 0 {
+      sum.magnitude.limbs[0] = limb
+      sum.negative = sum.negative != (total < 0)
+      return
+    }
+  }
+
+  sum = sum.add(term)
 }
 
 // Returns the first `terms` terms, with their signs changed.
@@ -92,7 +108,7 @@ pub fn Series.times(self, other: Series, terms: Size) -> Series {
           == partial_product(a, b, k, if k < i + j { i + 1 } else { i })
       }
 
-      product.coefficients[i + j] = product.coefficients[i + j].add(left.mul(right))
+      if not right.is_zero() { add_to(edit product.coefficients[i + j], left.mul(right)) }
     }
   }
 

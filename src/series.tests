@@ -27,3 +27,13 @@ test "adding a longer series adds its other terms too" {
   sum.add(series_of([0, 1]))
   expect sum == series_of([2, 3, 3])
 }
+
+test "adding in place agrees with Integer.add, on both sides of a limb's limit" (a: i8, b: i8) {
+  left = Integer.from_i128((i128(each(-2..=2)) << 63) + a)
+  right = Integer.from_i128((i128(each(-2..=2)) << 63) + b)
+  for term in [right, left.neg()] {
+    var sum = copy left
+    add_to(edit sum, term)
+    expect sum == left.add(term)
+  }
+}
