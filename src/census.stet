@@ -3,19 +3,44 @@
 // just one Series.
 import arrays
 import big { Integer }
+import ./deck { Attempt, Card, Limit, max_limits }
 import ./series { Series }
 
 // A number of cards for each limit. It's 0 for a limit that the deck doesn't have.
-pub type Counts = [Size; 4]
+pub type Counts = [Size; max_limits]
 
 const no_cards: Counts = [0, 0, 0, 0]
 
 // A card's kind has bit i set if it has the role of limit i.
 pub type Kind = Int where 0 <= it < 16
 
+pub fn kind_of(card: Card, limits: [Limit]) -> Kind {
+  proved require limits.size <= max_limits
+
+  var kind = 0
+  for index, limit in limits {
+    if card.counts_toward(limit) { kind += 1 << index }
+  }
+
+  Kind(kind)
+}
+
 // The hands that are worth counting: those that have fewer than `terms` cards, and are over their
 // limits by no more than can be put back. More cards never bring a hand back into scope.
 pub data Scope { allowed: Counts, most_put_back: Size, terms: Size }
+
+pub fn Scope.of_attempts(attempts: [Attempt], limits: [Limit]) -> Scope {
+  proved require limits.size <= max_limits
+
+  var scope = Scope { allowed: no_cards, most_put_back: 0, terms: 1 }
+  for index, limit in limits { scope.allowed[index] = limit.count }
+  for attempt in attempts {
+    scope.most_put_back = max(scope.most_put_back, attempt.dealt - attempt.kept)
+    scope.terms = max(scope.terms, attempt.dealt + 1)
+  }
+
+  scope
+}
 
 // Returns how many cards a hand with these counts is over its limits by.
 fn Scope.excess(self, counts: Counts) -> Size {

@@ -18,7 +18,8 @@
 //     chains = the total weight of S's proper subsets / idle
 //     weight of S = -(the hands of chains in which S is short) * idle
 //
-// The playable hands are then the total weight of all sets.
+// The hands that meet the needs are then the total weight of all sets. A census knows how many of a
+// hand's cards have each limited role, so it only remains to leave out those that have too many.
 //
 // The work doubles with each need, and hardly depends on the size of the deck or on how many
 // different cards it has. Groups of needs that share no card are weighed apart, each with its own
@@ -27,7 +28,7 @@
 // src/hands.stet defines what has to be counted, and src/lemmas/ proves this argument.
 import big { Integer }
 import ./census { Census, Kind, Scope }
-import ./deck { Card, Need }
+import ./deck { Attempt, Card, Limit, Need, max_limits }
 import ./hands { playable_count }
 import ./lemmas/assignments { can_fill_one_of }
 import ./lemmas/groups { groups_served, needs_in }
@@ -46,44 +47,57 @@ pub fn TooManyLinkedNeeds.description(self) -> Text {
 // A set of needs has bit i set if it has need i.
 type NeedSet = Int
 
-// The copies of a card, and the needs that they can fill.
-data Supply { fills: NeedSet, copies: Size }
+// The copies of a card, the needs that they can fill, and the limits that they count toward.
+data Supply { fills: NeedSet, kind: Kind, copies: Size }
 
 // Finds the weights of the sets of some needs.
 type Weigher {
   counts: List<Size>,
   supplies: List<Supply>,
+  kind_count: Size,
   scope: Scope,
   binomials: Map<(Kind, Int), Census> = Map(),  // This caches Census.binomial.
 }
 
-// Returns the number of playable hands of each size, from 0 to `largest_hand`. Copies of a card
-// count as different cards, so all hands of one size are equally likely.
-pub fn playable_hands(cards: [Card], needs: [Need], largest_hand: Size) -> List<Integer> {
-  // A hand counts exactly when some assignment of its cards meets every need.
+// Returns the number of playable hands at each attempt. Copies of a card count as different cards,
+// so all hands of one size are equally likely.
+pub fn playable_hands(
+  cards: [Card],
+  needs: [Need],
+  limits: [Limit],
+  attempts: [Attempt],
+) -> List<Integer> {
+  proved require limits.size <= max_limits
+  proved require every attempt in attempts { attempt.kept == attempt.dealt }
+
+  // A hand counts exactly when some one choice of cards to keep is within every limit, and meets
+  // every need.
   claim if succeeds {
-    result.size == largest_hand + 1 and every size in 0..=largest_hand {
-      result[size].value() == playable_count(cards, needs, size)
+    result.size == attempts.size and every at, attempt in attempts {
+      result[at].value() == playable_count(cards, needs, limits, attempt.dealt, attempt.kept)
     }
   }
 
-  // A deck is refused only if it has more than 22 needs, and its hand could meet them all.
+  // A deck is refused only if it has more than 22 needs, and a hand could meet them all.
   claim if fails {
-    needs.count(need => need.count > 0) > 22 and needs.sum(need => need.count) <= largest_hand
+    needs.count(need => need.count > 0) > 22
+      and any attempt in attempts { needs.sum(need => need.count) <= attempt.kept }
   }
 
-  scope = Scope { allowed: [0, 0, 0, 0], most_put_back: 0, terms: largest_hand + 1 }
-  playable = if needs.sum(need => i128(need.count)) > largest_hand {
-    Census.zero()
-  } else {
-    meeting_needs(cards, needs.filter(need => need.count > 0), scope)
-  }
+  asked = needs.sum(need => i128(need.count))
+  hopeful = attempts.filter(attempt => attempt.kept >= asked)
+  if hopeful.is_empty() { return List.filled(attempts.size, Integer.from_int(0)) }
 
-  List.filled_by(scope.terms, size => playable.hands(size, 0, scope))
+  scope = Scope.of_attempts(hopeful, limits)
+  playable = meeting_needs(cards, needs.filter(need => need.count > 0), limits, scope)
+  attempts.map(attempt => {
+    if attempt.kept < asked { return Integer.from_int(0) }
+    playable.hands(attempt.dealt, attempt.dealt - attempt.kept, scope)
+  })
 }
 
 // Returns the census of the hands that can meet the needs.
-fn meeting_needs(cards: [Card], needs: [Need], scope: Scope) -> Census {
+fn meeting_needs(cards: [Card], needs: [Need], limits: [Limit], scope: Scope) -> Census {
   groups = linked_groups(cards, needs)
   for group in groups {
     if group.size > max_linked_needs { fail TooManyLinkedNeeds { count: group.size } }
@@ -92,11 +106,12 @@ fn meeting_needs(cards: [Card], needs: [Need], scope: Scope) -> Census {
   var hands = Census.binomial(0, 0, scope)
   for group in groups {
     own = cards.filter(card => group.any(need => card.can_fill(need)))
-    hands = hands.times(total_weight(own, group, scope), scope)
+    hands = hands.times(total_weight(own, group, limits, scope), scope)
   }
 
   idle = cards.filter(card => not needs.any(need => card.can_fill(need)))
-  Weigher.new(idle, [], scope).times_idle(hands, 0, 1, scope)
+  var weigher = Weigher.new(idle, [], limits, scope)
+  weigher.times_idle(hands, 0, 1, scope)
 }
 
 // Splits the needs into as many groups as it can, such that no card can fill needs in two groups.
@@ -130,20 +145,22 @@ fn linked_groups(cards: [Card], needs: [Need]) -> List<List<Need>> {
 }
 
 // Returns the sum of the weights of all sets of these needs.
-fn total_weight(cards: [Card], needs: [Need], scope: Scope) -> Census {
-  var weigher = Weigher.new(cards, needs, scope)
+fn total_weight(cards: [Card], needs: [Need], limits: [Limit], scope: Scope) -> Census {
+  var weigher = Weigher.new(cards, needs, limits, scope)
   var sums = List.filled(1 << needs.size, Census.zero())
   weigher.weigh_block(edit sums, 0)
   sums[sums.size - 1]
 }
 
-fn Weigher.new(cards: [Card], needs: [Need], scope: Scope) -> Weigher {
+fn Weigher.new(cards: [Card], needs: [Need], limits: [Limit], scope: Scope) -> Weigher {
   Weigher {
     counts: needs.map(need => need.count),
     supplies: cards.map(card => Supply {
       fills: needs_filled_by(card, needs),
+      kind: census.kind_of(card, limits),
       copies: card.copies,
     }),
+    kind_count: 1 << limits.size,
     scope,
   }
 }
@@ -173,7 +190,7 @@ fn needs_filled_by(card: Card, needs: [Need]) -> NeedSet {
 // total weight of its subsets in the block, including itself.
 fn Weigher.weigh_block(edit self, edit sums: [Census], first: NeedSet) {
   if sums.size == 1 {
-    sums[0] = @weight(first, sums[0])
+    sums[0] = @weight(first, replace(edit sums[0], Census.zero()))
     return
   }
 
@@ -191,7 +208,7 @@ fn add_each(edit sums: [Census], others: [Census]) {
 }
 
 // `subsets` is the total weight of the set's proper subsets.
-fn Weigher.weight(edit self, set: NeedSet, subsets: Census) -> Census {
+fn Weigher.weight(edit self, set: NeedSet, take subsets: Census) -> Census {
   scope = @scope
   if set == 0 {
     return @times_idle(Census.binomial(0, 0, scope), set, 1, scope)
@@ -209,9 +226,25 @@ fn Weigher.weight(edit self, set: NeedSet, subsets: Census) -> Census {
 }
 
 // Multiplies by the census of the cards that can't fill any of the set, or divides if `sign` is -1.
-fn Weigher.times_idle(edit self, hands: Census, set: NeedSet, sign: Int, scope: Scope) -> Census {
-  idle = @supplies.sum(supply => if supply.fills & set == 0 { supply.copies } else { 0 })
-  @binomial(0, sign * idle).times(hands, scope)
+fn Weigher.times_idle(
+  edit self,
+  take hands: Census,
+  set: NeedSet,
+  sign: Int,
+  scope: Scope,
+) -> Census {
+  var product = hands
+  for kind in 0..@kind_count {
+    idle = @supplies.sum(supply => {
+      if supply.kind == kind and supply.fills & set == 0 { supply.copies } else { 0 }
+    })
+
+    if idle > 0 {
+      product = @binomial(Kind(kind), sign * idle).times(product, scope)
+    }
+  }
+
+  product
 }
 
 fn Weigher.binomial(edit self, kind: Kind, n: Int) -> edit Census {

@@ -7,8 +7,19 @@ fn card(copies: Size, roles: Str) -> Card {
 
 fn need(count: Size, role: Str) -> Need { Need { role, count } }
 
+fn limit(count: Size, role: Str) -> Limit { Limit { role, count } }
+
+// Returns an attempt of each size up to the largest, at which every card is kept.
+fn whole_hands(largest: Size) -> List<Attempt> {
+  List.filled_by(largest + 1, size => Attempt { dealt: size, kept: size })
+}
+
+fn by_size(cards: [Card], needs: [Need], largest: Size) -> List<Integer> {
+  playable_hands(cards, needs, [], whole_hands(largest))
+}
+
 fn count(cards: [Card], needs: [Need], hand: Size) -> Text {
-  playable_hands(cards, needs, hand)[hand].decimal()
+  by_size(cards, needs, hand)[hand].decimal()
 }
 
 test "a card with two roles meets only one need" {
@@ -81,7 +92,7 @@ test "many needs are quick if no card links them" {
 test "too many linked needs are refused, unless no hand is large enough to meet them" {
   cards = List.filled_by(23, index => card(2, "r{index} r{index + 1}"))
   needs = List.filled_by(23, index => need(1, "r{index}"))
-  expect playable_hands(cards, needs, 23) fails TooManyLinkedNeeds { count: 23 }
+  expect by_size(cards, needs, 23) fails TooManyLinkedNeeds { count: 23 }
   expect count(cards, needs, 22) == "0"
 }
 
@@ -94,8 +105,8 @@ test "agrees with dealing every hand" (seed: u64) {
   var rng = random.new(seed)
   (cards, needs) = random_deck(edit rng)
   for largest_hand, expected in count_all_sizes(cards, needs) {
-    expect playable_hands(cards, needs, largest_hand)[largest_hand] == expected
-    expect playable_hands(cards, needs, deck.card_count(cards))[largest_hand] == expected
+    expect by_size(cards, needs, largest_hand)[largest_hand] == expected
+    expect by_size(cards, needs, deck.card_count(cards))[largest_hand] == expected
   }
 }
 
@@ -106,7 +117,7 @@ test "agrees with dealing every hand, for every deck of four cards and three rol
     picks = List.filled_by(4, place => (number >> (3 * place)) & 7)
     if not picks.is_sorted() { continue }
     cards = picks.map(pick => card(1, kinds[pick]))
-    expect playable_hands(cards, needs, 4) == count_all_sizes(cards, needs)
+    expect by_size(cards, needs, 4) == count_all_sizes(cards, needs)
   }
 }
 
@@ -115,7 +126,7 @@ test "agrees with dealing every hand, for six to ten linked needs" (seed: u64) {
   (cards, needs) = model.random_linked_deck(edit rng, 6 + rng.below(5))
   expect linked_groups(cards, needs).size == 1
 
-  counts = playable_hands(cards, needs, deck.card_count(cards))
+  counts = by_size(cards, needs, deck.card_count(cards))
   asked = model.slots_of(needs).size
   expect counts[..asked].all(number => number.is_zero()) and not counts[asked].is_zero()
   for size in asked..counts.size {
@@ -130,7 +141,7 @@ test "the order of cards, roles and needs makes no difference" (seed: u64) {
   rng.shuffle(edit other_cards)
   rng.shuffle(edit other_needs)
   for edit other in other_cards { rng.shuffle(edit other.roles) }
-  expect playable_hands(other_cards, other_needs, 9) == playable_hands(cards, needs, 9)
+  expect by_size(other_cards, other_needs, 9) == by_size(cards, needs, 9)
 }
 
 // For a full-size deck, the model deals each mix of kinds once, and counts the hands that have it.
@@ -153,4 +164,37 @@ test "agrees with dealing every mix of kinds, for a deck of 60 cards" (seed: u64
   cards = kinds.first_items(5).map(kind => Card { ..kind, copies: 1 + rng.below(12) })
   full = cards + [card(60 - deck.card_count(cards), "")]
   expect count(full, needs, 7) == "{count_by_kinds(full, model.slots_of(needs), [], 7)}"
+}
+
+fn count_kept(cards: [Card], needs: [Need], limits: [Limit], dealt: Size, kept: Size) -> Text {
+  playable_hands(cards, needs, limits, [Attempt { dealt, kept }])[0].decimal()
+}
+
+test "a kept card counts toward its limit, whichever need it fills, or none" {
+  cards = [card(1, "a x"), card(1, "b x"), card(1, "x"), card(1, "b")]
+  expect count_kept(cards, [need(1, "a"), need(1, "b")], [limit(1, "x")], 2, 2) == "1"
+  expect count_kept(cards, [need(1, "a"), need(1, "b")], [limit(1, "x")], 3, 3) == "0"
+}
+
+test "a limit may clash with the needs, or have a role that no card has" {
+  cards = [card(4, "a"), card(2, "")]
+  expect count_kept(cards, [need(2, "a")], [limit(1, "a")], 3, 3) == "0"
+  expect count_kept(cards, [need(2, "a")], [limit(0, "x")], 3, 3) == "16"
+  expect count_kept(cards, [need(2, "a")], [limit(1 << 56, "a")], 3, 3) == "16"
+}
+
+fn expect_model_counts(cards: [Card], needs: [Need], limits: [Limit], attempts: [Attempt]) {
+  together = playable_hands(cards, needs, limits, attempts)
+  for at, attempt in attempts {
+    expected = Integer.from_int(model.count_by_keeping(cards, needs, limits, attempt))
+    expect together[at] == expected
+    expect playable_hands(cards, needs, limits, [attempt]) == [expected]
+  }
+}
+
+test "agrees with dealing every hand, with limits that may share cards" (seed: u64) {
+  var rng = random.new(seed)
+  var (cards, needs) = random_deck(edit rng)
+  limits = model.random_limits(edit rng, edit cards)
+  expect_model_counts(cards, needs, limits, whole_hands(deck.card_count(cards)))
 }

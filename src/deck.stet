@@ -8,21 +8,35 @@ pub data Need { role: Text, count: Size }
 
 pub fn Card.can_fill(self, need: Need) -> Bool { @roles.has(need.role) }
 
+// A playable hand keeps at most `count` cards that have this role, whichever needs they fill.
+pub data Limit { role: Text, count: Size }
+
+pub const max_limits = 4
+
+pub fn Card.counts_toward(self, limit: Limit) -> Bool { @roles.has(limit.role) }
+
+// The player is dealt some cards, keeps exactly `kept` of them, and puts the others back.
+pub data Attempt { dealt: Size, kept: Size } where kept <= dealt
+
 // The first hand has `hand` cards. A bad hand may be replaced `redraws` times, and each new hand
 // has `shrink` fewer cards than the one before it.
 pub data DealRule { hand: Size, redraws: Size = 0, shrink: Size = 0 }
   where i128(redraws) * shrink <= hand
 
-// Returns the size of the hand at each attempt, in order.
-pub fn DealRule.hand_sizes(self) -> List<Size> {
+// Returns the attempts, in order.
+pub fn DealRule.attempts(self) -> List<Attempt> {
   claim result.size == @redraws + 1
-  claim result[0] == @hand
-  claim every attempt in 1..result.size { result[attempt] == result[attempt - 1] - @shrink }
+  claim every at, attempt in result {
+    attempt.dealt == @hand - at * @shrink and attempt.kept == attempt.dealt
+  }
 
-  List.filled_by(@redraws + 1, attempt => Size(@hand - attempt * @shrink))
+  List.filled_by(@redraws + 1, at => {
+    dealt = Size(@hand - at * @shrink)
+    Attempt { dealt, kept: dealt }
+  })
 }
 
-pub data Deck { cards: List<Card>, needs: List<Need>, rule: DealRule }
+pub data Deck { cards: List<Card>, needs: List<Need>, limits: List<Limit> = [], rule: DealRule }
 
 // Leaves out a card with no copies, which isn't in the deck.
 pub fn Deck.cards_that_fill_no_need(self) -> List<Card> {
@@ -41,6 +55,8 @@ pub fn Deck.cards_that_fill_no_need(self) -> List<Card> {
 
 pub fn card_count(cards: [Card]) -> Size { cards.sum(card => card.copies) }
 
-expect DealRule { hand: 7 }.hand_sizes() == [7]
-expect DealRule { hand: 7, redraws: 2 }.hand_sizes() == [7, 7, 7]
-expect DealRule { hand: 6, redraws: 3, shrink: 2 }.hand_sizes() == [6, 4, 2, 0]
+expect DealRule { hand: 7 }.attempts() == [Attempt { dealt: 7, kept: 7 }]
+expect DealRule { hand: 7, redraws: 2 }.attempts().map(attempt => attempt.dealt) == [7, 7, 7]
+
+expect DealRule { hand: 6, redraws: 3, shrink: 2 }.attempts().map(attempt => attempt.dealt)
+  == [6, 4, 2, 0]

@@ -191,7 +191,7 @@ test "a damaged file is refused, or can still be dealt" (position: u16, new_byte
   if new_byte is some(byte) { contents[index] = byte } else { contents.truncate(index) }
 
   parsed = parse(contents) catch _ { return }
-  expect parsed.rule.hand_sizes().all(size => size <= deck.card_count(parsed.cards))
+  expect parsed.rule.attempts().all(attempt => attempt.dealt <= deck.card_count(parsed.cards))
 }
 
 fn is_card_line(line: Str) -> Bool { line.trim().lower_ascii().starts_with("card") }

@@ -1,6 +1,6 @@
 // What the program has to count, in the spec's words, for claims to use. It deals every hand and
-// tries every assignment, and nothing here is built into the program.
-import ./deck { Card, Need }
+// tries every choice of cards to keep and every assignment. Nothing here is built into the program.
+import ./deck { Card, Limit, Need }
 
 // Every copy of every card. Copies count as different cards, so all hands of one size are equally
 // likely.
@@ -43,8 +43,30 @@ pub spec fn after_giving(needs: [Need], at: Int) -> [Need] {
   needs.with_item_at(at, Need { role: needs[at].role, count: Size(needs[at].count - 1) })
 }
 
+pub spec fn is_within(kept: [Card], limits: [Limit]) -> Bool {
+  every limit in limits {
+    kept.count(card => card.roles.has(limit.role)) <= limit.count
+  }
+}
+
+// Whether some one choice of `size` cards to keep is within every limit, and meets every need.
+pub spec fn can_keep(hand: [Card], needs: [Need], limits: [Limit], size: Int) -> Bool {
+  hands_of(hand, size).any(kept => is_within(kept, limits) and is_playable(kept, needs))
+}
+
 pub spec fn hand_count(cards: [Card], size: Int) -> Int { hands_of(pile_of(cards), size).size }
 
-pub spec fn playable_count(cards: [Card], needs: [Need], size: Int) -> Int {
-  hands_of(pile_of(cards), size).count(hand => is_playable(hand, needs))
+pub spec fn playable_count(
+  cards: [Card],
+  needs: [Need],
+  limits: [Limit],
+  dealt: Int,
+  kept: Int,
+) -> Int {
+  hands_of(pile_of(cards), dealt).count(hand => can_keep(hand, needs, limits, kept))
+}
+
+// Whether no card has the roles of two limits. Cards can be put back only if that's so.
+pub spec fn are_apart(cards: [Card], limits: [Limit]) -> Bool {
+  every card in cards { limits.count(limit => card.roles.has(limit.role)) <= 1 }
 }

@@ -1,7 +1,7 @@
 // A slow model of the count, and drawn decks to try it on. The model follows the spec's words: it
 // deals every hand, and tries every assignment. It calls none of the program's functions.
 import random
-import ./deck { Card, Need }
+import ./deck { Attempt, Card, Limit, Need }
 
 // Returns a role for each card that's wanted.
 pub fn slots_of(needs: [Need]) -> List<Text> {
@@ -18,17 +18,36 @@ pub fn can_assign(hand: [List<Text>], slots: [Text]) -> Bool {
   false
 }
 
-// Returns the number of playable hands that have `size` cards.
+// Returns the number of playable hands that have `size` cards, if there are no limits.
 pub fn count_by_dealing(cards: [Card], needs: [Need], size: Int) -> Int {
-  pile = cards.flat_map(card => List.filled(card.copies, card.roles))
-  deal(pile, slots_of(needs), [], size)
+  slots = slots_of(needs)
+  choices(pile_of(cards), size).count(hand => can_assign(hand, slots))
 }
 
-// Counts the ways to make `hand` a playable one, by adding `missing` cards from the pile.
-fn deal(pile: [List<Text>], slots: [Text], hand: [List<Text>], missing: Int) -> Int {
-  if missing == 0 { return Int(can_assign(hand, slots)) }
-  if pile.size < missing { return 0 }
-  deal(pile[1..], slots, hand + pile[..1], missing - 1) + deal(pile[1..], slots, hand, missing)
+// Returns the number of playable hands at this attempt.
+pub fn count_by_keeping(cards: [Card], needs: [Need], limits: [Limit], attempt: Attempt) -> Int {
+  slots = slots_of(needs)
+  choices(pile_of(cards), attempt.dealt).count(hand => can_keep(hand, slots, limits, attempt.kept))
+}
+
+pub fn can_keep(hand: [List<Text>], slots: [Text], limits: [Limit], size: Int) -> Bool {
+  choices(hand, size).any(kept => {
+    limits.all(limit => kept.count(roles => roles.has(limit.role)) <= limit.count)
+      and can_assign(kept, slots)
+  })
+}
+
+fn pile_of(cards: [Card]) -> List<List<Text>> {
+  cards.flat_map(card => List.filled(card.copies, card.roles))
+}
+
+// Returns every way to choose `size` of these cards.
+fn choices(cards: [List<Text>], size: Int) -> List<List<List<Text>>> {
+  if size == 0 { return [[]] }
+  if cards.size < size { return [] }
+  var with_first = choices(cards[1..], size - 1)
+  for edit chosen in with_first { chosen.push(cards[0]) }
+  with_first + choices(cards[1..], size)
 }
 
 const role_names: List<Text> = ["a", "b", "c", "d", "e"]
@@ -70,4 +89,20 @@ pub fn random_linked_deck(edit rng: random.Rng, need_count: Size) -> (List<Card>
   rng.shuffle(edit cards)
   rng.shuffle(edit needs)
   (cards, needs)
+}
+
+// Returns up to four limits, and gives their roles to some of the cards. A limited role may also be
+// needed, and a card may get several.
+pub fn random_limits(edit rng: random.Rng, edit cards: List<Card>) -> List<Limit> {
+  var roles: List<Text> = ["a", "b", "w", "x", "y", "z"]
+  rng.shuffle(edit roles)
+  limits =
+    roles[..rng.below(5)].map(role => Limit { role, count: [0, 1, 1, 2, 2, 3, 4, 9][rng.below(8)] })
+  for edit card in cards {
+    for limit in limits {
+      if rng.below(limits.size + 2) == 0 { card.roles.push_unique(limit.role) }
+    }
+  }
+
+  limits
 }

@@ -1,7 +1,7 @@
 // The chance of a playable hand at each attempt, and over all of them.
 import ./chance { Chance }
 import ./counting
-import ./deck { Deck, card_count }
+import ./deck { Deck, card_count, max_limits }
 import ./hands { hand_count, playable_count }
 import ./lemmas/groups
 import ./series { Series }
@@ -16,28 +16,29 @@ pub data Odds {
 // Whether these are the exact odds of this deck.
 pub spec fn Odds.are_for(self, deck: Deck) -> Bool {
   @playable.size == deck.rule.redraws + 1
-    and every at, chance in @playable {
-      is_chance_at_size(chance, deck, deck.rule.hand - at * deck.rule.shrink)
-    }
+    and every at, chance in @playable { is_chance_at(chance, deck, at) }
     and @first_playable.size == @playable.size
     and every at, first in @first_playable { is_first_playable(first, @playable, at) }
     and @overall.favorable.value() == deals(@playable) - bad_deals(@playable)
     and @overall.possible.value() == deals(@playable)
 }
 
-// Whether `chance` is the playable hands of this size, out of all those that the whole deck has.
-spec fn is_chance_at_size(chance: Chance, deck: Deck, size: Int) -> Bool {
-  chance.favorable.value() == playable_count(deck.cards, deck.needs, size)
-    and chance.possible.value() == hand_count(deck.cards, size)
+// Whether `chance` is the playable hands at this attempt, out of all that the whole deck deals.
+spec fn is_chance_at(chance: Chance, deck: Deck, at: Int) -> Bool {
+  dealt = deck.rule.hand - at * deck.rule.shrink
+  chance.favorable.value() == playable_count(deck.cards, deck.needs, deck.limits, dealt, dealt)
+    and chance.possible.value() == hand_count(deck.cards, dealt)
 }
 
 pub fn of_deck(deck: Deck) -> Odds {
   proved require deck.rule.hand <= deck.cards.sum(card => card.copies)
   proved require deck.rule.redraws <= 1000  // The exact fractions grow with every attempt.
+  proved require deck.limits.size <= max_limits
   claim if succeeds { result.are_for(deck) }
   claim if fails { deck.needs.size > 22 and deck.rule.hand > 22 }
 
-  playable_hands = counting.playable_hands(deck.cards, deck.needs, deck.rule.hand)
+  attempts = deck.rule.attempts()
+  playable_hands = counting.playable_hands(deck.cards, deck.needs, deck.limits, attempts)
   all_hands = Series.binomial(card_count(deck.cards), deck.rule.hand + 1).coefficients
   prove every size in 0..=deck.rule.hand {
     all_hands[size].value() == hand_count(deck.cards, size)
@@ -45,7 +46,9 @@ pub fn of_deck(deck: Deck) -> Odds {
     groups.hands_are_choices(hands.pile_of(deck.cards), size)
   }
 
-  of_attempts(deck.rule.hand_sizes().map(size => Chance.new(playable_hands[size], all_hands[size])))
+  of_attempts(List.filled_by(attempts.size, at => {
+    Chance.new(playable_hands[at], all_hands[attempts[at].dealt])
+  }))
 }
 
 // The number of ways to deal a hand at every one of these attempts.
@@ -111,7 +114,7 @@ pub proof fn another_redraw_never_hurts_a_deck(
   longer: Deck,
   longer_odds: Odds,
 ) {
-  require longer.cards == deck.cards and longer.needs == deck.needs
+  require longer.cards == deck.cards and longer.needs == deck.needs and longer.limits == deck.limits
   require longer.rule.hand == deck.rule.hand and longer.rule.shrink == deck.rule.shrink
   require longer.rule.redraws == deck.rule.redraws + 1
   require odds.are_for(deck), longer_odds.are_for(longer)

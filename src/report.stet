@@ -14,8 +14,8 @@ pub fn write(deck: Deck, odds: Odds) -> Text {
     sections.push("Cards that fill no need\n" + card_lines(unneeded))
   }
 
-  for at, size in deck.rule.hand_sizes() {
-    var section = "Attempt {at + 1}: {cards_text(size)}\n"
+  for at, attempt in deck.rule.attempts() {
+    var section = "Attempt {at + 1}: {cards_text(attempt.dealt)}\n"
     section += chance_line("This hand is playable", odds.playable[at])
     if at > 0 {
       section += chance_line("It's the first playable one", odds.first_playable[at])

@@ -1,8 +1,8 @@
 // How the playable hands are built up from groups of needs that share no card.
 import ../algebra { choose }
 import ../deck { Card, Need }
-import ../hands { hands_of, is_playable, pile_of, playable_count }
-import ./assignments { can_fill_one_of, is_among }
+import ../hands { hands_of }
+import ./assignments { can_fill_one_of }
 
 pub proof fn hands_are_choices(pile: [Card], size: Int) {
   decreases pile.size
@@ -11,26 +11,6 @@ pub proof fn hands_are_choices(pile: [Card], size: Int) {
   if pile.size > 0 {
     hands_are_choices(pile[..pile.size - 1], size)
     hands_are_choices(pile[..pile.size - 1], size - 1)
-  }
-}
-
-pub proof fn small_hands_are_bad(cards: [Card], needs: [Need], size: Int) {
-  require size < needs.sum(need => need.count)
-  claim playable_count(cards, needs, size) == 0
-
-  prove every hand in hands_of(pile_of(cards), size) { not is_playable(hand, needs) } by {
-    if is_playable(hand, needs) { assignments.playable_is_large_enough(hand, needs) }
-  }
-}
-
-pub proof fn same_needs_have_same_count(cards: [Card], a: [Need], b: [Need], size: Int) {
-  require is_among(a, b), is_among(b, a)
-  claim playable_count(cards, a, size) == playable_count(cards, b, size)
-
-  prove every hand in hands_of(pile_of(cards), size) {
-    is_playable(hand, a) == is_playable(hand, b)
-  } by {
-    if is_playable(hand, a) { assignments.fewer_needs_are_met(hand, b, a) }
   }
 }
 

@@ -1,32 +1,65 @@
-// The order of the cards, of a card's roles and of the needs never changes the count. This also
-// checks `is_playable` itself, which takes the cards in order.
-import ../deck { Card, Need }
+// The order of the cards, of a card's roles, of the needs and of the limits never changes the
+// count. This also checks `is_playable` itself, which takes the cards in order.
+import ../deck { Card, Limit, Need }
 import ../hands { after_giving, hands_of, is_playable, pile_of, playable_count }
-import ./groups
 import ./hall { need_served }
 
-pub proof fn order_of_needs_is_ignored(cards: [Card], a: [Need], b: [Need], size: Int) {
+pub proof fn order_of_needs_is_ignored(
+  cards: [Card],
+  a: [Need],
+  b: [Need],
+  limits: [Limit],
+  dealt: Int,
+  kept: Int,
+) {
   require is_permutation(a, b)
-  claim playable_count(cards, a, size) == playable_count(cards, b, size)
-
-  groups.same_needs_have_same_count(cards, a, b, size)
+  claim playable_count(cards, a, limits, dealt, kept)
+    == playable_count(cards, b, limits, dealt, kept)
 }
 
-pub proof fn order_of_roles_is_ignored(a: [Card], b: [Card], needs: [Need], size: Int) {
+pub proof fn order_of_limits_is_ignored(
+  cards: [Card],
+  needs: [Need],
+  a: [Limit],
+  b: [Limit],
+  dealt: Int,
+  kept: Int,
+) {
+  require is_permutation(a, b)
+  claim playable_count(cards, needs, a, dealt, kept) == playable_count(cards, needs, b, dealt, kept)
+}
+
+pub proof fn order_of_roles_is_ignored(
+  a: [Card],
+  b: [Card],
+  needs: [Need],
+  limits: [Limit],
+  dealt: Int,
+  kept: Int,
+) {
   require a.size == b.size
   require every at, card in a {
     card.copies == b[at].copies and is_permutation(card.roles, b[at].roles)
   }
 
-  claim playable_count(a, needs, size) == playable_count(b, needs, size)
+  claim playable_count(a, needs, limits, dealt, kept)
+    == playable_count(b, needs, limits, dealt, kept)
 
   piles_are_alike(a, b)
-  alike_piles_deal_alike(pile_of(a), [], pile_of(b), [], needs, size)
+  alike_piles_deal_alike(pile_of(a), [], pile_of(b), [], needs, dealt)
 }
 
-pub proof fn order_of_cards_is_ignored(a: [Card], b: [Card], needs: [Need], size: Int) {
+pub proof fn order_of_cards_is_ignored(
+  a: [Card],
+  b: [Card],
+  needs: [Need],
+  limits: [Limit],
+  dealt: Int,
+  kept: Int,
+) {
   require is_permutation(a, b)
-  claim playable_count(a, needs, size) == playable_count(b, needs, size)
+  claim playable_count(a, needs, limits, dealt, kept)
+    == playable_count(b, needs, limits, dealt, kept)
 
   prove every card in pile_of(a) + pile_of(b) {
     pile_of(a).count_of(card) == pile_of(b).count_of(card)
@@ -37,7 +70,7 @@ pub proof fn order_of_cards_is_ignored(a: [Card], b: [Card], needs: [Need], size
     copies_in_pile(b, card)
   }
 
-  shuffled_pile_deals_alike(pile_of(a), pile_of(b), [], needs, size)
+  shuffled_pile_deals_alike(pile_of(a), pile_of(b), [], needs, dealt)
 }
 
 // The number of ways to make `held` a playable hand, by adding `size` cards from the pile.
