@@ -1,6 +1,6 @@
 // Reads a deck file. README.md describes the format.
 import unicode
-import ./deck { Card, DealRule, Deck, Need }
+import ./deck { Card, DealRule, Deck, Limit, Need, max_limits }
 
 // The exact fractions grow with each redraw. With 60 cards, 9,999 would take minutes to print.
 const max_redraws = 1000
@@ -15,13 +15,15 @@ pub fn Mistake.description(self) -> Text {
 // The lines that give one number of the deal rule.
 type Setting = hand | redraws | shrink
 
-// What the lines so far have said. Cards are keyed by name, and needs by role.
+// What the lines so far have said. Cards are keyed by name, and needs and limits by role.
 type Draft {
   settings: Map<Setting, Size> = Map(),
   cards: Map<Text, Card> = Map(),
   needs: Map<Text, Need> = Map(),
+  limits: Map<Text, Limit> = Map(),
   card_count: Size = 0,
 }
+  claim @limits.size <= max_limits
   claim @card_count == @cards.values().sum(card => card.copies)
   claim if @settings.get(:redraws) is some(redraws) { redraws <= max_redraws }
 
@@ -32,6 +34,7 @@ spec fn can_be_dealt(deck: Deck) -> Bool { deck.rule.hand <= deck.cards.sum(card
 pub fn parse(contents: [u8]) -> Deck {
   claim if succeeds { can_be_dealt(result) }
   claim if succeeds { result.rule.redraws <= 1000 }
+  claim if succeeds { result.limits.size <= 4 }
 
   text = contents.utf8() else fail Mistake { line: none, message: "the file isn't UTF-8 text" }
   plain = unicode.split_where(text, is_invisible).join("").replace("\r\n", "\n")
@@ -63,9 +66,10 @@ fn Draft.add_line(edit self, line: Str) {
   match keyword.lower_ascii() {
     "card" => @add_card(number_after_keyword(words), rest)
     "need" => @add_need(number_after_keyword(words), rest)
+    "limit" => @add_limit(number_after_keyword(words), rest)
     else => {
       setting = Setting.from_name(keyword.lower_ascii()) else fail BadLine {
-        message: "expected card, need, hand, redraws or shrink, but found \"{keyword}\"",
+        message: "expected card, need, limit, hand, redraws or shrink, but found \"{keyword}\"",
       }
 
       @add_setting(setting, number_after_keyword(words), rest)
@@ -136,7 +140,7 @@ fn could_have_comment(name: Str) -> Bool {
 }
 
 fn Draft.add_need(edit self, count: Size, name: Str) {
-  role = parse_role(name)
+  role = parse_only_role("need", name)
   if @needs.has(role) {
     fail BadLine { message: "the need for \"{role}\" is given twice" }
   }
@@ -144,19 +148,37 @@ fn Draft.add_need(edit self, count: Size, name: Str) {
   @needs[role] = Need { role, count }
 }
 
-// A comment or a second role that was taken for part of the name would quietly change the odds, so
-// the marks that would start one are refused.
+fn Draft.add_limit(edit self, count: Size, name: Str) {
+  role = parse_only_role("limit", name)
+  if @limits.has(role) {
+    fail BadLine { message: "the limit for \"{role}\" is given twice" }
+  }
+
+  if @limits.size == max_limits {
+    fail BadLine { message: "there can be at most {max_limits} limits" }
+  }
+
+  @limits[role] = Limit { role, count }
+}
+
+// A comment that was taken for part of the name would quietly change the odds, so it's refused.
 fn parse_role(name: Str) -> Text {
   if name.is_blank() { fail BadLine { message: "a role's name is missing" } }
   if name.has('#') {
     fail BadLine { message: "a comment has to be on a line of its own" }
   }
 
+  unicode.name_key(name)
+}
+
+// So would a second role, on a line that takes only one.
+fn parse_only_role(keyword: Str, name: Str) -> Text {
+  role = parse_role(name)
   if name.has(',') or name.has(':') {
-    fail BadLine { message: "a need names one role, with no comma or colon" }
+    fail BadLine { message: "a {keyword} names one role, with no comma or colon" }
   }
 
-  unicode.name_key(name)
+  role
 }
 
 fn Draft.finish(self) -> Deck {
@@ -175,7 +197,12 @@ fn Draft.finish(self) -> Deck {
     fail whole_file("a hand of {hand} is too small to shrink by {shrink} at every redraw")
   }
 
-  Deck { cards: @cards.values(), needs: @needs.values(), rule: DealRule { hand, redraws, shrink } }
+  Deck {
+    cards: @cards.values(),
+    needs: @needs.values(),
+    limits: @limits.values(),
+    rule: DealRule { hand, redraws, shrink },
+  }
 }
 
 fn whole_file(message: Str) -> Mistake { Mistake { line: none, message } }

@@ -12,6 +12,7 @@ const sample = """
   redraws 2
   shrink 1
   need 1 cheap attacker
+  limit 3 resource
   """
 
 test "reads every kind of line" {
@@ -22,6 +23,7 @@ test "reads every kind of line" {
       Card { name: "Dragon", copies: 3, roles: [] },
     ],
     needs: [Need { role: "resource", count: 2 }, Need { role: "cheap attacker", count: 1 }],
+    limits: [Limit { role: "resource", count: 3 }],
     rule: DealRule { hand: 4, redraws: 2, shrink: 1 },
   }
 }
@@ -113,7 +115,7 @@ test "a role that looks the same is the same" {
 
 test "a bad line is refused, with its number" {
   for (line, message) in [
-    ("cards 4 Elf", "expected card, need, hand, redraws or shrink, but found \"cards\""),
+    ("cards 4 Elf", "expected card, need, limit, hand, redraws or shrink, but found \"cards\""),
     ("redraws", "expected a number after \"redraws\""),
     ("card Elf: a", "expected a whole number, 0 or more, but found \"Elf:\""),
     ("need -1 b", "expected a whole number, 0 or more, but found \"-1\""),
@@ -140,6 +142,12 @@ test "a bad line is refused, with its number" {
     ("need 1", "a role's name is missing"),
     ("need 1 b, c", "a need names one role, with no comma or colon"),
     ("need 2 A", "the need for \"a\" is given twice"),
+    ("limit", "expected a number after \"limit\""),
+    ("limit -1 b", "expected a whole number, 0 or more, but found \"-1\""),
+    ("limit 1", "a role's name is missing"),
+    ("limit 1 b, c", "a limit names one role, with no comma or colon"),
+    ("limit 1 b: c", "a limit names one role, with no comma or colon"),
+    ("limit 1 b # at most", "a comment has to be on a line of its own"),
   ] {
     expect parse("card 9 Forest: a\nneed 1 a\nshrink 0\n\n{line}\nhand 7") fails Mistake {
       line: 5,
@@ -152,6 +160,7 @@ test "a file that's incomplete or can't be dealt is refused" {
   for (text, message) in [
     ("", "there's no hand size, such as \"hand 7\""),
     ("hand 1\ncard 1 A", "there's no need, such as \"need 2 resource\""),
+    ("hand 1\nlimit 1 a\ncard 1 A: a", "there's no need, such as \"need 2 resource\""),
     ("hand 2\nneed 1 a\ncard 1 A", "a hand of 2 can't be dealt from 1 card"),
     (
       "hand 5\nredraws 3\nshrink 2\nneed 1 a\ncard 9 A",
@@ -182,6 +191,22 @@ test "up to 1000 redraws are accepted, and more are refused on whichever line th
         }
       }
     }
+  }
+}
+
+test "four limits are accepted, and a fifth or a repeated one is refused" {
+  file = "hand 7\nneed 2 land\nlimit 4 land\nlimit 1 a\nlimit 0 b\nlimit 1 c\n"
+  cards = "card 24 Forest: land\ncard 36 Other\n"
+  expect parse(file + cards).limits.map(limit => "{limit.count} {limit.role}")
+    == ["4 land", "1 a", "0 b", "1 c"]
+  expect parse(file + "limit 1 d\n" + cards) fails Mistake {
+    line: 7,
+    message: "there can be at most 4 limits",
+  }
+
+  expect parse(file + "limit 4 LAND\n" + cards) fails Mistake {
+    line: 7,
+    message: "the limit for \"land\" is given twice",
   }
 }
 

@@ -1,6 +1,6 @@
 // Drawn deck files, and a model of what the command should print for them.
 import random
-import ./deck { Card, DealRule, Deck }
+import ./deck { Attempt, Card, DealRule, Deck, Limit }
 import ./model
 
 // Returns a deck of up to 10 cards, with a rule of up to three redraws. Odds of 0 or 1 would hide
@@ -9,20 +9,27 @@ pub fn random_game(edit rng: random.Rng) -> Deck {
   loop {
     game = any_game(edit rng)
     hands = model.count_by_dealing(game.cards, [], game.rule.hand)
-    playable = model.count_by_dealing(game.cards, game.needs, game.rule.hand)
+    first = Attempt { dealt: game.rule.hand, kept: game.rule.hand }
+    playable = model.count_by_keeping(game.cards, game.needs, game.limits, first)
     if 0 < playable < hands or rng.below(12) == 0 { return game }
   }
 }
 
 fn any_game(edit rng: random.Rng) -> Deck {
-  (cards, needs) = model.random_deck(edit rng)
+  var (cards, needs) = model.random_deck(edit rng)
+  limits: List<Limit> = if rng.below(4) == 0 {
+    []
+  } else {
+    model.random_limits(edit rng, edit cards)
+  }
+
   hand = 9 - min(rng.below(9), rng.below(9))
   redraws = rng.below(4)
   shrink = rng.below(min(hand / max(redraws, 1), 3) + 1)
 
   // A role may have no need.
   kept = needs[min(rng.below(2), needs.size - 1)..]
-  Deck { cards, needs: kept, rule: DealRule { hand, redraws, shrink } }
+  Deck { cards, needs: kept, limits, rule: DealRule { hand, redraws, shrink } }
 }
 
 // Returns the lines of a file for this deck. Each call draws a new order for the lines and for each
@@ -33,6 +40,7 @@ pub fn random_lines(edit rng: random.Rng, game: Deck) -> List<Text> {
   if rule.redraws > 0 or rng.below(2) == 0 { lines.push("redraws {rule.redraws}") }
   if rule.shrink > 0 or rng.below(2) == 0 { lines.push("shrink {rule.shrink}") }
   for need in game.needs { lines.push("need {need.count} role {need.role}") }
+  for limit in game.limits { lines.push("limit {limit.count} role {limit.role}") }
   for card in game.cards { lines.push(card_line(edit rng, card)) }
 
   rng.shuffle(edit lines)
@@ -125,7 +133,8 @@ pub fn expected_odds(game: Deck) -> Text {
   var deals = 1, bad_deals = 1, good_deals = 0
   for attempt in 1..=game.rule.redraws + 1 {
     hands = model.count_by_dealing(game.cards, [], size)
-    playable = model.count_by_dealing(game.cards, game.needs, size)
+    deal = Attempt { dealt: Size(size), kept: Size(size) }
+    playable = model.count_by_keeping(game.cards, game.needs, game.limits, deal)
     deals *= hands
     good_deals = good_deals * hands + bad_deals * playable
 

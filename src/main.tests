@@ -118,9 +118,10 @@ test "every card fills a need or is listed, whatever slips a file has" (seed: u6
     run = run_command("-", input: lines.join("\n"))
     expect run.exit_code == 0 and run.stderr == ""
 
-    // The first two sections are the deck's size and its needs.
-    after_needs = run.stdout.split_text("\n\n").list()[2..].join("\n\n")
-    expect after_needs == drawn_files.expected_list(game) + drawn_files.expected_odds(game)
+    // The first sections are the deck's size, its needs and any limits.
+    first_count = if game.limits.is_empty() { 2 } else { 3 }
+    after_rules = run.stdout.split_text("\n\n").list()[first_count..].join("\n\n")
+    expect after_rules == drawn_files.expected_list(game) + drawn_files.expected_odds(game)
   })
 }
 

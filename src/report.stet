@@ -9,6 +9,7 @@ pub fn write(deck: Deck, odds: Odds) -> Text {
   proved require odds.are_for(deck)
 
   var sections: List<Text> = [deck_summary(deck)]
+  if not deck.limits.is_empty() { sections.push(limits_summary(deck)) }
   unneeded = deck.cards_that_fill_no_need()
   if not unneeded.is_empty() {
     sections.push("Cards that fill no need\n" + card_lines(unneeded))
@@ -49,9 +50,19 @@ fn deck_summary(deck: Deck) -> Text {
   summary
 }
 
+fn limits_summary(deck: Deck) -> Text {
+  rows: List<List<Text>> = deck.limits.map(limit => {
+    supply = card_count(deck.cards.filter(card => card.counts_toward(limit)))
+    ["  {limit.count} {limit.role}", "{cards_text(supply)} in the deck"]
+  })
+
+  "A playable hand has at most\n" + unicode.format_table(rows, [])
+}
+
 fn unneeded_roles(deck: Deck) -> List<Text> {
   roles = Set.of(deck.cards.flat_map(card => card.roles))
-  roles.difference(Set.of(deck.needs.map(need => need.role))).keys().sorted()
+  named = deck.needs.map(need => need.role) + deck.limits.map(limit => limit.role)
+  roles.difference(Set.of(named)).keys().sorted()
 }
 
 fn card_lines(cards: [Card]) -> Text {

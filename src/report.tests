@@ -56,6 +56,11 @@ test "a role's name can't control the terminal" {
   expect not report_for("hand 1\nneed 1 a\u{1b}[2J\ncard 1 A: b\u{1b}[2J").has('\u{1b}')
 }
 
+test "a limited role's name can't control the terminal" {
+  report = report_for("hand 1\nneed 1 a\nlimit 0 b\u{1b}[2J\ncard 1 A: a")
+  expect report.contains("at most\n  0 b\u{fffd}[2j  0 cards in the deck\n\nAttempt 1")
+}
+
 test "a card's name can't control the terminal" {
   report = report_for("hand 1\nneed 1 a\ncard 1 \u{0}A\u{1b}[2J\u{9b}\u{7f}\u{1f}")
   expect report.contains("\n  1 \u{fffd}A\u{fffd}[2J\u{fffd}\u{fffd}\u{fffd}\n\nAttempt 1")
@@ -184,6 +189,51 @@ test "a listed card has its name as it was read, and a need for 0 cards counts" 
     Overall
       Some hand is playable         92.93%  92/99
       No hand is playable            7.07%  7/99
+
+    """
+}
+
+test "limits have a section, and a card with two limited roles counts toward both" {
+  file = """
+    hand 5
+    redraws 1
+    shrink 1
+    need 1 starter
+    limit 1 normal summon
+    limit 0 brick
+    limit 1 slow
+    card 9 Starter: starter
+    card 3 Slow Starter: starter, slow, normal summon
+    card 5 Helper: normal summon
+    card 1 Brick: brick
+    card 22 Other
+    """
+  expect report_for(file) == """
+    Deck: 40 cards
+
+    A playable hand needs
+      1 starter  12 cards can fill this
+
+    A playable hand has at most
+      1 normal summon  8 cards in the deck
+      0 brick          1 card in the deck
+      1 slow           3 cards in the deck
+
+    Cards that fill no need
+      5 Helper
+      1 Brick
+      22 Other
+
+    Attempt 1: 5 cards
+      This hand is playable         54.52%  1533/2812
+
+    Attempt 2: 4 cards
+      This hand is playable         57.35%  5241/9139
+      It's the first playable one   26.08%  6703239/25698868
+
+    Overall
+      Some hand is playable         80.60%  10356663/12849434
+      No hand is playable           19.40%  2492771/12849434
 
     """
 }
