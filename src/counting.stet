@@ -1,8 +1,10 @@
 // Counts the playable hands, without looking at any hand or trying any assignment.
 //
-// Call a set of needs *short* in a hand if fewer of the hand's cards can fill any of them than they
-// ask for together. By Hall's marriage theorem, some assignment meets every need exactly when no
-// set is short.
+// Call a set of needs *short* in a hand if it asks for more cards than the hand can keep for it:
+// those that can fill any of the set, less any that are over a limit. By Rado's theorem, which is
+// Hall's marriage theorem with limits, some assignment within the limits meets every need exactly
+// when no set is short. That's so if no card has two limited roles. If one has, no card goes back,
+// and so only the hands that are over no limit matter.
 //
 // A *chain* is a sequence of short sets, each strictly inside the next. Give it the sign +1 if its
 // length is even, and -1 if it's odd. A playable hand has only the empty chain, so its signs add up
@@ -19,7 +21,9 @@
 //     weight of S = -(the hands of chains in which S is short) * idle
 //
 // The hands that meet the needs are then the total weight of all sets. A census knows how many of a
-// hand's cards have each limited role, so it only remains to leave out those that have too many.
+// hand's cards have each limited role, so it only remains to leave out those that are over their
+// limits by more than they put back. Any other can keep enough cards beside those that meet the
+// needs, unless the needs alone ask for too many.
 //
 // The work doubles with each need, and hardly depends on the size of the deck or on how many
 // different cards it has. Groups of needs that share no card are weighed apart, each with its own
@@ -29,7 +33,7 @@
 import big { Integer }
 import ./census { Census, Kind, Scope }
 import ./deck { Attempt, Card, Limit, Need, max_limits }
-import ./hands { playable_count }
+import ./hands { are_apart, playable_count }
 import ./lemmas/assignments { can_fill_one_of }
 import ./lemmas/groups { groups_served, needs_in }
 import ./lemmas/hall { has_need }
@@ -38,10 +42,17 @@ import ./lemmas/hall { has_need }
 // doubles both. A larger one is refused, so that it doesn't use up the machine's memory.
 pub const max_linked_needs = 22
 
-pub data TooManyLinkedNeeds { count: Size }
+pub data TooManyLinkedNeeds { count: Size, limits_link: Bool = false }
 
 pub fn TooManyLinkedNeeds.description(self) -> Text {
+  note: Str = if @limits_link {
+    " (with putback, a limited role links its cards' needs too)"
+  } else {
+    ""
+  }
+
   "{@count} needs are linked by shared cards, and only {max_linked_needs} can be counted together"
+    + note
 }
 
 // A set of needs has bit i set if it has need i.
@@ -68,7 +79,8 @@ pub fn playable_hands(
   attempts: [Attempt],
 ) -> List<Integer> {
   proved require limits.size <= max_limits
-  proved require every attempt in attempts { attempt.kept == attempt.dealt }
+  proved require are_apart(cards, limits)
+    or every attempt in attempts { attempt.kept == attempt.dealt }
 
   // A hand counts exactly when some one choice of cards to keep is within every limit, and meets
   // every need.
@@ -98,9 +110,17 @@ pub fn playable_hands(
 
 // Returns the census of the hands that can meet the needs.
 fn meeting_needs(cards: [Card], needs: [Need], limits: [Limit], scope: Scope) -> Census {
-  groups = linked_groups(cards, needs)
+  links: List<Card> = if scope.most_put_back > 0 {
+    limits.map(limit => link_of(limit, cards))
+  } else {
+    []
+  }
+
+  groups = linked_groups(cards + links, needs)
   for group in groups {
-    if group.size > max_linked_needs { fail TooManyLinkedNeeds { count: group.size } }
+    if group.size > max_linked_needs {
+      fail TooManyLinkedNeeds { count: group.size, limits_link: not links.is_empty() }
+    }
   }
 
   var hands = Census.binomial(0, 0, scope)
@@ -112,6 +132,13 @@ fn meeting_needs(cards: [Card], needs: [Need], limits: [Limit], scope: Scope) ->
   idle = cards.filter(card => not needs.any(need => card.can_fill(need)))
   var weigher = Weigher.new(idle, [], limits, scope)
   weigher.times_idle(hands, 0, 1, scope)
+}
+
+// If cards go back, the needs compete for the room under a limit, as they would for a single card
+// that had the roles of all of its cards. This returns that card.
+fn link_of(limit: Limit, cards: [Card]) -> Card {
+  limited = cards.filter(card => card.copies > 0 and card.counts_toward(limit))
+  Card { name: limit.role, copies: 1, roles: limited.flat_map(card => card.roles) }
 }
 
 // Splits the needs into as many groups as it can, such that no card can fill needs in two groups.

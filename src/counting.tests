@@ -92,7 +92,7 @@ test "many needs are quick if no card links them" {
 test "too many linked needs are refused, unless no hand is large enough to meet them" {
   cards = List.filled_by(23, index => card(2, "r{index} r{index + 1}"))
   needs = List.filled_by(23, index => need(1, "r{index}"))
-  expect by_size(cards, needs, 23) fails TooManyLinkedNeeds { count: 23 }
+  expect by_size(cards, needs, 23) fails TooManyLinkedNeeds { count: 23, limits_link: false }
   expect count(cards, needs, 22) == "0"
 }
 
@@ -197,4 +197,78 @@ test "agrees with dealing every hand, with limits that may share cards" (seed: u
   var (cards, needs) = random_deck(edit rng)
   limits = model.random_limits(edit rng, edit cards)
   expect_model_counts(cards, needs, limits, whole_hands(deck.card_count(cards)))
+}
+
+test "one choice of cards has to meet the needs and the limits together" {
+  // Each need can be met within the limit, and so can the limit alone, but not all three.
+  cards = [card(1, "a x"), card(1, "b x"), card(2, "")]
+  expect count_kept(cards, [need(1, "a"), need(1, "b")], [limit(1, "x")], 4, 3) == "0"
+  expect count_kept(cards, [need(1, "a")], [limit(1, "x")], 4, 3) == "1"
+}
+
+test "exactly as many cards go back as the attempt says" {
+  cards = [card(3, "a"), card(1, "")]
+  for (kept, hands) in [(4, "0"), (3, "1"), (2, "1"), (1, "0")] {
+    expect count_kept(cards, [need(2, "a")], [limit(2, "a")], 4, Size(kept)) == hands
+  }
+}
+
+test "a limited role links needs only if cards go back, and only those of its own cards" {
+  needs = List.filled_by(23, index => need(1, "r{index}"))
+  alike = List.filled_by(23, index => card(2, "r{index} x"))
+  expect count_kept(alike, needs, [limit(23, "x")], 23, 23) == "{1 << 23}"
+  expect count_kept(alike, needs, [limit(23, "x")], 24, 23) fails TooManyLinkedNeeds {
+    count: 23,
+    limits_link: true,
+  }
+
+  // One need gets both of its cards, and puts one back.
+  limits = List.filled_by(4, index => limit(6, "x{index}"))
+  apart = List.filled_by(23, index => card(2, "r{index} x{index % 4}")) + [card(0, "r0 r1 x0")]
+  expect count_kept(apart, needs, limits, 24, 23) == "{23 << 22}"
+}
+
+// Returns attempts of two sizes, which put back every number of cards that they can.
+fn putting_back(edit rng: random.Rng, deck_size: Size) -> List<Attempt> {
+  var attempts = List<Attempt>()
+  for _ in 0..2 {
+    dealt = Size(deck_size - rng.below(6))
+    attempts.append(List.filled_by(dealt + 1, kept => Attempt { dealt, kept }))
+  }
+
+  attempts
+}
+
+test "agrees with trying every choice of cards to keep" (seed: u64) {
+  var rng = random.new(seed)
+  var (cards, needs) = if rng.below(3) == 0 {
+    model.random_linked_deck(edit rng, 3 + rng.below(3))
+  } else {
+    random_deck(edit rng)
+  }
+
+  limits = model.random_limits(edit rng, edit cards)
+  model.keep_one_limit_each(edit rng, edit cards, limits)
+  expect_model_counts(cards, needs, limits, putting_back(edit rng, deck.card_count(cards)))
+}
+
+test "adding or tightening a limit never makes more hands playable" (seed: u64) {
+  var rng = random.new(seed)
+  var (cards, needs) = random_deck(edit rng)
+  for edit kind in cards { kind.copies *= 6 }
+  var limits = model.random_limits(edit rng, edit cards)
+  var attempts = whole_hands(7)
+  if rng.below(2) == 0 {
+    model.keep_one_limit_each(edit rng, edit cards, limits)
+    attempts = putting_back(edit rng, 9)
+  }
+
+  // Each round loosens the last limit, or drops it.
+  var tighter = playable_hands(cards, needs, limits, attempts)
+  while limits.pop() is some(last) {
+    if rng.below(2) == 0 { limits.push(Limit { ..last, count: last.count + 1 }) }
+    looser = playable_hands(cards, needs, limits, attempts)
+    for at, hands in tighter { expect hands.compare(looser[at]) <= 0 }
+    tighter = looser
+  }
 }

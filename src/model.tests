@@ -92,7 +92,7 @@ pub fn random_linked_deck(edit rng: random.Rng, need_count: Size) -> (List<Card>
 }
 
 // Returns up to four limits, and gives their roles to some of the cards. A limited role may also be
-// needed, and a card may get several.
+// needed.
 pub fn random_limits(edit rng: random.Rng, edit cards: List<Card>) -> List<Limit> {
   var roles: List<Text> = ["a", "b", "w", "x", "y", "z"]
   rng.shuffle(edit roles)
@@ -105,4 +105,14 @@ pub fn random_limits(edit rng: random.Rng, edit cards: List<Card>) -> List<Limit
   }
 
   limits
+}
+
+// Leaves each card at most one of its limited roles, as putting cards back requires.
+pub fn keep_one_limit_each(edit rng: random.Rng, edit cards: List<Card>, limits: [Limit]) {
+  for edit card in cards {
+    var limited = limits.map(limit => limit.role).filter(role => card.roles.has(role))
+    rng.shuffle(edit limited)
+    _ = limited.pop()
+    card.roles.retain(role => not limited.has(role))
+  }
 }
