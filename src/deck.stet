@@ -19,20 +19,20 @@ pub fn Card.counts_toward(self, limit: Limit) -> Bool { @roles.has(limit.role) }
 pub data Attempt { dealt: Size, kept: Size } where kept <= dealt
 
 // The first hand has `hand` cards. A bad hand may be replaced `redraws` times, and each new hand
-// has `shrink` fewer cards than the one before it.
-pub data DealRule { hand: Size, redraws: Size = 0, shrink: Size = 0 }
-  where i128(redraws) * shrink <= hand
+// has `shrink` fewer cards than the one before it, or puts `putback` more of them back.
+pub data DealRule { hand: Size, redraws: Size = 0, shrink: Size = 0, putback: Size = 0 }
+  where i128(redraws) * (shrink + putback) <= hand
 
 // Returns the attempts, in order.
 pub fn DealRule.attempts(self) -> List<Attempt> {
   claim result.size == @redraws + 1
   claim every at, attempt in result {
-    attempt.dealt == @hand - at * @shrink and attempt.kept == attempt.dealt
+    attempt.dealt == @hand - at * @shrink and attempt.kept == attempt.dealt - at * @putback
   }
 
   List.filled_by(@redraws + 1, at => {
     dealt = Size(@hand - at * @shrink)
-    Attempt { dealt, kept: dealt }
+    Attempt { dealt, kept: Size(dealt - at * @putback) }
   })
 }
 
@@ -60,3 +60,6 @@ expect DealRule { hand: 7, redraws: 2 }.attempts().map(attempt => attempt.dealt)
 
 expect DealRule { hand: 6, redraws: 3, shrink: 2 }.attempts().map(attempt => attempt.dealt)
   == [6, 4, 2, 0]
+
+expect DealRule { hand: 2, redraws: 1, putback: 2 }.attempts()
+  == [Attempt { dealt: 2, kept: 2 }, Attempt { dealt: 2, kept: 0 }]

@@ -1,6 +1,7 @@
 // Reads a deck file. README.md describes the format.
 import unicode
 import ./deck { Card, DealRule, Deck, Limit, Need, max_limits }
+import ./hands { are_apart }
 
 // The exact fractions grow with each redraw. With 60 cards, 9,999 would take minutes to print.
 const max_redraws = 1000
@@ -13,7 +14,7 @@ pub fn Mistake.description(self) -> Text {
 }
 
 // The lines that give one number of the deal rule.
-type Setting = hand | redraws | shrink
+type Setting = hand | redraws | shrink | putback
 
 // What the lines so far have said. Cards are keyed by name, and needs and limits by role.
 type Draft {
@@ -35,6 +36,9 @@ pub fn parse(contents: [u8]) -> Deck {
   claim if succeeds { can_be_dealt(result) }
   claim if succeeds { result.rule.redraws <= 1000 }
   claim if succeeds { result.limits.size <= 4 }
+  claim if succeeds {
+    result.rule.putback == 0 or are_apart(result.cards, result.limits)
+  }
 
   text = contents.utf8() else fail Mistake { line: none, message: "the file isn't UTF-8 text" }
   plain = unicode.split_where(text, is_invisible).join("").replace("\r\n", "\n")
@@ -69,7 +73,7 @@ fn Draft.add_line(edit self, line: Str) {
     "limit" => @add_limit(number_after_keyword(words), rest)
     else => {
       setting = Setting.from_name(keyword.lower_ascii()) else fail BadLine {
-        message: "expected card, need, limit, hand, redraws or shrink, but found \"{keyword}\"",
+        message: "expected card, need, limit, hand, redraws, shrink or putback, but found \"{keyword}\"",
       }
 
       @add_setting(setting, number_after_keyword(words), rest)
@@ -94,6 +98,11 @@ fn Draft.add_setting(edit self, setting: Setting, number: Size, rest: Str) {
 
   if @settings.has(setting) {
     fail BadLine { message: "\"{setting.name}\" is given twice" }
+  }
+
+  if (setting is :shrink and @settings.has(:putback))
+      or (setting is :putback and @settings.has(:shrink)) {
+    fail BadLine { message: "\"putback\" and \"shrink\" can't both be given" }
   }
 
   if setting is :hand and number == 0 { fail BadLine { message: "a hand has at least 1 card" } }
@@ -185,6 +194,7 @@ fn Draft.finish(self) -> Deck {
   hand = @settings.get(:hand) else fail whole_file("there's no hand size, such as \"hand 7\"")
   redraws = @settings.get(:redraws) else 0
   shrink = @settings.get(:shrink) else 0
+  putback = @settings.get(:putback) else 0
   if @needs.is_empty() {
     fail whole_file("there's no need, such as \"need 2 resource\"")
   }
@@ -197,11 +207,28 @@ fn Draft.finish(self) -> Deck {
     fail whole_file("a hand of {hand} is too small to shrink by {shrink} at every redraw")
   }
 
-  Deck {
-    cards: @cards.values(),
-    needs: @needs.values(),
-    limits: @limits.values(),
-    rule: DealRule { hand, redraws, shrink },
+  if i128(redraws) * putback > hand {
+    fail whole_file("a hand of {hand} is too small to put back {putback} more at every redraw")
+  }
+
+  cards = @cards.values()
+  limits = @limits.values()
+  if @settings.has(:putback) { check_limits_are_apart(cards, limits) }
+  Deck { cards, needs: @needs.values(), limits, rule: DealRule { hand, redraws, shrink, putback } }
+}
+
+// The count can choose which cards go back only if each counts toward one limit at most.
+fn check_limits_are_apart(cards: [Card], limits: [Limit]) {
+  claim succeeds == are_apart(cards, limits)
+
+  for card in cards {
+    own = limits.filter(limit => card.counts_toward(limit))
+    if own.size > 1 {
+      fail whole_file(
+        "with putback, a card can have only one limited role, "
+          + "but \"{card.name}\" has \"{own[0].role}\" and \"{own[1].role}\""
+      )
+    }
   }
 }
 

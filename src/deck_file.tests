@@ -115,7 +115,10 @@ test "a role that looks the same is the same" {
 
 test "a bad line is refused, with its number" {
   for (line, message) in [
-    ("cards 4 Elf", "expected card, need, limit, hand, redraws or shrink, but found \"cards\""),
+    (
+      "cards 4 Elf",
+      "expected card, need, limit, hand, redraws, shrink or putback, but found \"cards\"",
+    ),
     ("redraws", "expected a number after \"redraws\""),
     ("card Elf: a", "expected a whole number, 0 or more, but found \"Elf:\""),
     ("need -1 b", "expected a whole number, 0 or more, but found \"-1\""),
@@ -126,6 +129,8 @@ test "a bad line is refused, with its number" {
     ("redraws 4294967296", "there can be at most 1000 redraws"),
     ("redraws 2 smaller", "unexpected \"smaller\" after the number"),
     ("shrink 1", "\"shrink\" is given twice"),
+    ("putback 0", "\"putback\" and \"shrink\" can't both be given"),
+    ("putback 1 card", "unexpected \"card\" after the number"),
     ("hand 0", "a hand has at least 1 card"),
     ("card 4 : a", "expected the card's name after the number"),
     ("card 4 FOREST : b", "the card \"FOREST\" is listed twice"),
@@ -208,6 +213,42 @@ test "four limits are accepted, and a fifth or a repeated one is refused" {
     line: 7,
     message: "the limit for \"land\" is given twice",
   }
+}
+
+test "putback may keep no cards, but no fewer" {
+  file = "need 1 a\ncard 9 A\nhand 6\nredraws 3\nputback"
+  expect parse(file + " 2").rule == DealRule { hand: 6, redraws: 3, putback: 2 }
+  expect parse(file + " 3") fails Mistake {
+    line: none,
+    message: "a hand of 6 is too small to put back 3 more at every redraw",
+  }
+}
+
+test "putback is refused with a second one, or with shrink, in either order and even for 0" {
+  both = "\"putback\" and \"shrink\" can't both be given"
+  for (first, second, message) in [
+    ("putback", "putback", "\"putback\" is given twice"),
+    ("putback", "shrink", both),
+    ("shrink", "putback", both),
+  ] {
+    file = "{first} {each(0, 1)}\nhand 1\nneed 1 a\ncard 1 A\n{second} {each(0, 1)}"
+    expect parse(file) fails Mistake { line: 5, message }
+  }
+}
+
+test "any putback line is refused with a card that has two limited roles" (seed: u64) {
+  var rng = random.new(seed)
+  var lines: List<Text> = ["hand 1", "need 1 a", "limit 1 a", "limit 9 b", "card 5 Elf: a, A, c"]
+  lines.push("putback {rng.below(2)}")
+  rng.shuffle(edit lines)
+  expect parse(lines.join("\n")).limits.size == 2
+
+  lines.insert(rng.below(7), "card {rng.below(2)} Slow MARSH: b, c, a")
+  message = parse(lines.join("\n")).cards[0].name catch mistake { mistake.message }
+  expect message.starts_with(
+    "with putback, a card can have only one limited role, but \"Slow MARSH\""
+  )
+  expect parse(lines.filter(line => not line.starts_with("putback")).join("\n")).cards.size == 2
 }
 
 test "a damaged file is refused, or can still be dealt" (position: u16, new_byte: u8?) {

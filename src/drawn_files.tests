@@ -25,11 +25,16 @@ fn any_game(edit rng: random.Rng) -> Deck {
 
   hand = 9 - min(rng.below(9), rng.below(9))
   redraws = rng.below(4)
-  shrink = rng.below(min(hand / max(redraws, 1), 3) + 1)
+  fewer = rng.below(min(hand / max(redraws, 1), 3) + 1)
+  var rule = DealRule { hand, redraws, shrink: fewer }
+  if fewer > 0 and rng.below(2) == 0 {
+    rule = DealRule { hand, redraws, putback: fewer }
+    model.keep_one_limit_each(edit rng, edit cards, limits)
+  }
 
   // A role may have no need.
   kept = needs[min(rng.below(2), needs.size - 1)..]
-  Deck { cards, needs: kept, limits, rule: DealRule { hand, redraws, shrink } }
+  Deck { cards, needs: kept, limits, rule }
 }
 
 // Returns the lines of a file for this deck. Each call draws a new order for the lines and for each
@@ -38,7 +43,12 @@ pub fn random_lines(edit rng: random.Rng, game: Deck) -> List<Text> {
   rule = game.rule
   var lines: List<Text> = ["", "# need 1 more: card", "hand {rule.hand}"]
   if rule.redraws > 0 or rng.below(2) == 0 { lines.push("redraws {rule.redraws}") }
-  if rule.shrink > 0 or rng.below(2) == 0 { lines.push("shrink {rule.shrink}") }
+  if rule.putback > 0 {
+    lines.push("putback {rule.putback}")
+  } else if rule.shrink > 0 or rng.below(2) == 0 {
+    lines.push("shrink {rule.shrink}")
+  }
+
   for need in game.needs { lines.push("need {need.count} role {need.role}") }
   for limit in game.limits { lines.push("limit {limit.count} role {limit.role}") }
   for card in game.cards { lines.push(card_line(edit rng, card)) }
@@ -129,16 +139,17 @@ data Fraction { top: Int, bottom: Int }
 // Returns the report from its first attempt on. The overall chance is the sum of the ways to
 // succeed, where the program takes the opposite of failing every time.
 pub fn expected_odds(game: Deck) -> Text {
-  var report = "", size: Int = game.rule.hand
+  var report = "", size: Int = game.rule.hand, kept: Int = game.rule.hand
   var deals = 1, bad_deals = 1, good_deals = 0
   for attempt in 1..=game.rule.redraws + 1 {
     hands = model.count_by_dealing(game.cards, [], size)
-    deal = Attempt { dealt: Size(size), kept: Size(size) }
+    deal = Attempt { dealt: Size(size), kept: Size(kept) }
     playable = model.count_by_keeping(game.cards, game.needs, game.limits, deal)
     deals *= hands
     good_deals = good_deals * hands + bad_deals * playable
 
-    report += "Attempt {attempt}: {size} {if size == 1 { "card" } else { "cards" }}\n"
+    report += "Attempt {attempt}: {size} {if size == 1 { "card" } else { "cards" }}"
+    report += if kept < size { ", keep {kept}\n" } else { "\n" }
     report += odds_line("This hand is playable       ", Fraction { top: playable, bottom: hands })
     if attempt > 1 {
       first = Fraction { top: bad_deals * playable, bottom: deals }
@@ -148,6 +159,7 @@ pub fn expected_odds(game: Deck) -> Text {
     report += "\n"
     bad_deals *= hands - playable
     size -= game.rule.shrink
+    kept -= game.rule.shrink + game.rule.putback
   }
 
   report += "Overall\n"

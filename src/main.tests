@@ -65,6 +65,34 @@ test "more than 1000 redraws are refused" with scenarios {
   })
 }
 
+test "putback is refused with shrink, or with a card that has two limited roles" with scenarios {
+  both =
+    "hand 7\nredraws 2\nshrink 1\nputback 1\nneed 2 land\ncard 24 Forest: land\ncard 36 Other\n"
+  marsh = "card 4 Slow Marsh: land, slow\ncard 20 Forest: land\ncard 36 Other\nhand 7\nredraws 1\n"
+    + "need 2 land\nlimit 4 land\nlimit 1 slow\nputback 1\n"
+  with_tool(() => {
+    expect run_command("-", input: both)
+      == refused(1, "line 4: \"putback\" and \"shrink\" can't both be given")
+    expect run_command("-", input: marsh) == refused(
+      1,
+      "with putback, a card can have only one limited role, "
+        + "but \"Slow Marsh\" has \"land\" and \"slow\"",
+    )
+  })
+}
+
+test "a refusal says when a limited role may be what links the needs" with scenarios {
+  needs = List.filled_by(23, index => "need 1 r{index}\ncard 2 C{index}: r{index}, x\n")
+  with_tool(() => {
+    expect run_command("-", input: needs.join("") + "hand 24\nredraws 1\nputback 1\nlimit 23 x")
+      == refused(
+        1,
+        "23 needs are linked by shared cards, and only 22 can be counted together "
+          + "(with putback, a limited role links its cards' needs too)",
+      )
+  })
+}
+
 test "a missing file or a wrong command line exits with 2" with scenarios {
   with_tool(() => {
     expect run_command("x") == refused(2, "\"x\": no such file or folder")

@@ -2,7 +2,7 @@
 import ./chance { Chance }
 import ./counting
 import ./deck { Deck, card_count, max_limits }
-import ./hands { hand_count, playable_count }
+import ./hands { are_apart, hand_count, playable_count }
 import ./lemmas/groups
 import ./series { Series }
 
@@ -26,7 +26,8 @@ pub spec fn Odds.are_for(self, deck: Deck) -> Bool {
 // Whether `chance` is the playable hands at this attempt, out of all that the whole deck deals.
 spec fn is_chance_at(chance: Chance, deck: Deck, at: Int) -> Bool {
   dealt = deck.rule.hand - at * deck.rule.shrink
-  chance.favorable.value() == playable_count(deck.cards, deck.needs, deck.limits, dealt, dealt)
+  kept = dealt - at * deck.rule.putback
+  chance.favorable.value() == playable_count(deck.cards, deck.needs, deck.limits, dealt, kept)
     and chance.possible.value() == hand_count(deck.cards, dealt)
 }
 
@@ -34,6 +35,7 @@ pub fn of_deck(deck: Deck) -> Odds {
   proved require deck.rule.hand <= deck.cards.sum(card => card.copies)
   proved require deck.rule.redraws <= 1000  // The exact fractions grow with every attempt.
   proved require deck.limits.size <= max_limits
+  proved require deck.rule.putback == 0 or are_apart(deck.cards, deck.limits)
   claim if succeeds { result.are_for(deck) }
   claim if fails { deck.needs.size > 22 and deck.rule.hand > 22 }
 
@@ -116,6 +118,7 @@ pub proof fn another_redraw_never_hurts_a_deck(
 ) {
   require longer.cards == deck.cards and longer.needs == deck.needs and longer.limits == deck.limits
   require longer.rule.hand == deck.rule.hand and longer.rule.shrink == deck.rule.shrink
+  require longer.rule.putback == deck.rule.putback
   require longer.rule.redraws == deck.rule.redraws + 1
   require odds.are_for(deck), longer_odds.are_for(longer)
   claim is_at_most(odds.overall, longer_odds.overall)

@@ -2,7 +2,7 @@
 import printf
 import unicode
 import ./chance { Chance }
-import ./deck { Card, Deck, card_count }
+import ./deck { Attempt, Card, Deck, card_count }
 import ./odds { Odds }
 
 pub fn write(deck: Deck, odds: Odds) -> Text {
@@ -16,7 +16,7 @@ pub fn write(deck: Deck, odds: Odds) -> Text {
   }
 
   for at, attempt in deck.rule.attempts() {
-    var section = "Attempt {at + 1}: {cards_text(attempt.dealt)}\n"
+    var section = "Attempt {at + 1}: {attempt_text(attempt)}\n"
     section += chance_line("This hand is playable", odds.playable[at])
     if at > 0 {
       section += chance_line("It's the first playable one", odds.first_playable[at])
@@ -67,6 +67,11 @@ fn unneeded_roles(deck: Deck) -> List<Text> {
 
 fn card_lines(cards: [Card]) -> Text {
   cards.map(card => "  {card.copies} {printf.replace_control_chars(card.name)}\n").join("")
+}
+
+fn attempt_text(attempt: Attempt) -> Text {
+  dealt = cards_text(attempt.dealt)
+  if attempt.kept < attempt.dealt { "{dealt}, keep {attempt.kept}" } else { dealt }
 }
 
 fn chance_line(label: Str, chance: Chance) -> Text {

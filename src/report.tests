@@ -237,3 +237,149 @@ test "limits have a section, and a card with two limited roles counts toward bot
 
     """
 }
+
+test "an attempt that puts cards back says how many it keeps" {
+  file = """
+    hand 7
+    redraws 2
+    putback 1
+    need 2 land
+    limit 4 land
+    card 24 Forest: land
+    card 36 Other
+    """
+  expect report_for(file) == """
+    Deck: 60 cards
+
+    A playable hand needs
+      2 land  24 cards can fill this
+
+    A playable hand has at most
+      4 land  24 cards in the deck
+
+    Cards that fill no need
+      36 Other
+
+    Attempt 1: 7 cards
+      This hand is playable         77.46%  125902/162545
+
+    Attempt 2: 7 cards, keep 6
+      This hand is playable         84.39%  137172/162545
+      It's the first playable one   19.02%  5026393596/26420877025
+
+    Attempt 3: 7 cards, keep 5
+      This hand is playable         85.64%  417634/487635
+      It's the first playable one    3.01%  388292220822926/12883744368085875
+
+    Overall
+      Some hand is playable         99.49%  12818661439613036/12883744368085875
+      No hand is playable            0.51%  65082928472839/12883744368085875
+
+    """
+}
+
+test "a flexible card is exempt from a limit on a role that it doesn't have" {
+  file = """
+    hand 7
+    redraws 3
+    putback 1
+    need 2 resource
+    need 1 cheap attacker
+    limit 4 plain land
+    limit 2 expensive
+    card 20 Forest: resource, plain land
+    card 4 Grove Elf: resource, cheap attacker
+    card 8 Young Wolf: cheap attacker
+    card 6 Old Dragon: expensive, flier
+    card 22 Everything else
+    """
+  expect report_for(file) == """
+    Deck: 60 cards
+
+    A playable hand needs
+      2 resource        24 cards can fill this
+      1 cheap attacker  12 cards can fill this
+    Roles that nothing needs: flier
+
+    A playable hand has at most
+      4 plain land  20 cards in the deck
+      2 expensive   6 cards in the deck
+
+    Cards that fill no need
+      6 Old Dragon
+      22 Everything else
+
+    Attempt 1: 7 cards
+      This hand is playable         64.49%  3459046/5363985
+
+    Attempt 2: 7 cards, keep 6
+      This hand is playable         66.61%  4287307/6436782
+      It's the first playable one   23.65%  8167058309273/34526802096270
+
+    Attempt 3: 7 cards, keep 5
+      This hand is playable         66.74%  715972/1072797
+      It's the first playable one    7.91%  293163238070470330/3704024970847216719
+
+    Attempt 4: 7 cards, keep 4
+      This hand is playable         66.74%  715972/1072797
+      It's the first playable one    2.63%  104607972424495575502250/3973666876649981554493043
+
+    Overall
+      Some hand is playable         98.69%  7843065039550345431957961/7947333753299963108986086
+      No hand is playable            1.31%  104268713749617677028125/7947333753299963108986086
+
+    """
+}
+
+test "the cards that are kept have to meet the needs within the limit" {
+  file = """
+    hand 4
+    redraws 3
+    putback 1
+    need 1 white
+    need 1 blue
+    limit 1 costly
+    card 1 Knight: white, costly
+    card 1 Wizard: blue, costly
+    card 1 Squire: white
+    card 3 Other
+    """
+  expect report_for(file) == """
+    Deck: 6 cards
+
+    A playable hand needs
+      1 white  2 cards can fill this
+      1 blue   1 card can fill this
+
+    A playable hand has at most
+      1 costly  2 cards in the deck
+
+    Cards that fill no need
+      3 Other
+
+    Attempt 1: 4 cards
+      This hand is playable         20.00%  1/5
+
+    Attempt 2: 4 cards, keep 3
+      This hand is playable         40.00%  2/5
+      It's the first playable one   32.00%  8/25
+
+    Attempt 3: 4 cards, keep 2
+      This hand is playable         40.00%  2/5
+      It's the first playable one   19.20%  24/125
+
+    Attempt 4: 4 cards, keep 1
+      This hand is playable          0.00%  0/1
+      It's the first playable one    0.00%  0/1
+
+    Overall
+      Some hand is playable         71.20%  89/125
+      No hand is playable           28.80%  36/125
+
+    """
+}
+
+test "putback 0 changes nothing" {
+  file = "hand 2\nredraws 1\nneed 1 a\nlimit 1 a\ncard 3 A: a\ncard 2 B\n"
+  expect report_for(file + "putback 0") == report_for(file)
+}
