@@ -100,8 +100,10 @@ pub fn playable_hands(
   hopeful = attempts.filter(attempt => attempt.kept >= asked)
   if hopeful.is_empty() { return List.filled(attempts.size, Integer.from_int(0)) }
 
-  scope = Scope.of_attempts(hopeful, limits)
-  playable = meeting_needs(cards, needs.filter(need => need.count > 0), limits, scope)
+  // Each limit multiplies the work, so one that no hand could break is left out.
+  breakable = limits.filter(limit => hopeful.any(attempt => attempt.kept > limit.count))
+  scope = Scope.of_attempts(hopeful, breakable)
+  playable = meeting_needs(cards, needs.filter(need => need.count > 0), breakable, scope)
   attempts.map(attempt => {
     if attempt.kept < asked { return Integer.from_int(0) }
     playable.hands(attempt.dealt, attempt.dealt - attempt.kept, scope)

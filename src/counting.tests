@@ -216,13 +216,15 @@ test "exactly as many cards go back as the attempt says" {
 test "a limited role links needs only if cards go back, and only those of its own cards" {
   needs = List.filled_by(23, index => need(1, "r{index}"))
   alike = List.filled_by(23, index => card(2, "r{index} x"))
-  expect count_kept(alike, needs, [limit(23, "x")], 23, 23) == "{1 << 23}"
-  expect count_kept(alike, needs, [limit(23, "x")], 24, 23) fails TooManyLinkedNeeds {
+  expect count_kept(alike, needs, [limit(22, "x")], 23, 23) == "0"
+  expect count_kept(alike, needs, [limit(22, "x")], 24, 23) fails TooManyLinkedNeeds {
     count: 23,
     limits_link: true,
   }
 
-  // One need gets both of its cards, and puts one back.
+  // One need gets both of its cards, and puts one back. No such hand could break a limit of 23.
+  expect count_kept(alike, needs, [limit(23, "x")], 24, 23) == "{23 << 22}"
+
   limits = List.filled_by(4, index => limit(6, "x{index}"))
   apart = List.filled_by(23, index => card(2, "r{index} x{index % 4}")) + [card(0, "r0 r1 x0")]
   expect count_kept(apart, needs, limits, 24, 23) == "{23 << 22}"

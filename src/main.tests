@@ -84,7 +84,7 @@ test "putback is refused with shrink, or with a card that has two limited roles"
 test "a refusal says when a limited role may be what links the needs" with scenarios {
   needs = List.filled_by(23, index => "need 1 r{index}\ncard 2 C{index}: r{index}, x\n")
   with_tool(() => {
-    expect run_command("-", input: needs.join("") + "hand 24\nredraws 1\nputback 1\nlimit 23 x")
+    expect run_command("-", input: needs.join("") + "hand 24\nredraws 1\nputback 1\nlimit 22 x")
       == refused(
         1,
         "23 needs are linked by shared cards, and only 22 can be counted together "
