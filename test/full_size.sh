@@ -38,6 +38,31 @@ expect_overall() {
   done
 } | expect_overall 3269631909/18658117933
 
+# The same 60 cards and six needs, with three limits, have to take under two seconds. The first
+# argument is the redraw rule, and the second says whether card $card has the role of limit $limit.
+# The answers came from a separate program, which tried every hand and every choice of cards to keep.
+limited_odds() {
+  {
+    printf 'hand 7\nredraws 2\n%s\nlimit 3 x0\nlimit 2 x1\nlimit 2 x2\n' "$1"
+    printf 'need 1 r%s\n' 0 1 2 3 4 5
+    for card in $(seq 60); do
+      roles=
+      for role in 0 1 2 3 4 5; do
+        if [ $((card >> role & 1)) = 1 ]; then roles="$roles${roles:+, }r$role"; fi
+      done
+      for limit in 0 1 2; do
+        if [ $(($2)) = 1 ]; then roles="$roles, x$limit"; fi
+      done
+      echo "card 1 C$card: $roles"
+    done
+  } > limited.deck
+  timeout 2 "$PROGRAM" limited.deck | awk '/This hand is playable/ { printf "%s ", $NF }'
+}
+
+test "$(limited_odds 'putback 1' 'card % 5 == limit')" = '87641647/128735640 10583813/11703240 0/1 '
+test "$(limited_odds 'shrink 1' 'card % (2 * limit + 3) == 0')" \
+  = '63721063/96551730 9010917/12515965 0/1 '
+
 # The most redraws that are accepted. One more is refused.
 deck='hand 7\nredraws %s\nneed 2 land\ncard 24 Forest: land\ncard 36 Other\n'
 printf "$deck" 1000 | timeout 30 "$PROGRAM" - > out
