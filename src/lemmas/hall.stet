@@ -1,7 +1,9 @@
-// Hall's marriage theorem: a hand is playable exactly when no set of needs is short in it. A set
-// has bit i set if it has need i.
-import ../deck { Card, Need }
-import ../hands { after_giving, is_playable, is_wanted }
+// Hall's marriage theorem, as Rado extended it to limits: a hand can meet its needs within the
+// limits exactly when no set of needs is short in it. A set has bit i set if it has need i.
+import ../deck { Card, Limit, Need }
+import ../hands { after_giving }
+import ./assignments { can_meet, need_served }
+import ./room as rooms { Profile, Room, card_profile, has_single_limits, no_cards }
 
 // A set has room for 62 needs, so that the number of all sets still fits an Int.
 pub spec fn is_set(set: Int) -> Bool { 0 <= set < 1 << 62 }
@@ -28,14 +30,26 @@ pub spec fn asked(needs: [Need], set: Int) -> Int {
   asked(needs[..needs.size - 1], set) + if has_need(set, needs.size - 1) { need.count } else { 0 }
 }
 
-// How many of the hand's cards can fill any need of the set.
-pub spec fn supplied(hand: [Card], needs: [Need], set: Int) -> Int {
-  hand.count(card => can_fill_any(card, needs, set))
+// The hand's cards that can fill any need of the set.
+pub spec fn offered(hand: [Card], needs: [Need], limits: [Limit], set: Int) -> Profile {
+  claim result.is_possible()
+
+  card = hand.last() else return no_cards()
+  earlier = offered(hand[..hand.size - 1], needs, limits, set)
+  if can_fill_any(card, needs, set) { earlier.plus(card_profile(card, limits)) } else { earlier }
+}
+
+// How many of those can be kept.
+pub spec fn supplied(hand: [Card], needs: [Need], room: Room, set: Int) -> Int {
+  fillers = offered(hand, needs, room.limits, set)
+  fillers.size - fillers.excess(room.left)
 }
 
 // The set is short if this is above 0.
-pub spec fn shortfall(hand: [Card], needs: [Need], set: Int) -> Int {
-  asked(needs, set) - supplied(hand, needs, set)
+pub spec fn shortfall(hand: [Card], needs: [Need], room: Room, set: Int) -> Int {
+  opaque
+
+  asked(needs, set) - supplied(hand, needs, room, set)
 }
 
 pub proof fn needs_of_both(a: Int, b: Int, at: Int) {
@@ -73,30 +87,64 @@ proof fn asked_by_both(needs: [Need], a: Int, b: Int) {
   }
 }
 
-proof fn supplied_to_both(hand: [Card], needs: [Need], a: Int, b: Int) {
-  require is_set(a), is_set(b)
-  claim supplied(hand, needs, a | b) + supplied(hand, needs, a & b)
-    <= supplied(hand, needs, a) + supplied(hand, needs, b)
+// Whether `a` has no more cards than `b` under any limit, or under none.
+spec fn is_part_of(a: Profile, b: Profile) -> Bool {
+  a.a <= b.a and a.b <= b.b and a.c <= b.c and a.d <= b.d and a.unlimited() <= b.unlimited()
+}
+
+proof fn offered_to_both(hand: [Card], needs: [Need], limits: [Limit], a: Int, b: Int) {
+  require is_set(a), is_set(b), has_single_limits(hand, limits)
+  claim is_part_of(
+    offered(hand, needs, limits, a | b).plus(offered(hand, needs, limits, a & b)),
+    offered(hand, needs, limits, a).plus(offered(hand, needs, limits, b)),
+  )
+  claim is_part_of(offered(hand, needs, limits, a & b), offered(hand, needs, limits, a))
+  claim is_part_of(offered(hand, needs, limits, a & b), offered(hand, needs, limits, b))
+  claim is_part_of(offered(hand, needs, limits, b), offered(hand, needs, limits, a | b))
 
   if hand.last() is some(card) {
-    supplied_to_both(hand[..hand.size - 1], needs, a, b)
+    offered_to_both(hand[..hand.size - 1], needs, limits, a, b)
     prove every at in 0..needs.size {
       has_need(a & b, at) == (has_need(a, at) and has_need(b, at))
         and has_need(a | b, at) == (has_need(a, at) or has_need(b, at))
     } by {
       needs_of_both(a, b, at)
     }
+
+    prove can_fill_any(card, needs, a | b)
+      == (can_fill_any(card, needs, a) or can_fill_any(card, needs, b))
+    prove if can_fill_any(card, needs, a & b) {
+      can_fill_any(card, needs, a) and can_fill_any(card, needs, b)
+    }
   }
 }
 
+proof fn excess_of_both(a: Profile, b: Profile, union: Profile, common: Profile, left: Profile) {
+  require is_part_of(union.plus(common), a.plus(b)), is_part_of(common, a), is_part_of(common, b)
+  claim union.size - union.excess(left) + common.size - common.excess(left)
+    <= a.size - a.excess(left) + b.size - b.excess(left)
+
+  prove min(union.a, left.a) + min(common.a, left.a) <= min(a.a, left.a) + min(b.a, left.a)
+  prove min(union.b, left.b) + min(common.b, left.b) <= min(a.b, left.b) + min(b.b, left.b)
+  prove min(union.c, left.c) + min(common.c, left.c) <= min(a.c, left.c) + min(b.c, left.c)
+  prove min(union.d, left.d) + min(common.d, left.d) <= min(a.d, left.d) + min(b.d, left.d)
+}
+
 // The union and the intersection of two sets are together at least as short as the two are.
-pub proof fn shortfall_of_both(hand: [Card], needs: [Need], a: Int, b: Int) {
-  require is_set(a), is_set(b)
-  claim shortfall(hand, needs, a | b) + shortfall(hand, needs, a & b)
-    >= shortfall(hand, needs, a) + shortfall(hand, needs, b)
+pub proof fn shortfall_of_both(hand: [Card], needs: [Need], room: Room, a: Int, b: Int) {
+  require is_set(a), is_set(b), has_single_limits(hand, room.limits)
+  claim shortfall(hand, needs, room, a | b) + shortfall(hand, needs, room, a & b)
+    >= shortfall(hand, needs, room, a) + shortfall(hand, needs, room, b)
 
   asked_by_both(needs, a, b)
-  supplied_to_both(hand, needs, a, b)
+  offered_to_both(hand, needs, room.limits, a, b)
+  excess_of_both(
+    offered(hand, needs, room.limits, a),
+    offered(hand, needs, room.limits, b),
+    offered(hand, needs, room.limits, a | b),
+    offered(hand, needs, room.limits, a & b),
+    room.left,
+  )
 }
 
 proof fn asked_after_giving(needs: [Need], at: Int, set: Int) {
@@ -108,12 +156,51 @@ proof fn asked_after_giving(needs: [Need], at: Int, set: Int) {
   if at < rest.size { asked_after_giving(rest, at, set) }
 }
 
-proof fn shortfall_after_giving(hand: [Card], needs: [Need], at: Int, set: Int) {
+proof fn offered_after_giving(hand: [Card], needs: [Need], limits: [Limit], at: Int, set: Int) {
   require 0 <= at < needs.size, needs[at].count > 0
-  claim shortfall(hand, after_giving(needs, at), set)
-    == shortfall(hand, needs, set) - Int(has_need(set, at))
+  claim offered(hand, after_giving(needs, at), limits, set) == offered(hand, needs, limits, set)
+
+  if hand.last() is some(card) {
+    offered_after_giving(hand[..hand.size - 1], needs, limits, at, set)
+    prove can_fill_any(card, after_giving(needs, at), set) == can_fill_any(card, needs, set)
+  }
+}
+
+// Whether these cards leave no room for one more like `card`.
+spec fn crowds_out(cards: Profile, card: Card, room: Room) -> Bool {
+  cards.plus(card_profile(card, room.limits)).excess(room.left) > cards.excess(room.left)
+}
+
+// The hand's last card helps a set only if it can fill it, and there's room to keep it.
+proof fn shortfall_with_last_card(hand: [Card], needs: [Need], room: Room, set: Int) {
+  require hand.size > 0, has_single_limits(hand, room.limits)
+  claim shortfall(hand[..hand.size - 1], needs, room, set)
+    == shortfall(hand, needs, room, set) + Int(
+      can_fill_any(hand[hand.size - 1], needs, set)
+        and not crowds_out(
+          offered(hand[..hand.size - 1], needs, room.limits, set),
+          hand[hand.size - 1],
+          room,
+        )
+    )
+}
+
+proof fn shortfall_after_giving(
+  hand: [Card],
+  needs: [Need],
+  room: Room,
+  card: Card,
+  at: Int,
+  set: Int,
+) {
+  require 0 <= at < needs.size, needs[at].count > 0, has_single_limits([card], room.limits)
+  claim shortfall(hand, after_giving(needs, at), room.after(card), set)
+    == shortfall(hand, needs, room, set)
+      - Int(has_need(set, at))
+      + Int(crowds_out(offered(hand, needs, room.limits, set), card, room))
 
   asked_after_giving(needs, at, set)
+  offered_after_giving(hand, needs, room.limits, at, set)
 }
 
 proof fn asked_covers_need(needs: [Need], set: Int, at: Int) {
@@ -123,43 +210,51 @@ proof fn asked_covers_need(needs: [Need], set: Int, at: Int) {
   if at < needs.size - 1 { asked_covers_need(needs[..needs.size - 1], set, at) }
 }
 
-pub proof fn empty_set_is_not_short(hand: [Card], needs: [Need]) {
+pub proof fn empty_set_is_not_short(hand: [Card], needs: [Need], room: Room) {
+  require room.is_kept()
   claim every at: Int { not has_need(0, at) }
-  claim asked(needs, 0) == 0 and supplied(hand, needs, 0) == 0
+  claim asked(needs, 0) == 0 and offered(hand, needs, room.limits, 0) == no_cards()
+  claim shortfall(hand, needs, room, 0) == 0
+
+  if hand.size > 0 { empty_set_is_not_short(hand[..hand.size - 1], needs, room) }
 }
 
-proof fn playable_is_not_short(hand: [Card], needs: [Need], set: Int) {
-  require is_playable(hand, needs)
+proof fn meeting_is_not_short(hand: [Card], needs: [Need], room: Room, set: Int) {
+  require can_meet(hand, needs, room), room.is_kept(), has_single_limits(hand, room.limits)
   decreases hand.size
-  claim shortfall(hand, needs, set) <= 0
+  claim shortfall(hand, needs, room, set) <= 0
 
   if hand.last() is some(card) {
     rest = hand[..hand.size - 1]
-    if is_playable(rest, needs) {
-      playable_is_not_short(rest, needs, set)
+    shortfall_with_last_card(hand, needs, room, set)
+    if can_meet(rest, needs, room) {
+      meeting_is_not_short(rest, needs, room, set)
     } else {
-      at = need_served(hand, needs)
-      playable_is_not_short(rest, after_giving(needs, at), set)
-      shortfall_after_giving(rest, needs, at, set)
+      at = need_served(hand, needs, room)
+      meeting_is_not_short(rest, after_giving(needs, at), room.after(card), set)
+      shortfall_after_giving(rest, needs, room, card, at, set)
+      prove if has_need(set, at) { can_fill_any(card, needs, set) }
     }
+  } else {
+    prove asked(needs, set) == 0
   }
 }
 
 // The first set in 0..end that's short, or `end` if none is.
-spec fn first_short(hand: [Card], needs: [Need], end: Int) -> Int {
+spec fn first_short(hand: [Card], needs: [Need], room: Room, end: Int) -> Int {
   require end >= 0
   decreases end
   claim 0 <= result <= end
-  claim result == end or shortfall(hand, needs, result) > 0
-  claim every set in 0..result { shortfall(hand, needs, set) <= 0 }
+  claim result == end or shortfall(hand, needs, room, result) > 0
+  claim every set in 0..result { shortfall(hand, needs, room, set) <= 0 }
 
   if end == 0 { return 0 }
-  earlier = first_short(hand, needs, end - 1)
-  if earlier < end - 1 or shortfall(hand, needs, end - 1) > 0 { earlier } else { end }
+  earlier = first_short(hand, needs, room, end - 1)
+  if earlier < end - 1 or shortfall(hand, needs, room, end - 1) > 0 { earlier } else { end }
 }
 
-pub spec fn has_no_short_set(hand: [Card], needs: [Need]) -> Bool {
-  every set in 0..1 << needs.size { shortfall(hand, needs, set) <= 0 }
+pub spec fn has_no_short_set(hand: [Card], needs: [Need], room: Room) -> Bool {
+  every set in 0..1 << needs.size { shortfall(hand, needs, room, set) <= 0 }
 }
 
 proof fn union_is_in_range(a: Int, b: Int, size: Int) {
@@ -167,83 +262,132 @@ proof fn union_is_in_range(a: Int, b: Int, size: Int) {
   claim is_set(a) and is_set(b) and 0 <= a | b < 1 << size and 0 <= a & b <= a
 }
 
+proof fn fewer_are_offered(hand: [Card], needs: [Need], limits: [Limit], part: Int, set: Int) {
+  require has_single_limits(hand, limits)
+  require every at in 0..needs.size {
+    if has_need(part, at) { has_need(set, at) }
+  }
+
+  claim is_part_of(offered(hand, needs, limits, part), offered(hand, needs, limits, set))
+
+  if hand.size > 0 {
+    fewer_are_offered(hand[..hand.size - 1], needs, limits, part, set)
+  }
+}
+
+proof fn asked_without_empty_need(needs: [Need], part: Int, set: Int) {
+  require every at, need in needs { need.count == 0 or has_need(part, at) == has_need(set, at) }
+  claim asked(needs, part) == asked(needs, set)
+
+  if needs.size > 0 { asked_without_empty_need(needs[..needs.size - 1], part, set) }
+}
+
 // Taking a need that asks for nothing out of a short set leaves it short.
-proof fn short_without_empty_need(hand: [Card], needs: [Need], set: Int, at: Int) {
+proof fn short_without_empty_need(hand: [Card], needs: [Need], room: Room, set: Int, at: Int) {
   require 0 <= at < needs.size, has_need(set, at), needs[at].count == 0
+  require has_single_limits(hand, room.limits)
   claim 0 <= (set ^ (1 << at)) < set
-  claim shortfall(hand, needs, set ^ (1 << at)) >= shortfall(hand, needs, set)
+  claim shortfall(hand, needs, room, set ^ (1 << at)) >= shortfall(hand, needs, room, set)
 
   smaller = set ^ (1 << at)
   needs_without(set, at, at)
-  prove every i in 0..needs.size { has_need(smaller, i) == (has_need(set, i) and i != at) }
+  prove every i in 0..needs.size { has_need(smaller, i) == (has_need(set, i) and i != at) } by {
+    needs_without(set, at, i)
+  }
+
+  asked_without_empty_need(needs, smaller, set)
+  fewer_are_offered(hand, needs, room.limits, smaller, set)
 }
 
 // If the hand's other cards leave some sets short, each is short by one. The first of those is
-// inside all the others, so giving the last card to one of its needs makes up for them all.
-proof fn not_short_is_playable(hand: [Card], needs: [Need]) {
-  require needs.size <= 62, has_no_short_set(hand, needs)
+// inside all the others, so giving the last card to one of its needs makes up for them all. Nor can
+// that take room which another set needs, or their union would be short in the whole hand.
+proof fn giving_leaves_no_short_set(
+  hand: [Card],
+  needs: [Need],
+  room: Room,
+  first: Int,
+  at: Int,
+  set: Int,
+) {
+  require needs.size <= 62, hand.size > 0, has_single_limits(hand, room.limits)
+  require has_no_short_set(hand, needs, room), 0 <= set < 1 << needs.size
+  require first == first_short(hand[..hand.size - 1], needs, room, 1 << needs.size),
+    first < 1 << needs.size
+  require 0 <= at < needs.size, needs[at].count > 0, has_need(first, at)
+  claim shortfall(
+    hand[..hand.size - 1],
+    after_giving(needs, at),
+    room.after(hand[hand.size - 1]),
+    set,
+  ) <= 0
+
+  rest = hand[..hand.size - 1]
+  card = hand[hand.size - 1]
+  union_is_in_range(first, set, needs.size)
+  shortfall_after_giving(rest, needs, room, card, at, set)
+  shortfall_with_last_card(hand, needs, room, set)
+  shortfall_with_last_card(hand, needs, room, first | set)
+  prove shortfall(hand, needs, room, set) <= 0 and shortfall(hand, needs, room, first | set) <= 0
+  if not has_need(set, at) {
+    needs_of_both(first, set, at)
+    prove first & set != first
+    prove shortfall(rest, needs, room, first & set) <= 0
+    shortfall_of_both(rest, needs, room, first, set)
+    offered_to_both(rest, needs, room.limits, first, set)
+    prove if crowds_out(offered(rest, needs, room.limits, set), card, room) {
+      crowds_out(offered(rest, needs, room.limits, first | set), card, room)
+    }
+  }
+}
+
+proof fn not_short_can_meet(hand: [Card], needs: [Need], room: Room) {
+  require needs.size <= 62, has_no_short_set(hand, needs, room)
+  require room.is_kept(), has_single_limits(hand, room.limits)
   decreases hand.size
-  claim is_playable(hand, needs)
+  claim can_meet(hand, needs, room)
 
   end = 1 << needs.size
   if hand.last() is some(card) {
     rest = hand[..hand.size - 1]
-    first = first_short(rest, needs, end)
+    first = first_short(rest, needs, room, end)
     if first == end {
-      not_short_is_playable(rest, needs)
+      not_short_can_meet(rest, needs, room)
     } else {
-      prove every set in 0..end {
-        shortfall(rest, needs, set)
-          == shortfall(hand, needs, set) + Int(can_fill_any(card, needs, set))
-      }
-
+      shortfall_with_last_card(hand, needs, room, first)
+      prove shortfall(hand, needs, room, first) <= 0
+      prove can_fill_any(card, needs, first) and room.after(card).is_kept()
       positions = range_list(0, needs.size)
       fillable = positions.find_where(i => has_need(first, i) and card.roles.has(needs[i].role))
       if fillable is some(at) {
-        if needs[at].count == 0 { short_without_empty_need(rest, needs, first, at) }
-        prove every set in 0..end { shortfall(rest, after_giving(needs, at), set) <= 0 } by {
-          shortfall_after_giving(rest, needs, at, set)
-          union_is_in_range(first, set, needs.size)
-          shortfall_of_both(rest, needs, first, set)
-          needs_of_both(first, set, at)
-
-          // The intersection of two short sets is short, and no short set comes before the first.
-          prove if shortfall(rest, needs, set) > 0 { first & set == first }
+        if needs[at].count == 0 { short_without_empty_need(rest, needs, room, first, at) }
+        prove every set in 0..end {
+          shortfall(rest, after_giving(needs, at), room.after(card), set) <= 0
+        } by {
+          giving_leaves_no_short_set(hand, needs, room, first, at, set)
         }
 
-        not_short_is_playable(rest, after_giving(needs, at))
+        not_short_can_meet(rest, after_giving(needs, at), room.after(card))
+        assignments.give_last_card(hand, needs, room, at)
       }
     }
   } else {
     prove every at in 0..needs.size { needs[at].count == 0 } by {
       asked_covers_need(needs, 1 << at, at)
+      prove shortfall(hand, needs, room, 1 << at) <= 0
     }
   }
 }
 
-pub proof fn marriage_theorem(hand: [Card], needs: [Need]) {
-  require needs.size <= 62
-  claim is_playable(hand, needs) == has_no_short_set(hand, needs)
+pub proof fn marriage_theorem(hand: [Card], needs: [Need], room: Room) {
+  require needs.size <= 62, room.is_kept(), has_single_limits(hand, room.limits)
+  claim can_meet(hand, needs, room) == has_no_short_set(hand, needs, room)
 
-  if is_playable(hand, needs) {
-    prove every set in 0..1 << needs.size { shortfall(hand, needs, set) <= 0 } by {
-      playable_is_not_short(hand, needs, set)
+  if can_meet(hand, needs, room) {
+    prove every set in 0..1 << needs.size { shortfall(hand, needs, room, set) <= 0 } by {
+      meeting_is_not_short(hand, needs, room, set)
     }
   }
 
-  if has_no_short_set(hand, needs) { not_short_is_playable(hand, needs) }
-}
-
-// The need that a playable hand gives its last card to, if it can't do without that card.
-pub spec fn need_served(hand: [Card], needs: [Need]) -> Int {
-  opaque
-
-  require hand.size > 0, is_playable(hand, needs), not is_playable(hand[..hand.size - 1], needs)
-  claim 0 <= result < needs.size and is_wanted(hand[hand.size - 1], needs[result])
-  claim is_playable(hand[..hand.size - 1], after_giving(needs, result))
-
-  range_list(0, needs.size).find_where(at => {
-    is_wanted(hand[hand.size - 1], needs[at])
-      and is_playable(hand[..hand.size - 1], after_giving(needs, at))
-  }) else 0
+  if has_no_short_set(hand, needs, room) { not_short_can_meet(hand, needs, room) }
 }

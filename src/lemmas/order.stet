@@ -1,8 +1,7 @@
 // The order of the cards, of a card's roles, of the needs and of the limits never changes the
 // count. This also checks `is_playable` itself, which takes the cards in order.
 import ../deck { Card, Limit, Need }
-import ../hands { after_giving, hands_of, is_playable, pile_of, playable_count }
-import ./hall { need_served }
+import ../hands { after_giving, hands_of, is_playable, is_wanted, pile_of, playable_count }
 
 pub proof fn order_of_needs_is_ignored(
   cards: [Card],
@@ -234,4 +233,18 @@ proof fn shuffled_pile_deals_alike(a: [Card], b: [Card], held: [Card], needs: [N
     shuffled_pile_deals_alike(rest, b.without(at), held, needs, size)
     shuffled_pile_deals_alike(rest, b.without(at), [card] + held, needs, size - 1)
   }
+}
+
+// The need that a playable hand gives its last card to, if it can't do without that card.
+spec fn need_served(hand: [Card], needs: [Need]) -> Int {
+  opaque
+
+  require hand.size > 0, is_playable(hand, needs), not is_playable(hand[..hand.size - 1], needs)
+  claim 0 <= result < needs.size and is_wanted(hand[hand.size - 1], needs[result])
+  claim is_playable(hand[..hand.size - 1], after_giving(needs, result))
+
+  range_list(0, needs.size).find_where(at => {
+    is_wanted(hand[hand.size - 1], needs[at])
+      and is_playable(hand[..hand.size - 1], after_giving(needs, at))
+  }) else 0
 }
