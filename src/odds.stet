@@ -4,6 +4,7 @@ import ./counting
 import ./deck { Deck, card_count, max_limits }
 import ./hands { are_apart, hand_count, playable_count }
 import ./lemmas/groups
+import ./lemmas/keeping
 import ./series { Series }
 
 // Each list has an item for each attempt, in order.
@@ -135,4 +136,27 @@ proof fn bad_share_never_grows(attempts: [Chance]) {
   require attempts.size > 0
   claim bad_deals(attempts) * deals(attempts[..attempts.size - 1])
     <= bad_deals(attempts[..attempts.size - 1]) * deals(attempts)
+}
+
+// The second deck differs only in its limits. It has each of the first one's, or a lower one for
+// that role, and may have more.
+pub proof fn tighter_limits_never_help(deck: Deck, odds: Odds, tighter: Deck, tighter_odds: Odds) {
+  require tighter.cards == deck.cards and tighter.needs == deck.needs and tighter.rule == deck.rule
+  require every limit in deck.limits {
+    any other in tighter.limits { other.role == limit.role and other.count <= limit.count }
+  }
+
+  require odds.are_for(deck), tighter_odds.are_for(tighter)
+  claim every at, chance in odds.playable { is_at_most(tighter_odds.playable[at], chance) } by {
+    dealt = deck.rule.hand - at * deck.rule.shrink
+    keeping.easier_rules_count_more(
+      deck.cards,
+      deck.needs,
+      tighter.limits,
+      deck.needs,
+      deck.limits,
+      dealt,
+      dealt - at * deck.rule.putback,
+    )
+  }
 }
