@@ -1,7 +1,10 @@
 // The order of the cards, of a card's roles, of the needs and of the limits never changes the
 // count. This also checks `is_playable` itself, which takes the cards in order.
 import ../deck { Card, Limit, Need }
-import ../hands { after_giving, hands_of, is_playable, is_wanted, pile_of, playable_count }
+import ../hands {
+  after_giving, can_keep, hands_of, is_playable, is_wanted, is_within, pile_of, playable_count,
+}
+import ./keeping
 
 pub proof fn order_of_needs_is_ignored(
   cards: [Card],
@@ -14,6 +17,9 @@ pub proof fn order_of_needs_is_ignored(
   require is_permutation(a, b)
   claim playable_count(cards, a, limits, dealt, kept)
     == playable_count(cards, b, limits, dealt, kept)
+
+  keeping.easier_rules_count_more(cards, a, limits, b, limits, dealt, kept)
+  keeping.easier_rules_count_more(cards, b, limits, a, limits, dealt, kept)
 }
 
 pub proof fn order_of_limits_is_ignored(
@@ -26,6 +32,10 @@ pub proof fn order_of_limits_is_ignored(
 ) {
   require is_permutation(a, b)
   claim playable_count(cards, needs, a, dealt, kept) == playable_count(cards, needs, b, dealt, kept)
+
+  permutation_has_same_items(a, b)
+  keeping.easier_rules_count_more(cards, needs, a, needs, b, dealt, kept)
+  keeping.easier_rules_count_more(cards, needs, b, needs, a, dealt, kept)
 }
 
 pub proof fn order_of_roles_is_ignored(
@@ -45,7 +55,22 @@ pub proof fn order_of_roles_is_ignored(
     == playable_count(b, needs, limits, dealt, kept)
 
   piles_are_alike(a, b)
-  alike_piles_deal_alike(pile_of(a), [], pile_of(b), [], needs, dealt)
+  prove every pair: Pair {
+    if are_alike(pair.a, pair.b) {
+      can_keep(pair.a, needs, limits, kept) == can_keep(pair.b, needs, limits, kept)
+    }
+  } by {
+    alike_hand_can_keep(pair.a, pair.b, needs, limits, kept)
+  }
+
+  alike_piles_deal_alike(
+    pile_of(a),
+    [],
+    pile_of(b),
+    [],
+    hand => can_keep(hand, needs, limits, kept),
+    dealt,
+  )
 }
 
 pub proof fn order_of_cards_is_ignored(
@@ -69,21 +94,33 @@ pub proof fn order_of_cards_is_ignored(
     copies_in_pile(b, card)
   }
 
-  shuffled_pile_deals_alike(pile_of(a), pile_of(b), [], needs, dealt)
+  prove every swap: Swap {
+    can_keep(swap.first(), needs, limits, kept) == can_keep(swap.second(), needs, limits, kept)
+  } by {
+    swapped_hand_can_keep(swap, needs, limits, kept)
+  }
+
+  shuffled_pile_deals_alike(
+    pile_of(a),
+    pile_of(b),
+    [],
+    hand => can_keep(hand, needs, limits, kept),
+    dealt,
+  )
 }
 
-// The number of ways to make `held` a playable hand, by adding `size` cards from the pile.
-spec fn ways(pile: [Card], held: [Card], needs: [Need], size: Int) -> Int {
-  hands_of(pile, size).count(hand => is_playable(hand + held, needs))
+// The number of ways to make `held` a good hand, by adding `size` cards from the pile.
+spec fn ways(pile: [Card], held: [Card], is_good: fn([Card]) -> Bool, size: Int) -> Int {
+  hands_of(pile, size).count(hand => is_good(hand + held))
 }
 
-proof fn ways_with_last_card(pile: [Card], held: [Card], needs: [Need], size: Int) {
-  claim ways(pile, held, needs, size)
+proof fn ways_with_last_card(pile: [Card], held: [Card], is_good: fn([Card]) -> Bool, size: Int) {
+  claim ways(pile, held, is_good, size)
     == if pile.last() is some(card) {
-      ways(pile[..pile.size - 1], held, needs, size)
-        + ways(pile[..pile.size - 1], [card] + held, needs, size - 1)
+      ways(pile[..pile.size - 1], held, is_good, size)
+        + ways(pile[..pile.size - 1], [card] + held, is_good, size - 1)
     } else {
-      Int(size == 0 and is_playable(held, needs))
+      Int(size == 0 and is_good(held))
     }
 }
 
@@ -91,6 +128,8 @@ proof fn ways_with_last_card(pile: [Card], held: [Card], needs: [Need], size: In
 spec fn are_alike(a: [Card], b: [Card]) -> Bool {
   a.size == b.size and every at, card in a { is_permutation(card.roles, b[at].roles) }
 }
+
+spec data Pair { a: List<Card>, b: List<Card> }
 
 proof fn piles_are_alike(a: [Card], b: [Card]) {
   require are_alike(a, b), every at, card in a { card.copies == b[at].copies }
@@ -127,27 +166,74 @@ proof fn alike_piles_deal_alike(
   a_held: [Card],
   b: [Card],
   b_held: [Card],
-  needs: [Need],
+  is_good: fn([Card]) -> Bool,
   size: Int,
 ) {
   require are_alike(a, b), are_alike(a_held, b_held)
+  require every pair: Pair {
+    if are_alike(pair.a, pair.b) { is_good(pair.a) == is_good(pair.b) }
+  }
+
   decreases a.size
-  claim ways(a, a_held, needs, size) == ways(b, b_held, needs, size)
+  claim ways(a, a_held, is_good, size) == ways(b, b_held, is_good, size)
 
   if a.size > 0 {
     last = a.size - 1
-    alike_piles_deal_alike(a[..last], a_held, b[..last], b_held, needs, size)
+    alike_piles_deal_alike(a[..last], a_held, b[..last], b_held, is_good, size)
     alike_piles_deal_alike(
       a[..last],
       [a[last]] + a_held,
       b[..last],
       [b[last]] + b_held,
-      needs,
+      is_good,
       size - 1,
     )
   } else {
-    alike_hand_is_playable(a_held, b_held, needs)
+    pair = Pair { a: a_held, b: b_held }
+    prove is_good(pair.a) == is_good(pair.b)
   }
+}
+
+proof fn alike_hand_is_within(a: [Card], b: [Card], limit: Limit) {
+  require are_alike(a, b)
+  decreases a.size
+  claim a.count(card => card.roles.has(limit.role)) == b.count(card => card.roles.has(limit.role))
+
+  if a.size > 0 {
+    alike_hand_is_within(a[..a.size - 1], b[..b.size - 1], limit)
+  }
+}
+
+spec fn is_good_choice(kept: [Card], needs: [Need], limits: [Limit]) -> Bool {
+  is_within(kept, limits) and is_playable(kept, needs)
+}
+
+proof fn keeping_is_a_way(hand: [Card], needs: [Need], limits: [Limit], size: Int) {
+  claim can_keep(hand, needs, limits, size)
+    == (ways(hand, [], kept => is_good_choice(kept, needs, limits), size) > 0)
+}
+
+proof fn alike_hand_can_keep(a: [Card], b: [Card], needs: [Need], limits: [Limit], size: Int) {
+  require are_alike(a, b)
+  claim can_keep(a, needs, limits, size) == can_keep(b, needs, limits, size)
+
+  prove every pair: Pair {
+    if are_alike(pair.a, pair.b) {
+      is_good_choice(pair.a, needs, limits) == is_good_choice(pair.b, needs, limits)
+    }
+  } by {
+    alike_hand_is_playable(pair.a, pair.b, needs)
+    prove every limit in limits {
+      pair.a.count(card => card.roles.has(limit.role))
+        == pair.b.count(card => card.roles.has(limit.role))
+    } by {
+      alike_hand_is_within(pair.a, pair.b, limit)
+    }
+  }
+
+  alike_piles_deal_alike(a, [], b, [], kept => is_good_choice(kept, needs, limits), size)
+  keeping_is_a_way(a, needs, limits, size)
+  keeping_is_a_way(b, needs, limits, size)
 }
 
 proof fn copies_in_pile(cards: [Card], card: Card) {
@@ -155,6 +241,12 @@ proof fn copies_in_pile(cards: [Card], card: Card) {
 
   if cards.last() is some(last) { copies_in_pile(cards[..cards.size - 1], card) }
 }
+
+// Two hands that differ only in the order of two neighbors.
+spec data Swap { before: List<Card>, x: Card, y: Card, after: List<Card> }
+
+spec fn Swap.first(self) -> [Card] { @before + [@x, @y] + @after }
+spec fn Swap.second(self) -> [Card] { @before + [@y, @x] + @after }
 
 // Two neighbors can change places, and keep the needs that they were given to.
 proof fn neighbors_swap(before: [Card], x: Card, y: Card, after: [Card], needs: [Need]) {
@@ -190,49 +282,102 @@ proof fn neighbors_swap(before: [Card], x: Card, y: Card, after: [Card], needs: 
   }
 }
 
-proof fn held_cards_swap(pile: [Card], x: Card, y: Card, held: [Card], needs: [Need], size: Int) {
-  claim ways(pile, [x] + ([y] + held), needs, size) == ways(pile, [y] + ([x] + held), needs, size)
+proof fn held_cards_swap(
+  pile: [Card],
+  x: Card,
+  y: Card,
+  held: [Card],
+  is_good: fn([Card]) -> Bool,
+  size: Int,
+) {
+  require every swap: Swap { is_good(swap.first()) == is_good(swap.second()) }
+  claim ways(pile, [x] + ([y] + held), is_good, size)
+    == ways(pile, [y] + ([x] + held), is_good, size)
 
   prove every hand in hands_of(pile, size) {
-    is_playable(hand + ([x] + ([y] + held)), needs)
-      == is_playable(hand + ([y] + ([x] + held)), needs)
+    is_good(hand + ([x] + ([y] + held))) == is_good(hand + ([y] + ([x] + held)))
   } by {
-    if is_playable(hand + [x, y] + held, needs) { neighbors_swap(hand, x, y, held, needs) }
+    swap = Swap { before: hand, x, y, after: held }
+    prove swap.first() == hand + ([x] + ([y] + held))
+      and swap.second() == hand + ([y] + ([x] + held))
   }
 }
 
 // Any card of the pile can be the one that's decided on first.
-proof fn ways_with_any_card(pile: [Card], at: Int, held: [Card], needs: [Need], size: Int) {
+proof fn ways_with_any_card(
+  pile: [Card],
+  at: Int,
+  held: [Card],
+  is_good: fn([Card]) -> Bool,
+  size: Int,
+) {
   require 0 <= at < pile.size
+  require every swap: Swap { is_good(swap.first()) == is_good(swap.second()) }
   decreases pile.size
-  claim ways(pile, held, needs, size)
-    == ways(pile.without(at), held, needs, size)
-      + ways(pile.without(at), [pile[at]] + held, needs, size - 1)
+  claim ways(pile, held, is_good, size)
+    == ways(pile.without(at), held, is_good, size)
+      + ways(pile.without(at), [pile[at]] + held, is_good, size - 1)
 
   last = pile.size - 1
-  ways_with_last_card(pile, held, needs, size)
+  ways_with_last_card(pile, held, is_good, size)
   if at < last {
     others = pile.without(at)
-    ways_with_any_card(pile[..last], at, held, needs, size)
-    ways_with_any_card(pile[..last], at, [pile[last]] + held, needs, size - 1)
-    held_cards_swap(others[..last - 1], pile[at], pile[last], held, needs, size - 2)
+    ways_with_any_card(pile[..last], at, held, is_good, size)
+    ways_with_any_card(pile[..last], at, [pile[last]] + held, is_good, size - 1)
+    held_cards_swap(others[..last - 1], pile[at], pile[last], held, is_good, size - 2)
   }
 }
 
-proof fn shuffled_pile_deals_alike(a: [Card], b: [Card], held: [Card], needs: [Need], size: Int) {
+proof fn shuffled_pile_deals_alike(
+  a: [Card],
+  b: [Card],
+  held: [Card],
+  is_good: fn([Card]) -> Bool,
+  size: Int,
+) {
   require is_permutation(a, b)
+  require every swap: Swap { is_good(swap.first()) == is_good(swap.second()) }
   decreases a.size
-  claim ways(a, held, needs, size) == ways(b, held, needs, size)
+  claim ways(a, held, is_good, size) == ways(b, held, is_good, size)
 
   if a.last() is some(card) {
     permutation_has_same_items(a, b)
     at = b.find(card) else 0
     rest = a[..a.size - 1]
-    ways_with_last_card(a, held, needs, size)
-    ways_with_any_card(b, at, held, needs, size)
-    shuffled_pile_deals_alike(rest, b.without(at), held, needs, size)
-    shuffled_pile_deals_alike(rest, b.without(at), [card] + held, needs, size - 1)
+    ways_with_last_card(a, held, is_good, size)
+    ways_with_any_card(b, at, held, is_good, size)
+    shuffled_pile_deals_alike(rest, b.without(at), held, is_good, size)
+    shuffled_pile_deals_alike(rest, b.without(at), [card] + held, is_good, size - 1)
   }
+}
+
+proof fn swapped_hand_can_keep(hands: Swap, needs: [Need], limits: [Limit], size: Int) {
+  claim can_keep(hands.first(), needs, limits, size)
+    == can_keep(hands.second(), needs, limits, size)
+
+  prove every swap: Swap {
+    is_good_choice(swap.first(), needs, limits) == is_good_choice(swap.second(), needs, limits)
+  } by {
+    if is_playable(swap.first(), needs) {
+      neighbors_swap(swap.before, swap.x, swap.y, swap.after, needs)
+    }
+
+    if is_playable(swap.second(), needs) {
+      neighbors_swap(swap.before, swap.y, swap.x, swap.after, needs)
+    }
+
+    prove is_within(swap.first(), limits) == is_within(swap.second(), limits)
+  }
+
+  shuffled_pile_deals_alike(
+    hands.first(),
+    hands.second(),
+    [],
+    kept => is_good_choice(kept, needs, limits),
+    size,
+  )
+  keeping_is_a_way(hands.first(), needs, limits, size)
+  keeping_is_a_way(hands.second(), needs, limits, size)
 }
 
 // The need that a playable hand gives its last card to, if it can't do without that card.
