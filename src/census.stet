@@ -1,9 +1,16 @@
 // A census counts hands by their size, and by how many of their cards have each limited role. It's
 // a power series with x for the size, and a further variable for each limit. With no limits, it's
 // just one Series.
+part lemmas/rows
+
 import arrays
 import big { Integer }
+import ./algebra { choose, partial_product, term }
 import ./deck { Attempt, Card, Limit, max_limits }
+import ./lemmas/room as rooms { Profile, allowance, card_profile, mark }
+import ./lemmas/terms {
+  Term, agree, cards_of_kind, choices, hands_at, is_product, is_proper, product_at, weighted,
+}
 import ./series { Series }
 
 // A number of cards for each limit. It's 0 for a limit that the deck doesn't have.
@@ -11,14 +18,28 @@ pub type Counts = [Size; max_limits]
 
 const no_cards: Counts = [0, 0, 0, 0]
 
+spec fn profile(size: Int, counts: Counts) -> Profile {
+  Profile { size, a: counts[0], b: counts[1], c: counts[2], d: counts[3] }
+}
+
 // A card's kind has bit i set if it has the role of limit i.
 pub type Kind = Int where 0 <= it < 16
 
+pub spec fn kind_under(card: Card, limits: [Limit]) -> Int {
+  mark(card, limits, 0)
+    + 2 * mark(card, limits, 1)
+    + 4 * mark(card, limits, 2)
+    + 8 * mark(card, limits, 3)
+}
+
 pub fn kind_of(card: Card, limits: [Limit]) -> Kind {
   proved require limits.size <= max_limits
+  claim result == kind_under(card, limits)
 
   var kind = 0
   for index, limit in limits {
+    invariant kind == kind_under(card, limits[..index])
+
     if card.counts_toward(limit) { kind += 1 << index }
   }
 
@@ -29,8 +50,20 @@ pub fn kind_of(card: Card, limits: [Limit]) -> Kind {
 // limits by no more than can be put back. More cards never bring a hand back into scope.
 pub data Scope { allowed: Counts, most_put_back: Size, terms: Size }
 
+pub spec fn Scope.allowance(self) -> Profile { profile(0, @allowed) }
+
+pub spec fn Scope.has(self, hand: Profile) -> Bool {
+  hand.size < @terms and hand.excess(@allowance()) <= @most_put_back
+}
+
 pub fn Scope.of_attempts(attempts: [Attempt], limits: [Limit]) -> Scope {
   proved require limits.size <= max_limits
+  claim result.allowance() == allowance(limits) and result.terms > 0
+  claim every attempt in attempts {
+    attempt.dealt < result.terms and attempt.dealt - attempt.kept <= result.most_put_back
+  }
+
+  claim result.most_put_back == 0 or any attempt in attempts { attempt.kept < attempt.dealt }
 
   var scope = Scope { allowed: no_cards, most_put_back: 0, terms: 1 }
   for index, limit in limits { scope.allowed[index] = limit.count }
@@ -44,6 +77,8 @@ pub fn Scope.of_attempts(attempts: [Attempt], limits: [Limit]) -> Scope {
 
 // Returns how many cards a hand with these counts is over its limits by.
 fn Scope.excess(self, counts: Counts) -> Size {
+  claim result == profile(0, counts).excess(@allowance())
+
   max(counts[0] - @allowed[0], 0)
     + max(counts[1] - @allowed[1], 0)
     + max(counts[2] - @allowed[2], 0)
@@ -56,44 +91,95 @@ data Row { counts: Counts, series: Series }
 // The rows are kept in the order of their counts, so that one is quick to find.
 pub type Census { rows: List<Row> }
 
-pub fn Census.zero() -> Census { Census { rows: [] } }
+pub spec fn Census.terms(self) -> [Term] {
+  claim is_proper(result)
+
+  terms_of(@rows)
+}
+
+pub fn Census.zero() -> Census {
+  claim result.terms() == []
+
+  Census { rows: [] }
+}
 
 // Returns the census of the ways to choose from n cards of one kind. A negative n gives the one
 // that undoes a multiplication by that of -n cards.
 pub fn Census.binomial(kind: Kind, n: Int, scope: Scope) -> Census {
-  choices = Series.binomial(n, scope.terms)
+  claim agree(result.terms(), choices(kind, n, scope.terms), scope)
+
+  prove every hand: Profile {
+    hands_at(choices(kind, n, scope.terms), hand)
+      == if hand.size < scope.terms and hand == cards_of_kind(kind, hand.size) {
+        choose(n, hand.size)
+      } else {
+        0
+      }
+  } by {
+    terms.hands_of_choices(kind, n, scope.terms, hand)
+  }
+
+  all_ways = Series.binomial(n, scope.terms)
   if kind == 0 {
-    return Census { rows: [Row { counts: no_cards, series: choices }] }
+    return Census { rows: [Row { counts: no_cards, series: all_ways }] }
   }
 
   var rows = List<Row>()
-  for size, ways in choices.coefficients {
+  for size, ways in all_ways.coefficients {
+    invariant every hand: Profile {
+      if scope.has(hand) {
+        rows_at(rows, hand)
+          == if hand.size < size and hand == cards_of_kind(kind, hand.size) {
+            choose(n, hand.size)
+          } else {
+            0
+          }
+      }
+    }
+
     counts = counts_of(kind, size)
     if ways.is_zero() or scope.excess(counts) > scope.most_put_back { continue }
 
     var series = Series.zero(size + 1)
     series.coefficients[size] = ways
-    rows.push(Row { counts, series })
+    row = Row { counts, series }
+    prove every hand: Profile {
+      row.at(hand) == if hand == cards_of_kind(kind, size) { choose(n, size) } else { 0 }
+    }
+
+    rows.push(row)
   }
 
   Census { rows }
 }
 
 fn counts_of(kind: Kind, cards: Size) -> Counts {
+  claim profile(cards, result) == cards_of_kind(kind, cards)
+
   arrays.map([1, 2, 4, 8], bit => if kind & bit == 0 { 0 } else { cards })
 }
 
 pub fn Census.add(edit self, other: Census) {
+  claim every hand: Profile {
+    hands_at(@terms(), hand) == hands_at((old self).terms(), hand) + hands_at(other.terms(), hand)
+  }
+
   if @rows.is_empty() {
     @rows = other.rows
     return
   }
 
   known = @rows.size
-  for row in other.rows {
+  for index, row in other.rows {
+    invariant every hand: Profile {
+      rows_at(@rows, hand) == rows_at(old @rows, hand) + rows_at(other.rows[..index], hand)
+    }
+
     at = @rows[..known].partition_point(own => own.counts < row.counts)
     if at < known and @rows[at].counts == row.counts {
+      spec before = @rows[at]
       @rows[at].series.add(row.series)
+      prove every hand: Profile { @rows[at].at(hand) == before.at(hand) + row.at(hand) }
     } else {
       @rows.push(row)
     }
@@ -104,8 +190,20 @@ pub fn Census.add(edit self, other: Census) {
 
 // Returns the part of the product that's in scope. It's quickest if `self` has the fewer terms.
 pub fn Census.times(self, other: Census, scope: Scope) -> Census {
+  claim is_product(result.terms(), @terms(), other.terms(), scope)
+
   var product = Census.zero()
-  for row in @rows {
+  for index, row in @rows {
+    invariant is_product(product.terms(), terms_of(@rows[..index]), other.terms(), scope)
+
+    prove every hand: Profile {
+      product_at(terms_of(@rows[..index + 1]), other.terms(), hand)
+        == product_at(terms_of(@rows[..index]), other.terms(), hand)
+          + product_at(row.terms(), other.terms(), hand)
+    } by {
+      terms.product_of_joined(terms_of(@rows[..index]), row.terms(), other.terms(), hand)
+    }
+
     part = other.times_row(row, scope)
     if product.rows.is_empty() { product = part } else { product.add(part) }
   }
@@ -114,12 +212,39 @@ pub fn Census.times(self, other: Census, scope: Scope) -> Census {
 }
 
 fn Census.times_row(self, factor: Row, scope: Scope) -> Census {
+  claim is_product(result.terms(), factor.terms(), @terms(), scope)
+
   var rows = List<Row>()
-  for row in @rows {
+  prove every hand: Profile { product_at(factor.terms(), [], hand) == 0 } by {
+    terms.product_with_joined(factor.terms(), [], [], hand)
+  }
+
+  for index, row in @rows {
+    invariant every hand: Profile {
+      if scope.has(hand) {
+        rows_at(rows, hand) == product_at(factor.terms(), terms_of(@rows[..index]), hand)
+      }
+    }
+
     counts = sum_of(factor.counts, row.counts)
+    prove every hand: Profile {
+      product_at(factor.terms(), terms_of(@rows[..index + 1]), hand)
+        == product_at(factor.terms(), terms_of(@rows[..index]), hand)
+          + rows_times(factor, row, hand)
+    } by {
+      terms.product_with_joined(factor.terms(), terms_of(@rows[..index]), row.terms(), hand)
+      product_of_rows(factor, row, hand)
+    }
+
     if scope.excess(counts) > scope.most_put_back { continue }
 
     series = factor.series.times(row.series, scope.terms)
+    prove every hand: Profile {
+      if scope.has(hand) {
+        Row { counts, series }.at(hand) == rows_times(factor, row, hand)
+      }
+    }
+
     if not series.is_zero() { rows.push(Row { counts, series }) }
   }
 
@@ -131,18 +256,45 @@ fn sum_of(a: Counts, b: Counts) -> Counts { [a[0] + b[0], a[1] + b[1], a[2] + b[
 // Returns just the hands that can keep fewer than `asked` cards within the limits, with their signs
 // changed.
 pub fn Census.negated_below(self, asked: Size, scope: Scope) -> Census {
-  Census {
-    rows: @rows.map(row => Row {
-      counts: row.counts,
-      series: row.series.negated(asked + scope.excess(row.counts)),
-    }),
+  claim every hand: Profile {
+    hands_at(result.terms(), hand)
+      == if hand.size - hand.excess(scope.allowance()) < asked {
+        -hands_at(@terms(), hand)
+      } else {
+        0
+      }
   }
+
+  rows = @rows.map(row => Row {
+    counts: row.counts,
+    series: row.series.negated(asked + scope.excess(row.counts)),
+  })
+
+  prove every hand: Profile {
+    rows_at(rows, hand)
+      == if hand.size - hand.excess(scope.allowance()) < asked { -rows_at(@rows, hand) } else { 0 }
+  } by {
+    rows_are_scaled(rows, @rows, hand, -Int(hand.size - hand.excess(scope.allowance()) < asked))
+  }
+
+  Census { rows }
+}
+
+// 1 for a hand of this size that's over its limits by at most `put_back` cards.
+pub spec fn Scope.admits(self, hand: Profile, size: Int, put_back: Int) -> Int {
+  Int(hand.size == size and hand.excess(@allowance()) <= put_back)
 }
 
 // Returns the number of hands of this size that are over their limits by at most `put_back` cards.
 pub fn Census.hands(self, size: Size, put_back: Size, scope: Scope) -> Integer {
+  claim result.value() == weighted(@terms(), hand => scope.admits(hand, size, put_back))
+
   var total = Integer.from_int(0)
-  for row in @rows {
+  for index, row in @rows {
+    invariant total.value()
+      == weighted(terms_of(@rows[..index]), hand => scope.admits(hand, size, put_back))
+
+    proof row_admits(row, row.series.coefficients.size, scope, size, put_back)
     if scope.excess(row.counts) <= put_back and row.series.coefficients.get(size) is some(ways) {
       total = total.add(ways)
     }
