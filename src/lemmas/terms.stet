@@ -112,6 +112,14 @@ pub proof fn product_with_joined(a: [Term], b: [Term], c: [Term], profile: Profi
   product_with_last_term(a, c, profile)
 }
 
+pub proof fn product_of_two_terms(a: Term, b: Term, profile: Profile) {
+  claim product_at([a], [b], profile)
+    == if profile == a.profile.plus(b.profile) { a.value * b.value } else { 0 }
+
+  product_with_last_term([a], [b], profile)
+  product_with_last_term([], [b], profile)
+}
+
 proof fn product_with_agreeing(
   a: [Term],
   b: [Term],
