@@ -187,3 +187,15 @@ pub proof fn tally_weighs_hands(
     tally_weighs_hands(pile[..pile.size - 1], [card] + held, limits, score, worth, size - 1)
   }
 }
+
+pub proof fn filters_combine(
+  pile: [Card],
+  first: fn(Card) -> Bool,
+  second: fn(Card) -> Bool,
+  both: fn(Card) -> Bool,
+) {
+  require every card in pile { both(card) == (first(card) and second(card)) }
+  claim pile.filter(first).filter(second) == pile.filter(both)
+
+  if pile.size > 0 { filters_combine(pile[..pile.size - 1], first, second, both) }
+}
