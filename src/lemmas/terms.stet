@@ -28,6 +28,12 @@ pub spec fn agree(a: [Term], b: [Term], scope: Scope) -> Bool {
   }
 }
 
+pub spec fn is_sum(whole: [Term], a: [Term], b: [Term]) -> Bool {
+  every profile: Profile {
+    hands_at(whole, profile) == hands_at(a, profile) + hands_at(b, profile)
+  }
+}
+
 // The number of hands, if each counts for the worth of its profile.
 pub spec fn weighted(terms: [Term], worth: fn(Profile) -> Int) -> Int {
   terms.sum(term => term.value * worth(term.profile))
