@@ -33,10 +33,14 @@
 import big { Integer }
 import ./census { Census, Kind, Scope }
 import ./deck { Attempt, Card, Limit, Need, max_limits }
-import ./hands { are_apart, playable_count }
+import ./hands { are_apart, pile_of, playable_count }
 import ./lemmas/assignments { can_fill_one_of }
-import ./lemmas/groups { groups_served, needs_in }
-import ./lemmas/hall { has_need }
+import ./lemmas/attempts as outcomes
+import ./lemmas/groups as grouping { groups_served, is_link_of, needs_in, own_meeting }
+import ./lemmas/hall { can_fill_any, has_need }
+import ./lemmas/keeping
+import ./lemmas/terms { agree, choices, is_sum }
+import ./lemmas/weights { Group, is_block, is_scope_for, meeting, room_for }
 
 // A group of this many needs takes about a minute and several gigabytes, and each further need
 // doubles both. A larger one is refused, so that it doesn't use up the machine's memory.
@@ -61,14 +65,30 @@ type NeedSet = Int
 // The copies of a card, the needs that they can fill, and the limits that they count toward.
 data Supply { fills: NeedSet, kind: Kind, copies: Size }
 
+spec fn Supply.stands_for(self, card: Card, group: Group) -> Bool {
+  @copies == card.copies
+    and @kind == census.kind_under(card, group.limits)
+    and is_filled_set(@fills, card, group.needs)
+}
+
 // Finds the weights of the sets of some needs.
 type Weigher {
+  group: ProofOnly<Group>,
   counts: List<Size>,
   supplies: List<Supply>,
   kind_count: Size,
   scope: Scope,
   binomials: Map<(Kind, Int), Census> = Map(),  // This caches Census.binomial.
 }
+  claim @scope == @group.scope and is_scope_for(@scope, @group.limits)
+  claim @kind_count == 1 << @group.limits.size and @group.needs.size <= max_linked_needs
+  claim @counts == @group.needs.map(need => need.count)
+  claim @supplies.size == @group.cards.size
+  claim every at, supply in @supplies { supply.stands_for(@group.cards[at], @group) }
+  claim every key, cached in @binomials {
+    agree(cached.terms(), choices(key.0, key.1, @scope.terms), @scope)
+  }
+  claim every method except [binomial] { @group == old @group }
 
 // Returns the number of playable hands at each attempt. Copies of a card count as different cards,
 // so all hands of one size are equally likely.
@@ -98,20 +118,55 @@ pub fn playable_hands(
 
   asked = needs.sum(need => i128(need.count))
   hopeful = attempts.filter(attempt => attempt.kept >= asked)
+  prove every attempt in attempts {
+    attempt.kept >= asked or playable_count(cards, needs, limits, attempt.dealt, attempt.kept) == 0
+  } by {
+    if attempt.kept < asked {
+      keeping.small_choices_count_nothing(cards, needs, limits, attempt.dealt, attempt.kept)
+    }
+  }
+
   if hopeful.is_empty() { return List.filled(attempts.size, Integer.from_int(0)) }
 
   // Each limit multiplies the work, so one that no hand could break is left out.
   breakable = limits.filter(limit => hopeful.any(attempt => attempt.kept > limit.count))
   scope = Scope.of_attempts(hopeful, breakable)
-  playable = meeting_needs(cards, needs.filter(need => need.count > 0), breakable, scope)
+  asking = needs.filter(need => need.count > 0)
+  prove scope.most_put_back == 0 or are_apart(cards, breakable)
+  playable = meeting_needs(cards, asking, breakable, scope)
+  prove asking.sum(need => need.count) == asked
   attempts.map(attempt => {
     if attempt.kept < asked { return Integer.from_int(0) }
-    playable.hands(attempt.dealt, attempt.dealt - attempt.kept, scope)
+    put_back = Size(attempt.dealt - attempt.kept)
+    proof {
+      prove hopeful.has(attempt)
+      outcomes.only_real_rules_count(cards, needs, limits, breakable, attempt)
+      outcomes.admitted_hands_are_playable(
+        cards,
+        asking,
+        breakable,
+        scope,
+        playable.terms(),
+        attempt.dealt,
+        put_back,
+      )
+    }
+
+    playable.hands(attempt.dealt, put_back, scope)
   })
 }
 
 // Returns the census of the hands that can meet the needs.
 fn meeting_needs(cards: [Card], needs: [Need], limits: [Limit], scope: Scope) -> Census {
+  proved require is_scope_for(scope, limits)
+    and (scope.most_put_back == 0 or are_apart(cards, limits))
+  spec room = room_for(limits, scope)
+  claim if succeeds {
+    agree(result.terms(), meeting(pile_of(cards), needs, limits, room), scope)
+  }
+
+  claim if fails { needs.size > 22 }
+
   links: List<Card> = if scope.most_put_back > 0 {
     limits.map(limit => link_of(limit, cards))
   } else {
@@ -119,6 +174,8 @@ fn meeting_needs(cards: [Card], needs: [Need], limits: [Limit], scope: Scope) ->
   }
 
   groups = linked_groups(cards + links, needs)
+  prove grouping.are_unlinked(cards, links, groups, room.limits)
+  proof grouping.groups_are_no_larger(groups)
   for group in groups {
     if group.size > max_linked_needs {
       fail TooManyLinkedNeeds { count: group.size, limits_link: not links.is_empty() }
@@ -126,19 +183,55 @@ fn meeting_needs(cards: [Card], needs: [Need], limits: [Limit], scope: Scope) ->
   }
 
   var hands = Census.binomial(0, 0, scope)
-  for group in groups {
+  proof grouping.meeting_no_needs(pile_of(cards), limits, room, scope)
+  for at, group in groups {
+    invariant agree(
+      hands.terms(),
+      own_meeting(pile_of(cards), needs_in(groups[..at]), limits, room),
+      scope,
+    )
+
     own = cards.filter(card => group.any(need => card.can_fill(need)))
-    hands = hands.times(total_weight(own, group, limits, scope), scope)
+    prove own == grouping.own_cards(cards, group)
+    next = total_weight(own, group, limits, scope)
+    proof grouping.meeting_with_next_group(
+      cards,
+      links,
+      groups,
+      at,
+      limits,
+      room,
+      scope,
+      hands.terms(),
+      next.terms(),
+    )
+    hands = hands.times(next, scope)
   }
 
   idle = cards.filter(card => not needs.any(need => card.can_fill(need)))
   var weigher = Weigher.new(idle, [], limits, scope)
+  proof {
+    prove idle == cards.filter(card => not can_fill_one_of(card, needs))
+    prove groups[..groups.size] == groups
+    grouping.meeting_with_idle_cards(
+      cards,
+      needs_in(groups),
+      needs,
+      weigher.group.idle(0, 1),
+      room,
+      scope,
+      hands.terms(),
+    )
+  }
+
   weigher.times_idle(hands, 0, 1, scope)
 }
 
 // If cards go back, the needs compete for the room under a limit, as they would for a single card
 // that had the roles of all of its cards. This returns that card.
 fn link_of(limit: Limit, cards: [Card]) -> Card {
+  claim is_link_of(result, limit, cards)
+
   limited = cards.filter(card => card.copies > 0 and card.counts_toward(limit))
   Card { name: limit.role, copies: 1, roles: limited.flat_map(card => card.roles) }
 }
@@ -175,14 +268,32 @@ fn linked_groups(cards: [Card], needs: [Need]) -> List<List<Need>> {
 
 // Returns the sum of the weights of all sets of these needs.
 fn total_weight(cards: [Card], needs: [Need], limits: [Limit], scope: Scope) -> Census {
+  proved require needs.size <= max_linked_needs and is_scope_for(scope, limits)
+  proved require scope.most_put_back == 0 or are_apart(cards, limits)
+  claim agree(
+    result.terms(),
+    meeting(pile_of(cards), needs, limits, room_for(limits, scope)),
+    scope,
+  )
+
+  spec group = Group { cards, needs, limits, scope }
   var weigher = Weigher.new(cards, needs, limits, scope)
   var sums = List.filled(1 << needs.size, Census.zero())
+  prove every set in 0..sums.size { agree(sums[set].terms(), group.weight(set, 0, 0), scope) } by {
+    group.no_sets_weigh_nothing(set)
+  }
+
   weigher.weigh_block(edit sums, 0)
+  proof group.all_sets_weigh_meeting()
   sums[sums.size - 1]
 }
 
 fn Weigher.new(cards: [Card], needs: [Need], limits: [Limit], scope: Scope) -> Weigher {
+  proved require needs.size <= max_linked_needs and is_scope_for(scope, limits)
+  claim result.group == Group { cards, needs, limits, scope }
+
   Weigher {
+    group: proof_only(Group { cards, needs, limits, scope }),
     counts: needs.map(need => need.count),
     supplies: cards.map(card => Supply {
       fills: needs_filled_by(card, needs),
@@ -218,6 +329,15 @@ fn needs_filled_by(card: Card, needs: [Need]) -> NeedSet {
 // On entry it's the total weight of that set's subsets before the block, and on return it's the
 // total weight of its subsets in the block, including itself.
 fn Weigher.weigh_block(edit self, edit sums: [Census], first: NeedSet) {
+  proved require is_block(first, sums.size)
+  proved require every i, sum in sums {
+    agree(sum.terms(), @group.weight(first + i, 0, first), @group.scope)
+  }
+
+  claim every i, sum in sums {
+    agree(sum.terms(), @group.weight(first + i, first, first + sums.size), @group.scope)
+  }
+
   if sums.size == 1 {
     sums[0] = @weight(first, replace(edit sums[0], Census.zero()))
     return
@@ -226,6 +346,11 @@ fn Weigher.weigh_block(edit self, edit sums: [Census], first: NeedSet) {
   // Each set in the upper half is one in the lower half with one more need. It takes in the lower
   // half's weights twice, since weighing its half uses up the first lot and replaces it.
   half = sums.size / 2
+  proof weights.halves_are_blocks(first, sums.size)
+  prove every i in 0..half { @group.halves_add_up(first, half, first + i) } by {
+    @group.add_lower_half(first, half, first + i)
+  }
+
   @weigh_block(edit sums[..half], first)
   add_each(edit sums[half..], sums[..half])
   @weigh_block(edit sums[half..], first + half)
@@ -233,25 +358,49 @@ fn Weigher.weigh_block(edit self, edit sums: [Census], first: NeedSet) {
 }
 
 fn add_each(edit sums: [Census], others: [Census]) {
+  claim every i, other in others {
+    is_sum(sums[i].terms(), (old sums)[i].terms(), other.terms())
+  }
+
   for index, other in others { sums[index].add(other) }
 }
 
 // `subsets` is the total weight of the set's proper subsets.
 fn Weigher.weight(edit self, set: NeedSet, take subsets: Census) -> Census {
+  proved require hall.is_set(set)
+    and agree(subsets.terms(), @group.weight(set, 0, set), @group.scope)
+  claim agree(result.terms(), @group.weight(set, set, set + 1), @group.scope)
+
   scope = @scope
   if set == 0 {
-    return @times_idle(Census.binomial(0, 0, scope), set, 1, scope)
+    empty_hand = Census.binomial(0, 0, scope)
+    proof {
+      @group.empty_set_weighs_one()
+      @group.idle_cards_move(empty_hand.terms(), set, set, set + 1, 1, scope)
+    }
+
+    return @times_idle(empty_hand, set, 1, scope)
   }
 
   var asked = 0
   for index, count in @counts {
+    invariant asked == hall.asked(@group.needs[..index], set)
+
     if (set >> index) & 1 == 1 { asked += count }
   }
 
   // No larger hand can be short.
   small = Scope { ..scope, terms: min(scope.terms, asked + scope.most_put_back) }
+  proof @group.idle_cards_move(subsets.terms(), set, 0, set, -1, small)
   chains = @times_idle(subsets, set, -1, small)
-  @times_idle(chains.negated_below(asked, scope), set, 1, scope)
+  short = chains.negated_below(asked, scope)
+  proof {
+    prove agree(chains.terms(), @group.own_weight(set, 0, set), small)
+    @group.weight_from_chains(set)
+    @group.idle_cards_move(short.terms(), set, set, set + 1, 1, scope)
+  }
+
+  @times_idle(short, set, 1, scope)
 }
 
 // Multiplies by the census of the cards that can't fill any of the set, or divides if `sign` is -1.
@@ -262,14 +411,28 @@ fn Weigher.times_idle(
   sign: Int,
   scope: Scope,
 ) -> Census {
+  proved require hall.is_set(set) and scope.terms <= @scope.terms
+  proved require scope.allowed == @scope.allowed and scope.most_put_back == @scope.most_put_back
+  spec factor = (old @group).idle(set, sign)
+  spec given = (old hands).terms()
+  claim agree(result.terms(), factor.applied_to(given), scope)
+
   var product = hands
   for kind in 0..@kind_count {
+    invariant @group == old @group and agree(product.terms(), factor.times(given, kind), scope)
+
     idle = @supplies.sum(supply => {
       if supply.kind == kind and supply.fills & set == 0 { supply.copies } else { 0 }
     })
 
+    proof supplies_add_up(@supplies, @group.cards, @group, set, kind)
+    prove idle == factor.copies(kind)
     if idle > 0 {
-      product = @binomial(Kind(kind), sign * idle).times(product, scope)
+      edit ways = @binomial(Kind(kind), sign * idle)
+      proof factor.step_agrees(given, kind, ways.terms(), product.terms(), scope)
+      product = ways.times(product, scope)
+    } else {
+      proof factor.absent_kind_changes_nothing(given, kind)
     }
   }
 
@@ -279,4 +442,23 @@ fn Weigher.times_idle(
 fn Weigher.binomial(edit self, kind: Kind, n: Int) -> edit Census {
   scope = @scope
   @binomials.get_or_insert_by((kind, n), () => Census.binomial(kind, n, scope))
+}
+
+proof fn supplies_add_up(supplies: [Supply], cards: [Card], group: Group, set: Int, kind: Int) {
+  require hall.is_set(set), supplies.size == cards.size
+  require every at, supply in supplies { supply.stands_for(cards[at], group) }
+  decreases cards.size
+  claim supplies.sum(supply => {
+    if supply.kind == kind and supply.fills & set == 0 { supply.copies } else { 0 }
+  })
+    == pile_of(cards)
+      .filter(card => not can_fill_any(card, group.needs, set))
+      .count(card => census.kind_under(card, group.limits) == kind)
+
+  if cards.last() is some(card) {
+    last = cards.size - 1
+    supplies_add_up(supplies[..last], cards[..last], group, set, kind)
+    hall.sets_overlap(supplies[last].fills, set)
+    prove (supplies[last].fills & set != 0) == can_fill_any(card, group.needs, set)
+  }
 }
