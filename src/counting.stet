@@ -139,7 +139,6 @@ pub fn playable_hands(
     if attempt.kept < asked { return Integer.from_int(0) }
     put_back = Size(attempt.dealt - attempt.kept)
     proof {
-      prove hopeful.has(attempt)
       outcomes.only_real_rules_count(cards, needs, limits, breakable, attempt)
       outcomes.admitted_hands_are_playable(
         cards,
@@ -395,7 +394,6 @@ fn Weigher.weight(edit self, set: NeedSet, take subsets: Census) -> Census {
   chains = @times_idle(subsets, set, -1, small)
   short = chains.negated_below(asked, scope)
   proof {
-    prove agree(chains.terms(), @group.own_weight(set, 0, set), small)
     @group.weight_from_chains(set)
     @group.idle_cards_move(short.terms(), set, set, set + 1, 1, scope)
   }

@@ -35,13 +35,6 @@ pub spec fn need_served(hand: [Card], needs: [Need], room: Room) -> Int {
   }) else 0
 }
 
-pub proof fn give_last_card(hand: [Card], needs: [Need], room: Room, at: Int) {
-  require hand.size > 0, 0 <= at < needs.size, is_wanted(hand[hand.size - 1], needs[at])
-  require room.after(hand[hand.size - 1]).is_kept()
-  require can_meet(hand[..hand.size - 1], after_giving(needs, at), room.after(hand[hand.size - 1]))
-  claim can_meet(hand, needs, room)
-}
-
 pub spec fn can_fill_one_of(card: Card, needs: [Need]) -> Bool {
   any need in needs { card.roles.has(need.role) }
 }
@@ -69,7 +62,6 @@ pub proof fn limits_leave_room(hand: [Card], needs: [Need], room: Room) {
 pub proof fn no_limits_leave_room(hand: [Card], needs: [Need]) {
   claim can_meet(hand, needs, Room.under([])) == is_playable(hand, needs)
 
-  rooms.within_has_no_excess(hand, [])
   limits_leave_room(hand, needs, Room.under([]))
 }
 
@@ -118,7 +110,6 @@ pub proof fn other_room_will_do(hand: [Card], needs: [Need], room: Room, other: 
     } else {
       at = need_served(hand, needs, room)
       other_room_will_do(rest, after_giving(needs, at), room.after(card), other.after(card))
-      give_last_card(hand, needs, other, at)
     }
   }
 }
@@ -138,7 +129,6 @@ pub proof fn fewer_needs_are_met(hand: [Card], fewer: [Need], needs: [Need], roo
       if fewer.find(needs[at]) is some(twin) {
         fewer_left = after_giving(fewer, twin)
         fewer_needs_are_met(rest, fewer_left, left, room.after(card))
-        give_last_card(hand, fewer, room, twin)
       } else {
         fewer_needs_are_met(rest, fewer, left, room.after(card))
         other_room_will_do(rest, fewer, room.after(card), room)
@@ -168,10 +158,7 @@ proof fn card_is_not_in_the_way(hand: [Card], needs: [Need], room: Room, kept: C
       card_is_not_in_the_way(rest, needs, room, kept)
     } else {
       at = need_served(hand, needs, room)
-      prove can_fill_one_of(card, needs)
       card_is_not_in_the_way(rest, after_giving(needs, at), room.after(card), kept)
-      prove room.after(card).after(kept) == room.after(kept).after(card)
-      give_last_card(hand, needs, room.after(kept), at)
     }
   }
 }
@@ -186,13 +173,6 @@ pub spec fn are_separate(cards: [Card], a: [Need], b: [Need], limits: [Limit]) -
   }
 }
 
-proof fn giving_keeps_roles(needs: [Need], at: Int) {
-  require 0 <= at < needs.size, needs[at].count > 0
-  claim every card: Card {
-    can_fill_one_of(card, after_giving(needs, at)) == can_fill_one_of(card, needs)
-  }
-}
-
 proof fn separate_needs_are_met(hand: [Card], a: [Need], b: [Need], room: Room) {
   require can_meet(hand, a, room), can_meet(hand, b, room), are_separate(hand, a, b, room.limits)
   decreases hand.size
@@ -202,20 +182,16 @@ proof fn separate_needs_are_met(hand: [Card], a: [Need], b: [Need], room: Room) 
     rest = hand[..hand.size - 1]
     if not can_meet(rest, a, room) {
       at = need_served(hand, a, room)
-      prove can_fill_one_of(last, a)
-      giving_keeps_roles(a, at)
       card_is_not_in_the_way(rest, b, room, last)
       separate_needs_are_met(rest, after_giving(a, at), b, room.after(last))
       prove after_giving(a + b, at) == after_giving(a, at) + b
-      give_last_card(hand, a + b, room, at)
     } else if not can_meet(rest, b, room) {
       at = need_served(hand, b, room)
       prove can_fill_one_of(last, b)
-      giving_keeps_roles(b, at)
+
+      // As above, the card that `b` takes leaves `a` all the room that it needs.
       card_is_not_in_the_way(rest, a, room, last)
       separate_needs_are_met(rest, a, after_giving(b, at), room.after(last))
-      prove after_giving(a + b, a.size + at) == a + after_giving(b, at)
-      give_last_card(hand, a + b, room, a.size + at)
     } else {
       separate_needs_are_met(rest, a, b, room)
     }

@@ -84,7 +84,6 @@ pub proof fn admitted_hands_are_playable(
       == Int(can_meet(hand + [], needs, room))
         * scope.admits(profile_of(hand + [], limits), size, put_back)
   } by {
-    prove hand + [] == hand
     playable_is_admitted(hand, needs, limits, scope, size - put_back)
   }
 }

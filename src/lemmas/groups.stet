@@ -33,12 +33,6 @@ pub spec fn groups_served(card: Card, groups: [List<Need>]) -> Int {
   groups.count(group => can_fill_one_of(card, group))
 }
 
-proof fn serves_joined_groups(card: Card, groups: [List<Need>]) {
-  claim can_fill_one_of(card, needs_in(groups)) == (groups_served(card, groups) > 0)
-
-  if groups.last() is some(group) { serves_joined_groups(card, groups[..groups.size - 1]) }
-}
-
 proof fn filter_commutes_with_pile(cards: [Card], is_picked: fn(Card) -> Bool) {
   claim pile_of(cards.filter(is_picked)) == pile_of(cards).filter(is_picked)
 
@@ -77,10 +71,7 @@ pub proof fn meeting_no_needs(pile: [Card], limits: [Limit], room: Room, scope: 
   require scope.terms > 0
   claim agree(choices(0, 0, scope.terms), own_meeting(pile, [], limits, room), scope)
 
-  prove own_cards(pile, []) == []
-
   unfold own_meeting(pile, [], limits, room)
-  prove own_meeting(pile, [], limits, room) == [Term { profile: rooms.no_cards(), value: 1 }]
   prove every profile: Profile {
     hands_at(choices(0, 0, scope.terms), profile) == Int(profile == rooms.no_cards())
   } by {
@@ -97,6 +88,8 @@ proof fn hand_scores_apart(pile: [Card], hand: [Card], a: [Need], b: [Need], roo
   claim score_apart(hand, a, b, room) == Int(can_meet(hand, a + b, room))
 
   assignments.useless_cards_are_ignored(hand, a, room, card => can_fill_one_of(card, a))
+
+  // The same goes for `b`.
   assignments.useless_cards_are_ignored(hand, b, room, card => can_fill_one_of(card, b))
   assignments.separate_needs_are_independent(hand, a, b, room)
 }
@@ -115,9 +108,6 @@ proof fn separate_needs_multiply(
 
   both = a + b
   own = own_cards(pile, both)
-  prove every card in pile {
-    can_fill_one_of(card, both) == (can_fill_one_of(card, a) or can_fill_one_of(card, b))
-  }
 
   prove every hand: Hand {
     if hand.cards.all(card => pile.has(card)) {
@@ -158,9 +148,6 @@ proof fn separate_needs_multiply(
     hand => Int(can_meet(hand, b, room)),
     profile,
   )
-  unfold own_meeting(pile, both, limits, room)
-  unfold own_meeting(pile, a, limits, room)
-  unfold own_meeting(pile, b, limits, room)
 }
 
 // Whether the link has every role of every card in the deck that counts toward the limit.
@@ -189,8 +176,6 @@ pub spec fn are_unlinked(
 proof fn serves_one_side(card: Card, groups: [List<Need>], at: Int) {
   require 0 <= at < groups.size, groups_served(card, groups) <= 1
   claim not (can_fill_one_of(card, needs_in(groups[..at])) and can_fill_one_of(card, groups[at]))
-
-  serves_joined_groups(card, groups[..at])
 }
 
 proof fn rivals_serve_one_side(
@@ -207,13 +192,9 @@ proof fn rivals_serve_one_side(
   claim not (can_fill_one_of(x, needs_in(groups[..at])) and can_fill_one_of(y, groups[at]))
 
   shared = limits.find_where(limit => x.roles.has(limit.role) and y.roles.has(limit.role))
-  prove shared is not none
   if shared is some(index) {
-    link = links[index]
-    prove is_link_of(link, limits[index], cards)
-    prove every role in x.roles { link.roles.has(role) }
-    prove every role in y.roles { link.roles.has(role) }
-    serves_one_side(link, groups, at)
+    // That limit's link has the roles of both cards.
+    serves_one_side(links[index], groups, at)
   }
 }
 
@@ -277,8 +258,6 @@ pub proof fn meeting_with_next_group(
   group = groups[at]
   next_group_is_separate(cards, links, groups, room.limits, at)
   filter_commutes_with_pile(cards, card => can_fill_one_of(card, group))
-  unfold own_meeting(pile, group, limits, room)
-  prove needs_in(groups[..at + 1]) == earlier + group
   prove every profile: Profile {
     if scope.has(profile) {
       hands_at(own_meeting(pile, earlier + group, limits, room), profile)

@@ -119,17 +119,6 @@ proof fn offered_to_both(hand: [Card], needs: [Need], limits: [Limit], a: Int, b
   }
 }
 
-proof fn excess_of_both(a: Profile, b: Profile, union: Profile, common: Profile, left: Profile) {
-  require is_part_of(union.plus(common), a.plus(b)), is_part_of(common, a), is_part_of(common, b)
-  claim union.size - union.excess(left) + common.size - common.excess(left)
-    <= a.size - a.excess(left) + b.size - b.excess(left)
-
-  prove min(union.a, left.a) + min(common.a, left.a) <= min(a.a, left.a) + min(b.a, left.a)
-  prove min(union.b, left.b) + min(common.b, left.b) <= min(a.b, left.b) + min(b.b, left.b)
-  prove min(union.c, left.c) + min(common.c, left.c) <= min(a.c, left.c) + min(b.c, left.c)
-  prove min(union.d, left.d) + min(common.d, left.d) <= min(a.d, left.d) + min(b.d, left.d)
-}
-
 // The union and the intersection of two sets are together at least as short as the two are.
 pub proof fn shortfall_of_both(hand: [Card], needs: [Need], room: Room, a: Int, b: Int) {
   require is_set(a), is_set(b), has_single_limits(hand, room.limits)
@@ -138,13 +127,6 @@ pub proof fn shortfall_of_both(hand: [Card], needs: [Need], room: Room, a: Int, 
 
   asked_by_both(needs, a, b)
   offered_to_both(hand, needs, room.limits, a, b)
-  excess_of_both(
-    offered(hand, needs, room.limits, a),
-    offered(hand, needs, room.limits, b),
-    offered(hand, needs, room.limits, a | b),
-    offered(hand, needs, room.limits, a & b),
-    room.left,
-  )
 }
 
 proof fn asked_after_giving(needs: [Need], at: Int, set: Int) {
@@ -162,7 +144,6 @@ proof fn offered_after_giving(hand: [Card], needs: [Need], limits: [Limit], at: 
 
   if hand.last() is some(card) {
     offered_after_giving(hand[..hand.size - 1], needs, limits, at, set)
-    prove can_fill_any(card, after_giving(needs, at), set) == can_fill_any(card, needs, set)
   }
 }
 
@@ -203,13 +184,6 @@ proof fn shortfall_after_giving(
   offered_after_giving(hand, needs, room.limits, at, set)
 }
 
-proof fn asked_covers_need(needs: [Need], set: Int, at: Int) {
-  require 0 <= at < needs.size, has_need(set, at)
-  claim asked(needs, set) >= needs[at].count
-
-  if at < needs.size - 1 { asked_covers_need(needs[..needs.size - 1], set, at) }
-}
-
 pub proof fn empty_set_is_not_short(hand: [Card], needs: [Need], room: Room) {
   require room.is_kept()
   claim every at: Int { not has_need(0, at) }
@@ -226,17 +200,13 @@ proof fn meeting_is_not_short(hand: [Card], needs: [Need], room: Room, set: Int)
 
   if hand.last() is some(card) {
     rest = hand[..hand.size - 1]
-    shortfall_with_last_card(hand, needs, room, set)
     if can_meet(rest, needs, room) {
       meeting_is_not_short(rest, needs, room, set)
     } else {
       at = need_served(hand, needs, room)
       meeting_is_not_short(rest, after_giving(needs, at), room.after(card), set)
       shortfall_after_giving(rest, needs, room, card, at, set)
-      prove if has_need(set, at) { can_fill_any(card, needs, set) }
     }
-  } else {
-    prove asked(needs, set) == 0
   }
 }
 
@@ -275,13 +245,6 @@ proof fn fewer_are_offered(hand: [Card], needs: [Need], limits: [Limit], part: I
   }
 }
 
-proof fn asked_without_empty_need(needs: [Need], part: Int, set: Int) {
-  require every at, need in needs { need.count == 0 or has_need(part, at) == has_need(set, at) }
-  claim asked(needs, part) == asked(needs, set)
-
-  if needs.size > 0 { asked_without_empty_need(needs[..needs.size - 1], part, set) }
-}
-
 // Taking a need that asks for nothing out of a short set leaves it short.
 proof fn short_without_empty_need(hand: [Card], needs: [Need], room: Room, set: Int, at: Int) {
   require 0 <= at < needs.size, has_need(set, at), needs[at].count == 0
@@ -291,11 +254,8 @@ proof fn short_without_empty_need(hand: [Card], needs: [Need], room: Room, set: 
 
   smaller = set ^ (1 << at)
   needs_without(set, at, at)
-  prove every i in 0..needs.size { has_need(smaller, i) == (has_need(set, i) and i != at) } by {
-    needs_without(set, at, i)
-  }
+  prove every i in 0..needs.size { has_need(smaller, i) == (has_need(set, i) and i != at) }
 
-  asked_without_empty_need(needs, smaller, set)
   fewer_are_offered(hand, needs, room.limits, smaller, set)
 }
 
@@ -328,16 +288,13 @@ proof fn giving_leaves_no_short_set(
   shortfall_after_giving(rest, needs, room, card, at, set)
   shortfall_with_last_card(hand, needs, room, set)
   shortfall_with_last_card(hand, needs, room, first | set)
-  prove shortfall(hand, needs, room, set) <= 0 and shortfall(hand, needs, room, first | set) <= 0
   if not has_need(set, at) {
     needs_of_both(first, set, at)
-    prove first & set != first
+
+    // What the two sets share comes before the first short set, so it isn't short.
     prove shortfall(rest, needs, room, first & set) <= 0
     shortfall_of_both(rest, needs, room, first, set)
     offered_to_both(rest, needs, room.limits, first, set)
-    prove if crowds_out(offered(rest, needs, room.limits, set), card, room) {
-      crowds_out(offered(rest, needs, room.limits, first | set), card, room)
-    }
   }
 }
 
@@ -355,8 +312,6 @@ proof fn not_short_can_meet(hand: [Card], needs: [Need], room: Room) {
       not_short_can_meet(rest, needs, room)
     } else {
       shortfall_with_last_card(hand, needs, room, first)
-      prove shortfall(hand, needs, room, first) <= 0
-      prove can_fill_any(card, needs, first) and room.after(card).is_kept()
       positions = range_list(0, needs.size)
       fillable = positions.find_where(i => has_need(first, i) and card.roles.has(needs[i].role))
       if fillable is some(at) {
@@ -368,13 +323,7 @@ proof fn not_short_can_meet(hand: [Card], needs: [Need], room: Room) {
         }
 
         not_short_can_meet(rest, after_giving(needs, at), room.after(card))
-        assignments.give_last_card(hand, needs, room, at)
       }
-    }
-  } else {
-    prove every at in 0..needs.size { needs[at].count == 0 } by {
-      asked_covers_need(needs, 1 << at, at)
-      prove shortfall(hand, needs, room, 1 << at) <= 0
     }
   }
 }

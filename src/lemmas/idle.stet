@@ -32,7 +32,6 @@ proof fn hands_of_multiple(last: Term, b: [Term], profile: Profile) {
 proof fn hands_of_product(a: [Term], b: [Term], profile: Profile) {
   claim hands_at(product_of(a, b), profile) == product_at(a, b, profile)
 
-  terms.product_with_last_term(a, b, profile)
   if a.last() is some(last) {
     hands_of_product(a[..a.size - 1], b, profile)
     hands_of_multiple(last, b, profile)
@@ -68,7 +67,6 @@ proof fn Factor.times_next_kind(self, hands: [Term], kind: Int, profile: Profile
   claim hands_at(@times(hands, kind + 1), profile)
     == product_at(@choices(kind), @times(hands, kind), profile)
 
-  unfold @times(hands, kind + 1)
   hands_of_product(@choices(kind), @times(hands, kind), profile)
 }
 
@@ -138,9 +136,6 @@ proof fn idle_card_shifts_tally(
       shift,
       profile,
     )
-  } else {
-    prove score(Hand { cards: held }.cards) == score(held.filter(matters))
-    prove score(Hand { cards: more }.cards) == score(more.filter(matters))
   }
 }
 
@@ -179,7 +174,6 @@ proof fn idle_cards_are_choices(
     if stays(last) {
       idle_cards_are_choices(rest, held, limits, matters, stays, score, kind, n, count, profile)
       idle_cards_are_choices(rest, more, limits, matters, stays, score, kind, n, count, profile)
-      prove pile.filter(stays) == rest.filter(stays) + [last]
       terms.product_with_joined(choices(kind, n, count), without, with_it, profile)
       terms.product_with_joined(
         choices(kind, n + rest.count(card => not stays(card)), count),
@@ -200,7 +194,6 @@ proof fn idle_cards_are_choices(
       terms.one_more_choice(kind, n, count, without, with_it, profile)
       terms.no_hands_are_impossible(without, profile.minus(cards_of_kind(kind, count)))
       idle_cards_are_choices(rest, held, limits, matters, stays, score, kind, n + 1, count, profile)
-      prove pile.filter(stays) == rest.filter(stays)
     }
   }
 }

@@ -24,10 +24,7 @@ proof fn hands_are_choices(kept: [Card], hand: [Card], size: Int) {
   if hand.last() is some(card) {
     rest = hand[..hand.size - 1]
     hands_are_choices(kept, rest, size)
-    if kept.size > 0 {
-      hands_are_choices(kept[..kept.size - 1], rest, size - 1)
-      prove kept == kept[..kept.size - 1] + [kept[kept.size - 1]]
-    }
+    if kept.size > 0 { hands_are_choices(kept[..kept.size - 1], rest, size - 1) }
   }
 }
 
@@ -52,13 +49,6 @@ proof fn whole_hand_is_a_choice(hand: [Card]) {
   if hand.size > 0 { whole_hand_is_a_choice(hand[..hand.size - 1]) }
 }
 
-proof fn can_keep_choice(hand: [Card], needs: [Need], limits: [Limit], kept: [Card]) {
-  require is_choice(kept, hand), is_within(kept, limits), is_playable(kept, needs)
-  claim can_keep(hand, needs, limits, kept.size)
-
-  hands_are_choices(kept, hand, kept.size)
-}
-
 // The cards that a hand keeps, if it can.
 spec fn kept_cards(hand: [Card], needs: [Need], limits: [Limit], size: Int) -> [Card] {
   opaque
@@ -81,8 +71,6 @@ pub proof fn keeping_every_card(hand: [Card], needs: [Need], limits: [Limit]) {
     kept = kept_cards(hand, needs, limits, hand.size)
     hands_are_choices(kept, hand, hand.size)
     choice_is_no_larger(kept, hand)
-  } else if is_within(hand, limits) and is_playable(hand, needs) {
-    can_keep_choice(hand, needs, limits, hand)
   }
 }
 
@@ -105,7 +93,6 @@ proof fn hand_meets_what_choice_does(kept: [Card], hand: [Card], needs: [Need], 
         after_giving(needs, at),
         room.after(card),
       )
-      assignments.give_last_card(hand, needs, room, at)
     }
   }
 }
@@ -156,16 +143,12 @@ proof fn choice_is_good(hand: [Card], needs: [Need], room: Room, size: Int) {
     if not can_meet(rest, needs, room) {
       left = after_giving(needs, need_served(hand, needs, room))
       choice_is_good(rest, left, room.after(card), size - 1)
-      others = choice_of(rest, left, room.after(card), size - 1)
-      prove (others + [card])[..others.size] == others
     } else if size <= room.capacity(rest) {
       choice_is_good(rest, needs, room, size)
     } else {
       assignments.needs_fit_in_capacity(rest, needs, room)
       assignments.other_room_will_do(rest, needs, room, room.after(card))
       choice_is_good(rest, needs, room.after(card), size - 1)
-      others = choice_of(rest, needs, room.after(card), size - 1)
-      prove (others + [card])[..others.size] == others
     }
   }
 }
@@ -196,8 +179,6 @@ pub proof fn keeping_some_cards(hand: [Card], needs: [Need], limits: [Limit], si
     choice_fits_in_capacity(kept, hand, room)
   } else if can_meet(hand, needs, room) and size <= room.capacity(hand) {
     choice_is_good(hand, needs, room, size)
-    rooms.within_has_no_excess(choice_of(hand, needs, room, size), limits)
-    can_keep_choice(hand, needs, limits, choice_of(hand, needs, room, size))
   }
 }
 
@@ -223,12 +204,8 @@ pub proof fn easier_rules_are_met(
 
   if can_keep(hand, needs, tight, size) {
     kept = kept_cards(hand, needs, tight, size)
-    hands_are_choices(kept, hand, size)
     assignments.no_limits_leave_room(kept, needs)
-    assignments.no_limits_leave_room(kept, fewer)
     assignments.fewer_needs_are_met(kept, fewer, needs, Room.under([]))
-    prove is_within(kept, loose)
-    can_keep_choice(hand, fewer, loose, kept)
   }
 }
 

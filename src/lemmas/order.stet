@@ -33,7 +33,6 @@ pub proof fn order_of_limits_is_ignored(
   require is_permutation(a, b)
   claim playable_count(cards, needs, a, dealt, kept) == playable_count(cards, needs, b, dealt, kept)
 
-  permutation_has_same_items(a, b)
   keeping.easier_rules_count_more(cards, needs, a, needs, b, dealt, kept)
   keeping.easier_rules_count_more(cards, needs, b, needs, a, dealt, kept)
 }
@@ -233,6 +232,8 @@ proof fn alike_hand_can_keep(a: [Card], b: [Card], needs: [Need], limits: [Limit
 
   alike_piles_deal_alike(a, [], b, [], kept => is_good_choice(kept, needs, limits), size)
   keeping_is_a_way(a, needs, limits, size)
+
+  // The other hand has as many good choices, so it has one if this hand does.
   keeping_is_a_way(b, needs, limits, size)
 }
 

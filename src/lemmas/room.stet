@@ -140,10 +140,3 @@ pub proof fn apart_has_single_limits(hand: [Card], limits: [Limit]) {
   require limits.size <= 4, are_apart(hand, limits)
   claim has_single_limits(hand, limits)
 }
-
-pub proof fn capacity_is_not_negative(hand: [Card], room: Room) {
-  require room.is_kept(), has_single_limits(hand, room.limits)
-  claim room.capacity(hand) >= 0 and profile_of(hand, room.limits).unlimited() >= 0
-
-  if hand.size > 0 { capacity_is_not_negative(hand[..hand.size - 1], room) }
-}

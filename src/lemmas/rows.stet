@@ -86,12 +86,6 @@ proof fn product_of_rows(a: Row, b: Row, hand: Profile) {
   size = a.series.coefficients.size
   product_of_first_terms(a, size, b, hand)
   algebra.partial_product_is_complete(a.series.values(), b.series.values(), hand.size, size)
-  algebra.partial_product_is_complete(
-    a.series.values(),
-    b.series.values(),
-    hand.size,
-    hand.size + 1,
-  )
 }
 
 proof fn row_admits(row: Row, count: Int, scope: Scope, size: Int, put_back: Int) {

@@ -39,8 +39,6 @@ pub proof fn tallies_agree(
   if pile.last() is some(card) {
     tallies_agree(pile[..pile.size - 1], held, limits, is_possible, a, b)
     tallies_agree(pile[..pile.size - 1], [card] + held, limits, is_possible, a, b)
-  } else {
-    prove a(Hand { cards: held }.cards) == b(held)
   }
 }
 
@@ -62,8 +60,6 @@ pub proof fn tallies_add(
   if pile.last() is some(card) {
     tallies_add(pile[..pile.size - 1], held, limits, whole, a, b, profile)
     tallies_add(pile[..pile.size - 1], [card] + held, limits, whole, a, b, profile)
-  } else {
-    prove whole(Hand { cards: held }.cards) == a(held) + b(held)
   }
 }
 
@@ -110,8 +106,6 @@ pub proof fn tallies_multiply(
       terms.product_with_joined(lefts, rights, with_it, profile)
     }
   } else {
-    prove both(Hand { cards: held }.cards)
-      == left(held.filter(is_left)) * right(held.filter(is_right))
     profile_splits(held, limits, is_left, is_right)
     terms.product_of_two_terms(
       Term { profile: profile_of(held.filter(is_left), limits), value: left(held.filter(is_left)) },
@@ -142,14 +136,6 @@ proof fn tally_with_last_card(
     whole == without + with_it
   } else {
     whole == without and with_it == without
-  }
-
-  if is_picked(last) {
-    prove pile.filter(is_picked) == rest + [last]
-    prove ([last] + held).filter(is_picked) == [last] + held.filter(is_picked)
-  } else {
-    prove pile.filter(is_picked) == rest
-    prove ([last] + held).filter(is_picked) == held.filter(is_picked)
   }
 }
 

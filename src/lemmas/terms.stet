@@ -47,13 +47,6 @@ proof fn weighted_without(terms: [Term], profile: Profile, worth: fn(Profile) ->
   if terms.size > 0 { weighted_without(terms[..terms.size - 1], profile, worth) }
 }
 
-proof fn hands_without(terms: [Term], profile: Profile, other: Profile) {
-  claim hands_at(terms.filter(term => term.profile != profile), other)
-    == if other == profile { 0 } else { hands_at(terms, other) }
-
-  if terms.size > 0 { hands_without(terms[..terms.size - 1], profile, other) }
-}
-
 // It doesn't matter how the hands are split into terms.
 pub proof fn agreeing_terms_weigh_same(
   a: [Term],
@@ -71,9 +64,6 @@ pub proof fn agreeing_terms_weigh_same(
     rest_of_b = b.filter(term => term.profile != profile)
     prove every other: Profile {
       if scope.has(other) { hands_at(rest_of_a, other) == hands_at(rest_of_b, other) }
-    } by {
-      hands_without(a, profile, other)
-      hands_without(b, profile, other)
     }
 
     agreeing_terms_weigh_same(rest_of_a, rest_of_b, scope, worth)
@@ -113,17 +103,11 @@ pub proof fn product_with_joined(a: [Term], b: [Term], c: [Term], profile: Profi
   claim product_at(a, b + c, profile) == product_at(a, b, profile) + product_at(a, c, profile)
 
   if a.size > 0 { product_with_joined(a[..a.size - 1], b, c, profile) }
-  product_with_last_term(a, b + c, profile)
-  product_with_last_term(a, b, profile)
-  product_with_last_term(a, c, profile)
 }
 
 pub proof fn product_of_two_terms(a: Term, b: Term, profile: Profile) {
   claim product_at([a], [b], profile)
     == if profile == a.profile.plus(b.profile) { a.value * b.value } else { 0 }
-
-  product_with_last_term([a], [b], profile)
-  product_with_last_term([], [b], profile)
 }
 
 proof fn product_with_agreeing(
@@ -136,11 +120,8 @@ proof fn product_with_agreeing(
   require is_proper(a), agree(b, other, scope), scope.has(profile)
   claim product_at(a, b, profile) == product_at(a, other, profile)
 
-  product_with_last_term(a, b, profile)
-  product_with_last_term(a, other, profile)
   if a.last() is some(term) {
     product_with_agreeing(a[..a.size - 1], b, other, scope, profile)
-    prove scope.has(profile.minus(term.profile))
   }
 }
 
@@ -158,10 +139,10 @@ pub proof fn products_agree(
   claim product_at(a, b, profile) == product_at(other_a, other_b, profile)
 
   product_with_agreeing(a, b, other_b, scope, profile)
+
+  // A part that's out of scope would leave a negative number of cards for the other factor.
   prove every part: Profile {
     scope.has(part) or hands_at(other_b, profile.minus(part)) == 0
-  } by {
-    if not scope.has(part) { no_hands_are_impossible(other_b, profile.minus(part)) }
   }
 
   agreeing_terms_weigh_same(a, other_a, scope, part => hands_at(other_b, profile.minus(part)))
@@ -205,7 +186,6 @@ pub proof fn no_choices_change_nothing(kind: Int, count: Int, terms: [Term], pro
   decreases count
   claim product_at(choices(kind, 0, count), terms, profile) == hands_at(terms, profile)
 
-  product_with_last_term(choices(kind, 0, count), terms, profile)
   if count > 1 { no_choices_change_nothing(kind, count - 1, terms, profile) }
 }
 
@@ -234,7 +214,6 @@ pub proof fn one_more_choice(
   if count > 0 {
     one_more_choice(kind, n, count - 1, terms, shifted, profile)
     rest = profile.minus(cards_of_kind(kind, count - 1))
-    prove rest.minus(cards_of_kind(kind, 1)) == profile.minus(cards_of_kind(kind, count))
     prove hands_at(terms + shifted, rest)
       == hands_at(terms, rest) + hands_at(terms, profile.minus(cards_of_kind(kind, count)))
     prove choose(n + 1, count - 1) == choose(n, count - 1) + choose(n, count - 2)

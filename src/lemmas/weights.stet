@@ -108,7 +108,6 @@ proof fn Group.signs_weigh_meeting(self, set: Int, from: Int, to: Int) {
     chains.signs_tell_playable(hand.cards, needs, room)
   }
 
-  unfold @weight(set, from, to)
   score_tells_meeting(
     pile_of(@cards),
     needs,
@@ -169,8 +168,6 @@ pub proof fn Group.idle_cards_move(
     chains.signs_split(fillers(hand.cards, @needs, set), @needs, room, set, 0, from, to)
   }
 
-  unfold @weight(set, from, to)
-  unfold @own_weight(set, from, to)
   @idle(set, sign).moves_idle_cards(
     hands,
     pile_of(@cards),
@@ -188,8 +185,6 @@ pub proof fn Group.empty_set_weighs_one(self) {
   hall.empty_set_is_not_short([], @needs, @room())
   prove fillers(pile_of(@cards), @needs, 0) == []
   unfold @own_weight(0, 0, 1)
-  prove @signs([], 0, 0, 1) == 1
-  prove @own_weight(0, 0, 1) == [Term { profile: rooms.no_cards(), value: 1 }]
   prove every profile: Profile {
     hands_at(choices(0, 0, @scope.terms), profile) == Int(profile == rooms.no_cards())
   } by {
@@ -236,6 +231,8 @@ proof fn Group.short_hands_change_sign(
     room = @room()
     fillers_are_all_offered(held, @needs, room.limits, set)
     rooms.within_has_no_excess(held, [])
+
+    // The hand offers the set all of its cards, so its profile says whether the set is short.
     prove (hall.shortfall(held, @needs, room, set) > 0) == @is_short(profile, set)
     prove @signs(held, set, set, set + 1) == chains.signs_at(held, @needs, room, set)
   }
@@ -250,8 +247,6 @@ pub proof fn Group.weight_from_chains(self, set: Int) {
         == if @is_short(profile, set) { -hands_at(@own_weight(set, 0, set), profile) } else { 0 }
     }
   } by {
-    unfold @own_weight(set, set, set + 1)
-    unfold @own_weight(set, 0, set)
     @short_hands_change_sign(fillers(pile_of(@cards), @needs, set), [], set, profile)
   }
 }
@@ -259,13 +254,6 @@ pub proof fn Group.weight_from_chains(self, set: Int) {
 proof fn Group.weight_splits(self, set: Int, from: Int, middle: Int, to: Int) {
   require 0 <= from <= middle <= to
   claim terms.is_sum(@weight(set, from, to), @weight(set, from, middle), @weight(set, middle, to))
-
-  prove every hand: Hand {
-    @signs(hand.cards, set, from, to)
-      == @signs(hand.cards, set, from, middle) + @signs(hand.cards, set, middle, to)
-  } by {
-    chains.signs_split(hand.cards, @needs, @room(), set, from, middle, to)
-  }
 
   prove every profile: Profile {
     hands_at(@weight(set, from, to), profile)
@@ -293,7 +281,6 @@ proof fn Group.same_subsets_weigh_same(self, a: Int, b: Int, from: Int, end: Int
   prove every hand: Hand {
     @signs(hand.cards, a, from, to) == @signs(hand.cards, b, from, end)
   } by {
-    chains.signs_are_same(hand.cards, @needs, room, a, b, from, end)
     if end < to {
       chains.signs_end_at_set(hand.cards, @needs, room, a, from, to)
       chains.signs_end_at_set(hand.cards, @needs, room, a, from, end)
