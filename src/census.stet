@@ -3,7 +3,6 @@
 // just one Series.
 part lemmas/rows
 
-import arrays
 import big { Integer }
 import ./algebra { choose, partial_product, term }
 import ./deck { Attempt, Card, Limit, max_limits }
@@ -149,7 +148,12 @@ pub fn Census.binomial(kind: Kind, n: Int, scope: Scope) -> Census {
 fn counts_of(kind: Kind, cards: Size) -> Counts {
   claim profile(cards, result) == cards_of_kind(kind, cards)
 
-  arrays.map([1, 2, 4, 8], bit => if kind & bit == 0 { 0 } else { cards })
+  var counts = no_cards
+  for index in 0..max_limits {
+    if (kind >> index) & 1 == 1 { counts[index] = cards }
+  }
+
+  counts
 }
 
 pub fn Census.add(edit self, other: Census) {
