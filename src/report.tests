@@ -383,3 +383,57 @@ test "putback 0 changes nothing" {
   file = "hand 2\nredraws 1\nneed 1 a\nlimit 1 a\ncard 3 A: a\ncard 2 B\n"
   expect report_for(file + "putback 0") == report_for(file)
 }
+
+test "60 different cards have five needs and three limits, and some go back" {
+  // Each word is a card's roles, with a letter for each.
+  cards = """
+    w cdey bex bw acdx cdx c acdey ey a cdex aby cx x ady dw ce dx aw y dy cy bcy ade ay bcx bx
+    abdew dey acey dex - cdy bd abcy acy abcw d ex abc adw acx ew bde be b abcdex adew abey abcey
+    aey bdex bcde cex adex aex cw abdy bcdy dew
+    """
+
+  var file = "hand 7\nredraws 2\nputback 1\nlimit 3 w\nlimit 2 x\nlimit 1 y\n"
+  for role in "abcde".chars { file += "need 1 {role}\n" }
+  for index, word in cards.words().list() {
+    roles = word.trim_prefix("-").char_list().map(role => "{role}")
+    file += "card 1 C{index + 1}: {roles.join(", ")}\n"
+  }
+
+  expect report_for(file) == """
+    Deck: 60 cards
+
+    A playable hand needs
+      1 a  24 cards can fill this
+      1 b  21 cards can fill this
+      1 c  24 cards can fill this
+      1 d  26 cards can fill this
+      1 e  26 cards can fill this
+
+    A playable hand has at most
+      3 w  11 cards in the deck
+      2 x  17 cards in the deck
+      1 y  20 cards in the deck
+
+    Cards that fill no need
+      1 C1
+      1 C14
+      1 C20
+      1 C32
+
+    Attempt 1: 7 cards
+      This hand is playable          8.71%  22645/260072
+
+    Attempt 2: 7 cards, keep 6
+      This hand is playable         32.17%  20710333/64367820
+      It's the first playable one   29.37%  4917192233191/16740267683040
+
+    Attempt 3: 7 cards, keep 5
+      This hand is playable         53.34%  13732717/25747128
+      It's the first playable one   33.03%  142346013430052653433/431013814789494309120
+
+    Overall
+      Some hand is playable         71.11%  306478844065188818081/431013814789494309120
+      No hand is playable           28.89%  124534970724305491039/431013814789494309120
+
+    """
+}
