@@ -1,7 +1,7 @@
 # Opening Hand Odds
 
-`hand-odds` gives the exact chance that a deck deals a playable opening hand, allowing for redraws
-and for cards that can fill several roles.
+`hand-odds` gives the exact chance that a deck deals a playable opening hand, allowing for redraws,
+for cards that can fill several roles, and for limits on what a hand may keep.
 
     stet build -o tmp/hand-odds
     tmp/hand-odds examples/forest.deck
@@ -61,15 +61,17 @@ wrong command line or a failure to read or write, and 102 if there isn't enough 
 | `card N NAME: ROLE, ROLE` | The deck has N copies of a card, and each can fill any one of these roles. |
 | `card N NAME` | The deck has N cards with no role. |
 | `need N ROLE` | A playable hand gives N cards to this role. A file has at least one need. |
+| `limit N ROLE` | A playable hand keeps at most N cards that have this role. N may be 0. |
 | `hand N` | The first hand has N cards. This is required. |
 | `redraws N` | A bad hand may be shuffled back and replaced N times, at most 1000. The default is 0. |
 | `shrink N` | Each new hand has N fewer cards than the last. The default is 0. |
+| `putback N` | In place of `shrink`: each new hand is dealt at full size, and you keep N fewer cards than the last time. |
 | `# …` | A comment, on a line of its own. |
 
 Lines may come in any order. Names and roles may contain spaces, and their case doesn't matter. The
 roles follow a line's last colon, so if a card has a colon in its name and no role, end its line
 with another colon. On a line with a colon, `#` can only number the card, as in `Android #17: ally`.
-The report lists any role that nothing needs, which helps to spot a misspelling.
+The report lists any role that's neither needed nor limited, which helps to spot a misspelling.
 
 A name may be any text, so a slip can make a role part of a name, and lower the odds with no error.
 `card 4 Island land`, with its colon forgotten, is a card called "Island land" that has no role. A
@@ -77,13 +79,66 @@ full-width colon does the same, and in `card 4 Island: land, cost:1` the only ro
 such a card under "Cards that fill no need". That lists, in the file's order, each card that has at
 least one copy and no role that a `need` line names. It's left out if there's no such card.
 
+## Limits, and putting cards back
+
+A limit counts every kept card that has its role, whichever need the card fills, or none. A card
+with two limited roles counts toward both. A role may be both needed and limited, so `need 2 land`
+and `limit 4 land` ask for 2 to 4 lands. A limit isn't a need, so a card that has only limited roles
+is listed under "Cards that fill no need".
+
+With `putback N`, every attempt deals the first hand's size from the whole deck. You keep every card
+at the first attempt, and exactly N fewer at each later one than at the last, choosing which after
+you've seen them. A card that's put back fills no need, and counts toward no limit. The hand is
+playable if some one choice of cards to keep is within every limit and meets every need.
+
+To exempt a flexible card from a limit, put the limit on a role of its own, and leave that role off
+the card. Here a Grove Elf can be a resource, but only Forests count toward the limit of 4:
+
+    hand 7
+    redraws 3
+    putback 1
+
+    need 2 resource
+    need 1 cheap attacker
+    limit 4 plain land
+    limit 2 expensive
+
+    card 20 Forest: resource, plain land
+    card 4 Grove Elf: resource, cheap attacker
+    card 8 Young Wolf: cheap attacker
+    card 6 Old Dragon: expensive
+    card 22 Everything else
+
+The report lists the limits after the needs, and says how many cards each later attempt keeps:
+
+    A playable hand has at most
+      4 plain land  20 cards in the deck
+      2 expensive   6 cards in the deck
+    …
+    Attempt 2: 7 cards, keep 6
+      This hand is playable         66.61%  4287307/6436782
+
+These are refused, whatever the order of the lines:
+- a second limit for a role, or a fifth limit;
+- a file that has limits but no need;
+- a second `putback` line, or both `putback` and `shrink`, even of 0;
+- a rule that would keep fewer than 0 cards;
+- any `putback` line, even of 0, together with a card that has two different limited roles.
+
 ## Speed
 
 The count doesn't go through the hands, and src/counting.stet explains what it does instead. Its
 time depends mostly on how many `need` lines are linked to each other by cards that they share. With
 60 different cards and a hand of one card for each need, 7 such needs take under a millisecond, 12
-take 0.02 s, 16 take 0.6 s and 20 take 13 s. The most that it accepts is 22, which takes about a
+take 0.02 s, 16 take 0.3 s and 20 take 7 s. The most that it accepts is 22, which takes about a
 minute and 5 GB. A hand that's twice as large takes about twice the time and memory.
+
+Each limit multiplies the time and the memory, by more if it allows more cards. If cards are put
+back, needs whose cards share a limited role are linked too. With 60 different cards, a hand of 7
+and two redraws, 6 needs and 3 limits take under 0.05 s, with or without `putback`. But 18 linked
+needs and one limit of 9 take 18 s and 3 GB, and 14 with three limits of 4, `putback 1` and a hand
+of 16 take 20 s and 4 GB. So a deck with limits and nearly 22 linked needs can run out of memory. A
+hand of 1,000 with a limit of 500 takes nearly two minutes, even for one need.
 
 The exact fractions grow with each redraw. With 60 cards, the most that it accepts, 1000, take under
 a second, and print 3 MB for a hand of 7. With 1,000 cards and a hand of 100, they take over a
@@ -92,12 +147,14 @@ minute.
 ## What's proved, and what's tested
 
 Proved, for a deck of any size:
-- **The count of playable hands is exact.** It's the number that you'd get by dealing every hand and
-  trying every assignment, with no card used twice. src/hands.stet defines that number, and
-  src/lemmas/ shows that the quick count agrees.
-- The order of the cards, of a card's roles and of the needs never changes that count.
-- There's one attempt more than there are redraws. Each attempt's chance is the playable hands of
-  the size that the rule gives it, out of all the hands of that size in the whole deck.
+- **The count of playable hands is exact.** It's the number that you'd get by dealing every hand, and
+  looking for one choice of cards to keep that's within every limit and meets every need, with no
+  card used twice. src/hands.stet defines that number, and src/lemmas/ shows that the quick count
+  agrees.
+- The order of the cards, of a card's roles, of the needs and of the limits never changes that count.
+- Adding or tightening a limit never raises an attempt's chance of a playable hand.
+- There's one attempt more than there are redraws. Each deals and keeps as many cards as the rule
+  says, and its chance is its playable hands, out of all the hands of that size in the whole deck.
 - The chance of being the first playable hand and the overall chance are exact, and another redraw
   never lowers the overall chance.
 - The number in a percentage is the exact chance, rounded to the nearest hundredth. It's 0 or 100
@@ -107,9 +164,9 @@ Proved, for a deck of any size:
   is picked, and never both.
 - The report is made from those odds, for the deck that the parser returned. No report is printed
   for a file that the parser refused.
-- The parser never accepts more than 1000 redraws, or a hand that's larger than the deck. A deck
-  that it accepts is refused for its linked needs only if it has more than 22 needs, and a hand of
-  more than 22 cards.
+- The parser never accepts more than 1000 redraws, more than 4 limits, a hand that's larger than the
+  deck, or a `putback` above 0 with a card that has two limited roles. A deck that it accepts is
+  refused for its linked needs only if it has more than 22 needs, and a hand of more than 22 cards.
 
 The proofs start at the deck that the parser returns, and stop at the numbers and cards that the
 report is written from. They're about runs that finish, so they don't rule out a crash, a long wait
@@ -122,7 +179,8 @@ Only tested:
 - Reading the file, which includes refusing a bad one, and the text of the report, which includes
   putting each number on the right line and reducing it to lowest terms. Drawn files of up to 10
   cards go through the whole command, and every line of odds is compared with a model that deals
-  every hand.
+  every hand, and tries every choice of cards to keep.
+- That a file with no `limit` or `putback` line gets the report that it got before there were any.
 - Printing the list of cards that fill no need, in the file's order, with each name as it was read
   and no raw control character. Drawn files with slips in them are compared with a model.
 - That every number of redraws up to 1000 is accepted, and that a refusal names the line.
