@@ -147,11 +147,11 @@ minute.
 ## What's proved, and what's tested
 
 Proved, for a deck of any size:
-- **The count of playable hands is exact.** It's the number that you'd get by dealing every hand, and
-  looking for one choice of cards to keep that's within every limit and meets every need, with no
-  card used twice. src/hands.stet defines that number, and src/lemmas/ shows that the quick count
+- **The count of playable hands is exact.** It's the number that you'd get by dealing every hand,
+  and looking for one choice of cards to keep that's within every limit and meets every need, with
+  no card used twice. src/hands.stet defines that number, and src/lemmas/ shows that the quick count
   agrees.
-- The order of the cards, of a card's roles, of the needs and of the limits never changes that count.
+- The order of the cards, a card's roles, the needs and the limits never changes that count.
 - Adding or tightening a limit never raises an attempt's chance of a playable hand.
 - There's one attempt more than there are redraws. Each deals and keeps as many cards as the rule
   says, and its chance is its playable hands, out of all the hands of that size in the whole deck.
