@@ -1,8 +1,11 @@
 # Notes
 
 ## Open questions
-- A card with 0 copies isn't in the deck, but if it has two limited roles, it's still refused
-  together with `putback`, since the ticket makes no exception for it. Should it be let through?
+- The ticket on repeated `card` lines gives a card the roles of its first line. Taken strictly, that
+  breaks rule 2: `card 4 Forest` above `card 20 Forest: land` would be no lands, and below it 24.
+  Rule 2 is kept, so a needed or limited role counts on whichever of the card's lines it's given.
+  That means `card 4 Elf: scout` and `card 2 Elf: healer` are 6 Elves that can each fill either
+  need. Should lines that give different roles be refused instead?
 
 ## Rules that must always hold
 1. A hand is playable exactly when some one choice of cards to keep is within every limit and meets
@@ -18,10 +21,14 @@
    and never both.
 8. Adding or tightening a limit never raises an attempt's chance of a playable hand.
 9. A file with no `limit` or `putback` line gets the report that it got before there were any.
+10. Moving some of a card's copies to a new line at the end of the file never changes the report.
+11. A file that lists each card once gets the answer that it got before a card could be repeated.
 
 ## Other rules
-- A card's name, a role's need, a role's limit or a setting that's given twice is refused, and not
-  added up.
+- All the `card` lines with the same name are one card, and their copies add up. It has the
+  spelling, the place and the roles of its first line, plus its later lines' needed or limited
+  roles.
+- A role's need, a role's limit or a setting that's given twice is refused, and not added up.
 - A card may have 0 copies, and a need may ask for 0 cards.
 - A card that can fill a need for 0 cards isn't listed under "Cards that fill no need".
 - A listed card's name keeps its case. It has no space at either end, one space for each run of
@@ -33,6 +40,7 @@
 - With `shrink`, a smaller hand is dealt at its smaller size, and all of it is kept. With `putback`,
   it's dealt at full size, and exactly as many cards go back as the rule says, even if they're good.
 - A limit that clashes with the needs, or whose role no card has, isn't a mistake.
+- With `putback`, a card that has two limited roles is refused even if it has 0 copies.
 - If several cards have two limited roles, a file with `putback` is refused for the first of them.
 - Cards that share a limited role link their needs only if some attempt puts cards back.
 - More than 1000 redraws are refused at their line, before anything is counted. There's no form for
