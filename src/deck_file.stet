@@ -19,7 +19,8 @@ type Setting = hand | redraws | shrink | putback
 // What the lines so far have said. Cards are keyed by name, and needs and limits by role.
 type Draft {
   settings: Map<Setting, Size> = Map(),
-  cards: Map<Text, Card> = Map(),
+  cards: Map<Text, Card> = Map(),             // each as on its first line, but with all its copies
+  later_roles: Map<Text, Set<Text>> = Map(),  // the roles on a card's other lines
   needs: Map<Text, Need> = Map(),
   limits: Map<Text, Limit> = Map(),
   card_count: Size = 0,
@@ -127,18 +128,25 @@ fn Draft.add_card(edit self, copies: Size, description: Str) {
     fail BadLine { message: "a comment has to be on a line of its own" }
   }
 
-  key = unicode.name_key(name)
-  if @cards.has(key) {
-    fail BadLine { message: "the card \"{name.trim()}\" is listed twice" }
-  }
-
   var roles = List<Text>()
   if role_list is some(list) and not list.is_blank() {
     for role in list.split(',') { roles.push_unique(parse_role(role)) }
   }
 
-  @card_count = Size.of(@card_count + copies) else fail BadLine { message: "the deck is too large" }
-  @cards[key] = Card { name: name.trim(), copies, roles }
+  @add_copies(unicode.name_key(name), Card { name: name.trim(), copies, roles })
+}
+
+// `listed` is what one line says of the card with this key.
+fn Draft.add_copies(edit self, key: Str, take listed: Card) {
+  @card_count = Size.of(@card_count + listed.copies)
+    else fail BadLine { message: "the deck is too large" }
+
+  if edit @cards.get(key) is some(card) {
+    card.copies += listed.copies
+    @later_roles.get_or_insert(key, Set()).extend(listed.roles)
+  } else {
+    @cards[key] = listed
+  }
 }
 
 // A # can number a card, as in "Android #17". After a colon, it could as well follow the roles.
@@ -211,10 +219,18 @@ fn Draft.finish(self) -> Deck {
     fail whole_file("a hand of {hand} is too small to put back {putback} more at every redraw")
   }
 
-  cards = @cards.values()
+  cards = @cards.map((key, card) => @with_later_roles(key, card))
   limits = @limits.values()
   if @settings.has(:putback) { check_limits_are_apart(cards, limits) }
   Deck { cards, needs: @needs.values(), limits, rule: DealRule { hand, redraws, shrink, putback } }
+}
+
+// A card has the roles of its first line. But the order of the lines mustn't change the odds, so a
+// role that's needed or limited counts on a later line too.
+fn Draft.with_later_roles(self, key: Str, card: Card) -> Card {
+  later = @later_roles.get(key) else return card
+  added = later.filter(role => (@needs.has(role) or @limits.has(role)) and not card.roles.has(role))
+  Card { ..card, roles: card.roles + added.keys() }
 }
 
 // The count can choose which cards go back only if each counts toward one limit at most.

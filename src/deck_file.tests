@@ -113,6 +113,33 @@ test "a role that looks the same is the same" {
   expect roles_of("card 1 Elf: ⚔\u{fe0f}") == roles_of("card 1 Elf: ⚔")
 }
 
+fn cards_of(card_lines: Str) -> List<Card> {
+  parse("hand 1\n{card_lines}\nneed 1 a\nneed 1 b\nlimit 1 x").cards
+}
+
+test "a card's lines add up, and it has the spelling, the place and the roles of the first" {
+  later = each("", ":", " : a", ": c, a", ": d")
+  expect cards_of("card 0 Old Elf: a, c\ncard 1 Rat\ncard 2 OLD   elf{later}\ncard 3 old elf") == [
+    Card { name: "Old Elf", copies: 5, roles: ["a", "c"] },
+    Card { name: "Rat", copies: 1, roles: [] },
+  ]
+}
+
+test "a needed or limited role counts on whichever of a card's lines it's given" {
+  expect cards_of("card 4 Elf\ncard 20 Elf: a") == [Card { name: "Elf", copies: 24, roles: ["a"] }]
+  expect cards_of("card 4 Elf: a\ncard 0 Elf: b, c\ncard 2 Elf: x, b")
+    == [Card { name: "Elf", copies: 6, roles: ["a", "b", "x"] }]
+}
+
+test "the hand may be as large as all of a card's lines together" {
+  file = "need 1 a\ncard 2 Elf\ncard 3 Elf\nhand"
+  expect parse(file + " 5").rule.hand == 5
+  expect parse(file + " 6") fails Mistake {
+    line: none,
+    message: "a hand of 6 can't be dealt from 5 cards",
+  }
+}
+
 test "a bad line is refused, with its number" {
   for (line, message) in [
     (
@@ -133,7 +160,10 @@ test "a bad line is refused, with its number" {
     ("putback 1 card", "unexpected \"card\" after the number"),
     ("hand 0", "a hand has at least 1 card"),
     ("card 4 : a", "expected the card's name after the number"),
-    ("card 4 FOREST : b", "the card \"FOREST\" is listed twice"),
+    ("card -2 Forest", "expected a whole number, 0 or more, but found \"-2\""),
+    ("card 72057594037927936 Forest", "the deck is too large"),
+    ("card 4 Forest: a,, b", "a role's name is missing"),
+    ("card 4 Forest: a # foil", "a comment has to be on a line of its own"),
     ("card 4 Elf: a,, b", "a role's name is missing"),
     ("card 4 Elf: a # the best", "a comment has to be on a line of its own"),
     ("card 4 Elf: a # note: the best", "a comment has to be on a line of its own"),
@@ -249,6 +279,17 @@ test "any putback line is refused with a card that has two limited roles" (seed:
     "with putback, a card can have only one limited role, but \"Slow MARSH\""
   )
   expect parse(lines.filter(line => not line.starts_with("putback")).join("\n")).cards.size == 2
+}
+
+test "putback is refused with a repeated card that has two limited roles, even with 0 copies" {
+  rules = "hand 7\nredraws 1\nputback 1\nneed 2 land\nlimit 4 land\nlimit 1 slow\n"
+  (first, later) = each((": land, slow", ""), ("", ": land, slow"), (": land", ": slow"))
+  cards = "card 20 Forest: land\ncard 0 Slow Marsh{first}\ncard 36 Spells\ncard 0 slow marsh{later}"
+  expect parse(rules + cards) fails Mistake {
+    line: none,
+    message: "with putback, a card can have only one limited role, "
+      + "but \"Slow Marsh\" has \"land\" and \"slow\"",
+  }
 }
 
 test "a damaged file is refused, or can still be dealt" (position: u16, new_byte: u8?) {

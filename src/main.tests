@@ -55,6 +55,20 @@ test "a deck that's refused exits with 1, and prints no odds" with scenarios {
   })
 }
 
+test "a file that repeats a card is still refused for a bad line or a repeated need"
+    with scenarios {
+  bad_line =
+    "hand 7\nneed 2 land\ncard 20 Forest: land\ncard 36 Spells\ncard 4 Forest\ncard -2 Forest\n"
+  two_needs =
+    "hand 7\ncard 20 Forest: land\ncard 4 Forest\ncard 36 Spells\nneed 1 land\nneed 1 land\n"
+  with_tool(() => {
+    expect run_command("-", input: bad_line)
+      == refused(1, "line 6: expected a whole number, 0 or more, but found \"-2\"")
+    expect run_command("-", input: two_needs)
+      == refused(1, "line 6: the need for \"land\" is given twice")
+  })
+}
+
 test "more than 1000 redraws are refused" with scenarios {
   with_tool(() => {
     expect run_command("-", input: "hand 1\nneed 1 land\ncard 1 Forest: land\nredraws 1001\n")
@@ -174,11 +188,13 @@ test "the order of a file's lines and roles never changes the odds" (seed: u64) 
   }
 }
 
-test "a file that repeats a line is refused, in any order" (seed: u64) with scenarios {
+test "a repeated need, limit or setting is refused, in any order" (seed: u64) with scenarios {
   var rng = random.new(seed)
   var lines = drawn_files.random_lines(edit rng, drawn_files.random_game(edit rng))
-  meaningful = lines.filter(line => not line.is_blank() and not line.trim().starts_with("#"))
-  repeated = meaningful[rng.below(meaningful.size)]
+  rules = lines.filter(
+    line => line.lower_ascii().words().first() is some(word) and word != "#" and word != "card"
+  )
+  repeated = rules[rng.below(rules.size)]
   lines.insert(rng.below(lines.size + 1), repeated)
   second = lines.find_last_where(line => line == repeated) else panic("it's there")
   with_tool(() => {

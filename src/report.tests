@@ -437,3 +437,144 @@ test "60 different cards have five needs and three limits, and some go back" {
 
     """
 }
+
+test "a card's later line adds copies that have its roles" {
+  file = """
+    hand 7
+    redraws 1
+    shrink 1
+    need 2 land
+    card 20 Forest: land
+    card 36 Spells
+    card 4 forest
+    """
+  expect report_for(file) == """
+    Deck: 60 cards
+
+    A playable hand needs
+      2 land  24 cards can fill this
+
+    Cards that fill no need
+      36 Spells
+
+    Attempt 1: 7 cards
+      This hand is playable         85.73%  139357/162545
+
+    Attempt 2: 6 cards
+      This hand is playable         78.04%  25369/32509
+      It's the first playable one   11.13%  588256372/5284175405
+
+    Overall
+      Some hand is playable         96.87%  1023722617/1056835081
+      No hand is playable            3.13%  33112464/1056835081
+
+    """
+}
+
+test "a repeated card has one row with its total, or none if that's 0" {
+  file = """
+    hand 5
+    need 2 land
+    card 0 Old Dragon
+    card 10 Forest: land
+    card 0 Spare
+    card 6 Giant
+    card 3 OLD   dragon
+    card 0 spare
+    card 0 Giant
+    card 1 old dragon
+    """
+  expect report_for(file) == """
+    Deck: 20 cards
+
+    A playable hand needs
+      2 land  10 cards can fill this
+
+    Cards that fill no need
+      4 Old Dragon
+      6 Giant
+
+    Attempt 1: 5 cards
+      This hand is playable         84.83%  274/323
+
+    Overall
+      Some hand is playable         84.83%  274/323
+      No hand is playable           15.17%  49/323
+
+    """
+}
+
+test "a repeated card counts toward needs and limits with all its copies" {
+  file = """
+    hand 7
+    redraws 2
+    putback 1
+    need 2 resource
+    need 1 cheap attacker
+    limit 4 plain land
+    card 12 Forest: resource, plain land
+    card 2 Grove Elf: resource, cheap attacker
+    card 5 Forest: plain land, resource
+    card 8 Young Wolf: cheap attacker
+    card 28 Everything else
+    card 3 Forest
+    card 2 Grove Elf
+    """
+  expect report_for(file) == """
+    Deck: 60 cards
+
+    A playable hand needs
+      2 resource        24 cards can fill this
+      1 cheap attacker  12 cards can fill this
+
+    A playable hand has at most
+      4 plain land  20 cards in the deck
+
+    Cards that fill no need
+      28 Everything else
+
+    Attempt 1: 7 cards
+      This hand is playable         65.00%  3486836/5363985
+
+    Attempt 2: 7 cards, keep 6
+      This hand is playable         66.62%  714680/1072797
+      It's the first playable one   23.31%  268312169464/1150893403209
+
+    Attempt 3: 7 cards, keep 5
+      This hand is playable         66.74%  715972/1072797
+      It's the first playable one    7.80%  481304278706911876/6173374951412027865
+
+    Overall
+      Some hand is playable         96.11%  1186700656300184528/1234674990282405573
+      No hand is playable            3.89%  47974333982221045/1234674990282405573
+
+    """
+}
+
+test "a repeated card's name may have a colon in it" {
+  file = """
+    hand 5
+    card 1 Elf: Scout: ally
+    card 2 Elf
+    need 2 ally
+    card 1 Elf: Scout:
+    card 2 Elf
+    """
+  expect report_for(file) == """
+    Deck: 6 cards
+
+    A playable hand needs
+      2 ally  2 cards can fill this
+
+    Cards that fill no need
+      4 Elf
+
+    Attempt 1: 5 cards
+      This hand is playable         66.67%  2/3
+
+    Overall
+      Some hand is playable         66.67%  2/3
+      No hand is playable           33.33%  1/3
+
+    """
+}
