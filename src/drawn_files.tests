@@ -72,6 +72,35 @@ fn card_line(edit rng: random.Rng, card: Card) -> Text {
   "{start}{subtitle}: {roles.join(", ")}"
 }
 
+// Returns one to three lines that share out this card's copies. Each of its roles is on at least
+// one of them.
+pub fn split_card_lines(edit rng: random.Rng, card: Card) -> List<Text> {
+  var parts = List.filled(1 + rng.below(3), Card { ..card, copies: 0, roles: [] })
+  for _ in 0..card.copies { parts[rng.below(parts.size)].copies += 1 }
+  for role in card.roles + card.roles { parts[rng.below(parts.size)].roles.push_unique(role) }
+  parts.map(part => {
+    roles = part.roles.map(role => "role {role}").join(", ")
+    respelled(edit rng, "card {part.copies} {part.name}: {roles}")
+  })
+}
+
+// Moves none, some or all of one card line's copies to a new last line, which may repeat its roles.
+pub fn move_copies_to_end(edit rng: random.Rng, edit lines: List<Text>) {
+  var at = rng.below(lines.size)
+  while not lines[at].trim().lower_ascii().starts_with("card") { at = rng.below(lines.size) }
+
+  words: List<Text> = lines[at].words().map(word => "{word}")
+  copies = words[1].to_int() else panic("a card's line has a number")
+  description = words[2..].join(" ")
+  (name, _) = description.cut_last(':')
+  without_roles = if name.has(':') { "{name}:" } else { "{name}" }
+
+  moved = rng.below(copies + 1)
+  again = if rng.below(2) == 0 { without_roles } else { description }
+  lines[at] = "card {copies - moved} {description}"
+  lines.push(respelled(edit rng, "card {moved} {again}"))
+}
+
 fn respelled(edit rng: random.Rng, line: Str) -> Text {
   var spelled = ""
   for word in line.words() {

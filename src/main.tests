@@ -188,6 +188,32 @@ test "the order of a file's lines and roles never changes the odds" (seed: u64) 
   }
 }
 
+test "a card's lines get the odds of one card, in any order" (seed: u64) with scenarios {
+  var rng = random.new(seed)
+  game = drawn_files.random_game(edit rng)
+  var lines = drawn_files.random_lines(edit rng, Deck { ..game, cards: [] })
+  for card in game.cards { lines.append(drawn_files.split_card_lines(edit rng, card)) }
+  rng.shuffle(edit lines)
+  expected = drawn_files.expected_odds(game)
+  with_tool(() => {
+    expect printed_odds(lines) == expected
+    expect printed_odds(lines.reversed()) == expected
+  })
+}
+
+test "moving copies to a new last line never changes the report" (seed: u64) with scenarios {
+  var rng = random.new(seed)
+  var lines = drawn_files.random_lines(edit rng, drawn_files.random_game(edit rng))
+  with_tool(() => {
+    before = run_command("-", input: lines.join("\n"))
+    expect before.exit_code == 0
+    for _ in 0..4 {
+      drawn_files.move_copies_to_end(edit rng, edit lines)
+      expect run_command("-", input: lines.join("\n")) == before
+    }
+  })
+}
+
 test "a repeated need, limit or setting is refused, in any order" (seed: u64) with scenarios {
   var rng = random.new(seed)
   var lines = drawn_files.random_lines(edit rng, drawn_files.random_game(edit rng))

@@ -63,6 +63,14 @@ test "$(limited_odds 'putback 1' 'card % 5 == limit')" = '87641647/128735640 105
 test "$(limited_odds 'shrink 1' 'card % (2 * limit + 3) == 0')" \
   = '63721063/96551730 9010917/12515965 0/1 '
 
+# A card may have any number of lines. These add up to 4 aces in 52 cards, of which 5 are dealt.
+{
+  printf 'hand 5\nneed 1 ace\ncard 1 Ace: ace\n'
+  seq -f 'card 0 ACE: printing %g' 200000
+  seq 48 | sed 's/.*/card 1 Other/'
+  echo 'card 3 ace'
+} | expect_overall 18472/54145
+
 # The most redraws that are accepted. One more is refused.
 deck='hand 7\nredraws %s\nneed 2 land\ncard 24 Forest: land\ncard 36 Other\n'
 printf "$deck" 1000 | timeout 30 "$PROGRAM" - > out
