@@ -138,6 +138,21 @@ fn Draft.add_card(edit self, copies: Size, description: Str) {
 
 // `listed` is what one line says of the card with this key.
 fn Draft.add_copies(edit self, key: Str, take listed: Card) {
+  // The copies add up. The card keeps its first line's spelling and roles, and no other changes.
+  claim if succeeds {
+    @cards.get(key)
+      == if (old @cards).get(key) is some(first) {
+        Card { ..first, copies: Size(first.copies + old listed.copies) }
+      } else {
+        old listed
+      }
+  }
+
+  claim every other: Text { other == key or @cards.get(other) == (old @cards).get(other) }
+
+  // A card is never refused for being repeated.
+  claim fails == (Size.of(old @card_count + old listed.copies) is none)
+
   @card_count = Size.of(@card_count + listed.copies)
     else fail BadLine { message: "the deck is too large" }
 
@@ -228,6 +243,13 @@ fn Draft.finish(self) -> Deck {
 // A card has the roles of its first line. But the order of the lines mustn't change the odds, so a
 // role that's needed or limited counts on a later line too.
 fn Draft.with_later_roles(self, key: Str, card: Card) -> Card {
+  claim result.name == card.name and result.copies == card.copies
+  claim every role: Text {
+    is_later = @later_roles.get(key) is some(later) and later.has(role)
+    is_named = @needs.has(role) or @limits.has(role)
+    result.roles.has(role) == (card.roles.has(role) or (is_later and is_named))
+  }
+
   later = @later_roles.get(key) else return card
   added = later.filter(role => (@needs.has(role) or @limits.has(role)) and not card.roles.has(role))
   Card { ..card, roles: card.roles + added.keys() }
