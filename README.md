@@ -79,6 +79,27 @@ full-width colon does the same, and in `card 4 Island: land, cost:1` the only ro
 such a card under "Cards that fill no need". That lists, in the file's order, each card that has at
 least one copy and no role that a `need` line names. It's left out if there's no such card.
 
+## Listing a card on several lines
+
+All the `card` lines with the same name are one card, whatever their case and spacing, and their
+copies add up. There may be any number of them, anywhere in the file, and any may have 0 copies. The
+card has the spelling, the place and the roles of its first line, so you needn't type its roles
+again. Here there are 24 Forests, and all are lands:
+
+    card 20 Forest: land
+    card 36 Spells
+    card 4 forest
+
+Under "Cards that fill no need" the card has one row, with its total, or none if that's 0. The hand
+may be as large as the deck with all of its lines counted. Each line is read by itself, so a name
+that has a colon in it still needs another after it. A need, a limit or a setting that's given twice
+is refused.
+
+The order of the lines never changes the odds. So if a later line gives a role that a `need` or a
+`limit` line names, every copy of the card has that role too: `card 4 Forest` above
+`card 20 Forest: land` is also 24 lands. Any other role on a later line is ignored, and the report
+doesn't list it. If only some copies should have a role, give those a name of their own.
+
 ## Limits, and putting cards back
 
 A limit counts every kept card that has its role, whichever need the card fills, or none. A card
@@ -123,7 +144,8 @@ These are refused, whatever the order of the lines:
 - a file that has limits but no need;
 - a second `putback` line, or both `putback` and `shrink`, even of 0;
 - a rule that would keep fewer than 0 cards;
-- any `putback` line, even of 0, together with a card that has two different limited roles.
+- any `putback` line, even of 0, together with a card that has two different limited roles, even if
+  it has 0 copies.
 
 ## Speed
 
@@ -167,11 +189,15 @@ Proved, for a deck of any size:
 - The parser never accepts more than 1000 redraws, more than 4 limits, a hand that's larger than the
   deck, or a `putback` above 0 with a card that has two limited roles. A deck that it accepts is
   refused for its linked needs only if it has more than 22 needs, and a hand of more than 22 cards.
+- Once a repeated card's line has been read and its name matched, its copies are added to that card,
+  which keeps its spelling, and no other card changes. The card ends up with its first line's roles,
+  and just the needed or limited ones among those collected from its later lines. Matching the
+  names, collecting those roles and keeping the card's place are only tested.
 
-The proofs start at the deck that the parser returns, and stop at the numbers and cards that the
-report is written from. They're about runs that finish, so they don't rule out a crash, a long wait
-or running out of memory. They rely on the claims of Stet's own libraries, including its big
-integers.
+Otherwise the proofs start at the deck that the parser returns, and stop at the numbers and cards
+that the report is written from. They're about runs that finish, so they don't rule out a crash, a
+long wait or running out of memory. They rely on the claims of Stet's own libraries, including its
+big integers.
 
 Checked on every run: reducing a fraction leaves no remainder, so it keeps its value.
 
@@ -181,6 +207,8 @@ Only tested:
   cards go through the whole command, and every line of odds is compared with a model that deals
   every hand, and tries every choice of cards to keep.
 - That a file with no `limit` or `putback` line gets the report that it got before there were any.
+- That moving some of a card's copies to a new last line never changes the report, and that a card
+  whose copies and roles are spread over several lines, in any order, gets the odds of one card.
 - Printing the list of cards that fill no need, in the file's order, with each name as it was read
   and no raw control character. Drawn files with slips in them are compared with a model.
 - That every number of redraws up to 1000 is accepted, and that a refusal names the line.
