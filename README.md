@@ -159,8 +159,9 @@ Each limit multiplies the time and the memory, by more if it allows more cards. 
 back, needs whose cards share a limited role are linked too. With 60 different cards, a hand of 7
 and two redraws, 6 needs and 3 limits take under 0.05 s, with or without `putback`. But 18 linked
 needs and one limit of 9 take 18 s and 3 GB, and 14 with three limits of 4, `putback 1` and a hand
-of 16 take 20 s and 4 GB. So a deck with limits and nearly 22 linked needs can run out of memory. A
-hand of 1,000 with a limit of 500 takes nearly two minutes, even for one need.
+of 16 take 20 s and 4 GB. With four limits of 5 and a hand of 14, 14 linked needs take over 14 GB.
+So a deck with limits can run out of memory with far fewer than 22 linked needs. A hand of 1,000
+with a limit of 500 takes nearly two minutes, even for one need.
 
 The exact fractions grow with each redraw. With 60 cards, the most that it accepts, 1000, take under
 a second, and print 3 MB for a hand of 7. With 1,000 cards and a hand of 100, they take over a
@@ -168,36 +169,39 @@ minute.
 
 ## What's proved, and what's tested
 
+The proofs are about the deck as the program read it. Reading your file and writing the report's
+text are only tested, apart from the last two points in this list.
+
 Proved, for a deck of any size:
 - **The count of playable hands is exact.** It's the number that you'd get by dealing every hand,
   and looking for one choice of cards to keep that's within every limit and meets every need, with
   no card used twice. src/hands.stet defines that number, and src/lemmas/ shows that the quick count
   agrees.
 - The order of the cards, a card's roles, the needs and the limits never changes that count.
-- Adding or tightening a limit never raises an attempt's chance of a playable hand.
+- For the same cards with the same roles, adding or tightening a limit never raises an attempt's
+  chance of a playable hand.
 - There's one attempt more than there are redraws. Each deals and keeps as many cards as the rule
   says, and its chance is its playable hands, out of all the hands of that size in the whole deck.
 - The chance of being the first playable hand and the overall chance are exact, and another redraw
   never lowers the overall chance.
-- The number in a percentage is the exact chance, rounded to the nearest hundredth. It's 0 or 100
-  only if that's exact.
-- The cards that are picked for the list of those that fill no need are just the ones that have a
-  copy and no needed role, in the deck's order. So each card in the deck either can fill a need or
-  is picked, and never both.
-- The report is made from those odds, for the deck that the parser returned. No report is printed
-  for a file that the parser refused.
-- The parser never accepts more than 1000 redraws, more than 4 limits, a hand that's larger than the
-  deck, or a `putback` above 0 with a card that has two limited roles. A deck that it accepts is
-  refused for its linked needs only if it has more than 22 needs, and a hand of more than 22 cards.
-- Once a repeated card's line has been read and its name matched, its copies are added to that card,
-  which keeps its spelling, and no other card changes. The card ends up with its first line's roles,
-  and just the needed or limited ones among those collected from its later lines. Matching the
-  names, collecting those roles and keeping the card's place are only tested.
+- A percentage is the exact chance, rounded to the nearest hundredth. It's 0 or 100 only if the
+  chance is exactly that.
+- Each card with at least one copy either can fill a need or is picked for "Cards that fill no
+  need", and never both. No other card is picked, and they keep the deck's order.
+- The code that writes the report is given the exact odds of the deck that was read. A file that's
+  refused gets no report.
+- A deck is refused for its linked needs only if it has more than 22 needs, and a hand of more than
+  22 cards.
+- Odds are never worked out for more than 1000 redraws, more than 4 limits, a hand that's larger
+  than the deck, or a `putback` above 0 with a card that has two limited roles. That such a file is
+  refused, and not quietly cut down to fit, is only tested.
+- For a card on several lines, two steps are proved. Adding a line's copies to a card keeps its
+  spelling, and changes no other card. Adding later roles keeps the first line's, and adds just
+  those that are needed or limited. That your file's lines go through these steps, to the right
+  card, and so give the right deck, is only tested.
 
-Otherwise the proofs start at the deck that the parser returns, and stop at the numbers and cards
-that the report is written from. They're about runs that finish, so they don't rule out a crash, a
-long wait or running out of memory. They rely on the claims of Stet's own libraries, including its
-big integers.
+The proofs don't rule out a crash, a long wait or running out of memory. They rely on the claims of
+Stet's own libraries, including its big integers.
 
 Checked on every run: reducing a fraction leaves no remainder, so it keeps its value.
 
