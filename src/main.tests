@@ -69,6 +69,25 @@ test "a file that repeats a card is still refused for a bad line or a repeated n
   })
 }
 
+fn refused_for_other_roles(line: Int, name: Str) -> CommandResult {
+  refused(
+    1,
+    "line {line}: \"{name}\" has different roles on an earlier line, "
+      + "so give these copies a name of their own",
+  )
+}
+
+test "a line that gives a card different roles is refused" with scenarios {
+  foils = "hand 7\nneed 2 land\nlimit 1 foil\n"
+    + "card 20 Forest: land\ncard 36 Other\ncard 4 Forest: land, foil\n"
+  allies =
+    "hand 7\nneed 1 ally\ncard 2 Goku\ncard 2 Goku: ally\ncard 52 Other\ncard 4 goku: Black\n"
+  with_tool(() => {
+    expect run_command("-", input: foils) == refused_for_other_roles(6, "Forest")
+    expect run_command("-", input: allies) == refused_for_other_roles(6, "Goku")
+  })
+}
+
 test "more than 1000 redraws are refused" with scenarios {
   with_tool(() => {
     expect run_command("-", input: "hand 1\nneed 1 land\ncard 1 Forest: land\nredraws 1001\n")
