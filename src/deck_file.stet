@@ -136,6 +136,10 @@ fn Draft.add_card(edit self, copies: Size, description: Str) {
   @add_copies(unicode.name_key(name), Card { name: name.trim(), copies, roles })
 }
 
+spec fn have_same_roles(a: Card, b: Card) -> Bool {
+  every role: Text { a.roles.has(role) == b.roles.has(role) }
+}
+
 // `listed` is what one line says of the card with this key.
 fn Draft.add_copies(edit self, key: Str, take listed: Card) {
   // The copies add up. The card keeps its first line's spelling and roles, and no other changes.
@@ -146,6 +150,11 @@ fn Draft.add_copies(edit self, key: Str, take listed: Card) {
       } else {
         old listed
       }
+  }
+
+  // No copy gains a role that its line leaves out, or loses one that it gives, if it gives any.
+  claim if succeeds and not (old listed).roles.is_empty() {
+    @cards.get(key) is some(card) and have_same_roles(card, old listed)
   }
 
   claim every other: Text { other == key or @cards.get(other) == (old @cards).get(other) }

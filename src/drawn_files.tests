@@ -84,6 +84,14 @@ pub fn split_card_lines(edit rng: random.Rng, card: Card) -> List<Text> {
   })
 }
 
+// Returns a line for 0 to 2 Elves that has just these roles, in any order, and perhaps twice each.
+pub fn elf_line(edit rng: random.Rng, roles: [Text]) -> Text {
+  var given = roles.flat_map(role => List.filled(1 + rng.below(2), role))
+  rng.shuffle(edit given)
+  colon = if given.is_empty() and rng.below(2) == 0 { "" } else { ":" }
+  "card {rng.below(3)} Elf{colon}" + respelled(edit rng, given.join(", "))
+}
+
 // Moves none, some or all of one card line's copies to a new last line, which may repeat its roles.
 pub fn move_copies_to_end(edit rng: random.Rng, edit lines: List<Text>) {
   var at = rng.below(lines.size)

@@ -220,6 +220,36 @@ test "a card's lines get the odds of one card, in any order" (seed: u64) with sc
   })
 }
 
+test "a card has just the roles of each line that gives any, or is refused" (seed: u64)
+    with scenarios {
+  var rng = random.new(seed)
+  roles: List<Text> = ["needed role", "limited role", "spare role", "other role"]
+  usual = roles.filter(_ => rng.below(2) == 0)
+  given: List<List<Text>> = List.filled_by(2 + rng.below(3), _ => {
+    slip = roles[rng.below(roles.size)]
+    match rng.below(4) {
+      0 => []
+      1 => roles.filter(role => usual.has(role) != (role == slip))
+      else => usual
+    }
+  })
+
+  start = "hand 2\nneed 1 needed role\nlimit 1 limited role\ncard 3 Rat: limited role\n"
+  lines = given.map(own => drawn_files.elf_line(edit rng, own))
+  with_roles = given.filter(own => not own.is_empty())
+  with_tool(() => {
+    run = run_command("-", input: start + lines.join("\n"))
+    reversed = run_command("-", input: start + lines.reversed().join("\n"))
+    if given.find_where(own => not own.is_empty() and own != with_roles[0]) is some(at) {
+      expect run == refused_for_other_roles(5 + at, "Elf")
+      expect reversed.exit_code == 1
+    } else {
+      expect run.exit_code == 0 and reversed == run
+      expect given.all(own => own.all(role => run.stdout.contains(role)))
+    }
+  })
+}
+
 test "moving copies to a new last line never changes the report" (seed: u64) with scenarios {
   var rng = random.new(seed)
   var lines = drawn_files.random_lines(edit rng, drawn_files.random_game(edit rng))
