@@ -1,16 +1,13 @@
 # Notes
 
 ## Open questions
-- The ticket on repeated `card` lines gives a card the roles of its first line. Taken strictly, that
-  breaks rule 2: `card 4 Forest` above `card 20 Forest: land` would be no lands, and below it 24.
-  Rule 2 is kept, so a needed or limited role counts on whichever of the card's lines it's given.
-  That means `card 4 Elf: scout` and `card 2 Elf: healer` are 6 Elves that can each fill either
-  need. Should lines that give different roles be refused instead?
+None.
 
 ## Rules that must always hold
 1. A hand is playable exactly when some one choice of cards to keep is within every limit and meets
    every need, with no card used twice.
-2. The order of the cards, roles, needs and limits in my file never changes the odds.
+2. The order of my lines, or of a card's roles, never changes the odds, or whether the file is
+   refused.
 3. The odds are exact. Nothing is rounded until it's shown as a percentage, and a percentage never
    says that something is certain or impossible when it isn't.
 4. Each redraw is dealt from the whole deck, at the size that my rule gives, and only after every
@@ -20,14 +17,16 @@
 7. Every card in my deck either can fill a need or is in the report's list of those that fill none,
    and never both.
 8. Adding or tightening a limit never raises an attempt's chance of a playable hand.
-9. A file with no `limit` or `putback` line gets the report that it got before there were any.
+9. An accepted file with no `limit` or `putback` line gets the report that it got before there were
+   any.
 10. Moving some of a card's copies to a new line at the end of the file never changes the report.
-11. A file that lists each card once gets the answer that it got before a card could be repeated.
+11. An accepted file that lists each card once gets the report that it got before a card could be
+    repeated.
+12. Every role on any line of an accepted file appears in its report.
 
 ## Other rules
-- All the `card` lines with the same name are one card, and their copies add up. It has the
-  spelling, the place and the roles of its first line, plus its later lines' needed or limited
-  roles.
+- A refusal spells a card's name as its first line does, and a role in lower case.
+- A line with 0 copies has to agree on its card's roles too.
 - A role's need, a role's limit or a setting that's given twice is refused, and not added up.
 - A card may have 0 copies, and a need may ask for 0 cards.
 - A card that can fill a need for 0 cards isn't listed under "Cards that fill no need".

@@ -83,8 +83,8 @@ least one copy and no role that a `need` line names. It's left out if there's no
 
 All the `card` lines with the same name are one card, whatever their case and spacing, and their
 copies add up. There may be any number of them, anywhere in the file, and any may have 0 copies. The
-card has the spelling, the place and the roles of its first line, so you needn't type its roles
-again. Here there are 24 Forests, and all are lands:
+card has the spelling and the place of its first line. A line with no roles takes the card's, whether
+it's above or below them. Here there are 24 Forests, and all are lands:
 
     card 20 Forest: land
     card 36 Spells
@@ -95,10 +95,12 @@ may be as large as the deck with all of its lines counted. Each line is read by 
 that has a colon in it still needs another after it. A need, a limit or a setting that's given twice
 is refused.
 
-The order of the lines never changes the odds. So if a later line gives a role that a `need` or a
-`limit` line names, every copy of the card has that role too: `card 4 Forest` above
-`card 20 Forest: land` is also 24 lands. Any other role on a later line is ignored, and the report
-doesn't list it. If only some copies should have a role, give those a name of their own.
+All of a card's lines that give roles must give the same ones, needed or not, whatever their order,
+case or repeats. The first line that differs is refused. If only some copies should have a role, give
+those a name of their own.
+
+Take care with a line that has no roles, since it's never refused for that. `card 38 Other` with
+`card 2 Other: land` is 40 lands, and not 2.
 
 ## Limits, and putting cards back
 
@@ -195,10 +197,10 @@ Proved, for a deck of any size:
 - Odds are never worked out for more than 1000 redraws, more than 4 limits, a hand that's larger
   than the deck, or a `putback` above 0 with a card that has two limited roles. That such a file is
   refused, and not quietly cut down to fit, is only tested.
-- For a card on several lines, two steps are proved. Adding a line's copies to a card keeps its
-  spelling, and changes no other card. Adding later roles keeps the first line's, and adds just
-  those that are needed or limited. That your file's lines go through these steps, to the right
-  card, and so give the right deck, is only tested.
+- Adding a line to a card adds up the copies, keeps the card's spelling and any roles that it has,
+  and changes no other card. If the line gives roles, the card then has just those. The step is
+  refused only if the two give different roles, or the deck is too large. That your file's lines go
+  through this step, to the right card, and so give the right deck, is only tested.
 
 The proofs don't rule out a crash, a long wait or running out of memory. They rely on the claims of
 Stet's own libraries, including its big integers.
@@ -212,7 +214,8 @@ Only tested:
   every hand, and tries every choice of cards to keep.
 - That a file with no `limit` or `putback` line gets the report that it got before there were any.
 - That moving some of a card's copies to a new last line never changes the report, and that a card
-  whose copies and roles are spread over several lines, in any order, gets the odds of one card.
+  whose copies are spread over several lines, in any order, gets the odds of one card.
+- That every role on any line of an accepted file appears in its report.
 - Printing the list of cards that fill no need, in the file's order, with each name as it was read
   and no raw control character. Drawn files with slips in them are compared with a model.
 - That every number of redraws up to 1000 is accepted, and that a refusal names the line.

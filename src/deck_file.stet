@@ -19,8 +19,7 @@ type Setting = hand | redraws | shrink | putback
 // What the lines so far have said. Cards are keyed by name, and needs and limits by role.
 type Draft {
   settings: Map<Setting, Size> = Map(),
-  cards: Map<Text, Card> = Map(),             // each as on its first line, but with all its copies
-  later_roles: Map<Text, Set<Text>> = Map(),  // the roles on a card's other lines
+  cards: Map<Text, Card> = Map(),
   needs: Map<Text, Need> = Map(),
   limits: Map<Text, Limit> = Map(),
   card_count: Size = 0,
@@ -140,13 +139,22 @@ spec fn have_same_roles(a: Card, b: Card) -> Bool {
   every role: Text { a.roles.has(role) == b.roles.has(role) }
 }
 
+// A line with no roles agrees with any other.
+spec fn disagree(a: Card, b: Card) -> Bool {
+  not a.roles.is_empty() and not b.roles.is_empty() and not have_same_roles(a, b)
+}
+
 // `listed` is what one line says of the card with this key.
 fn Draft.add_copies(edit self, key: Str, take listed: Card) {
-  // The copies add up. The card keeps its first line's spelling and roles, and no other changes.
+  // The copies add up. The card keeps its first spelling and its first roles, and no other changes.
   claim if succeeds {
     @cards.get(key)
       == if (old @cards).get(key) is some(first) {
-        Card { ..first, copies: Size(first.copies + old listed.copies) }
+        Card {
+          name: first.name,
+          copies: Size(first.copies + old listed.copies),
+          roles: if first.roles.is_empty() { old listed.roles } else { first.roles },
+        }
       } else {
         old listed
       }
@@ -159,18 +167,30 @@ fn Draft.add_copies(edit self, key: Str, take listed: Card) {
 
   claim every other: Text { other == key or @cards.get(other) == (old @cards).get(other) }
 
-  // A card is never refused for being repeated.
-  claim fails == (Size.of(old @card_count + old listed.copies) is none)
+  // A card is refused for being repeated only if two of its lines give different roles.
+  claim fails
+    == (Size.of(old @card_count + old listed.copies) is none
+      or ((old @cards).get(key) is some(first) and disagree(first, old listed)))
 
-  @card_count = Size.of(@card_count + listed.copies)
+  card_count = Size.of(@card_count + listed.copies)
     else fail BadLine { message: "the deck is too large" }
 
   if edit @cards.get(key) is some(card) {
+    if card.roles.is_empty() {
+      card.roles = listed.roles
+    } else if not listed.roles.is_empty() and Set.of(listed.roles) != Set.of(card.roles) {
+      fail BadLine {
+        message: "\"{card.name}\" has different roles on an earlier line, "
+          + "so give these copies a name of their own",
+      }
+    }
+
     card.copies += listed.copies
-    @later_roles.get_or_insert(key, Set()).extend(listed.roles)
   } else {
     @cards[key] = listed
   }
+
+  @card_count = card_count
 }
 
 // A # can number a card, as in "Android #17". After a colon, it could as well follow the roles.
@@ -243,25 +263,10 @@ fn Draft.finish(self) -> Deck {
     fail whole_file("a hand of {hand} is too small to put back {putback} more at every redraw")
   }
 
-  cards = @cards.map((key, card) => @with_later_roles(key, card))
+  cards = @cards.values()
   limits = @limits.values()
   if @settings.has(:putback) { check_limits_are_apart(cards, limits) }
   Deck { cards, needs: @needs.values(), limits, rule: DealRule { hand, redraws, shrink, putback } }
-}
-
-// A card has the roles of its first line. But the order of the lines mustn't change the odds, so a
-// role that's needed or limited counts on a later line too.
-fn Draft.with_later_roles(self, key: Str, card: Card) -> Card {
-  claim result.name == card.name and result.copies == card.copies
-  claim every role: Text {
-    is_later = @later_roles.get(key) is some(later) and later.has(role)
-    is_named = @needs.has(role) or @limits.has(role)
-    result.roles.has(role) == (card.roles.has(role) or (is_later and is_named))
-  }
-
-  later = @later_roles.get(key) else return card
-  added = later.filter(role => (@needs.has(role) or @limits.has(role)) and not card.roles.has(role))
-  Card { ..card, roles: card.roles + added.keys() }
 }
 
 // The count can choose which cards go back only if each counts toward one limit at most.

@@ -118,17 +118,25 @@ fn cards_of(card_lines: Str) -> List<Card> {
 }
 
 test "a card's lines add up, and it has the spelling, the place and the roles of the first" {
-  later = each("", ":", " : a", ": c, a", ": d")
+  later = each("", ":", " : a, c", ": c, a", ": C, a, A")
   expect cards_of("card 0 Old Elf: a, c\ncard 1 Rat\ncard 2 OLD   elf{later}\ncard 3 old elf") == [
     Card { name: "Old Elf", copies: 5, roles: ["a", "c"] },
     Card { name: "Rat", copies: 1, roles: [] },
   ]
 }
 
-test "a needed or limited role counts on whichever of a card's lines it's given" {
+test "a line with no roles takes the card's, even from a line below it" {
   expect cards_of("card 4 Elf\ncard 20 Elf: a") == [Card { name: "Elf", copies: 24, roles: ["a"] }]
-  expect cards_of("card 4 Elf: a\ncard 0 Elf: b, c\ncard 2 Elf: x, b")
-    == [Card { name: "Elf", copies: 6, roles: ["a", "b", "x"] }]
+  expect cards_of("card 4 Elf:\ncard 0 ELF: b, c\ncard 2 elf")
+    == [Card { name: "Elf", copies: 6, roles: ["b", "c"] }]
+}
+
+test "the first line with more, fewer or other roles is refused, needed or not" {
+  later = "card {each(0, 2)} ELF: {each("a", "d", "a, d", "a, c, b", "a, c, d")}"
+  expect cards_of("card 4 Elf: a, c\ncard 1 Elf\n{later}\ncard 1 Elf: e") fails Mistake {
+    line: 4,
+    ..,
+  }
 }
 
 test "the hand may be as large as all of a card's lines together" {
@@ -283,7 +291,8 @@ test "any putback line is refused with a card that has two limited roles" (seed:
 
 test "putback is refused with a repeated card that has two limited roles, even with 0 copies" {
   rules = "hand 7\nredraws 1\nputback 1\nneed 2 land\nlimit 4 land\nlimit 1 slow\n"
-  (first, later) = each((": land, slow", ""), ("", ": land, slow"), (": land", ": slow"))
+  (first, later) =
+    each((": land, slow", ""), ("", ": land, slow"), (": land, slow", ": slow, land"))
   cards = "card 20 Forest: land\ncard 0 Slow Marsh{first}\ncard 36 Spells\ncard 0 slow marsh{later}"
   expect parse(rules + cards) fails Mistake {
     line: none,

@@ -72,12 +72,13 @@ fn card_line(edit rng: random.Rng, card: Card) -> Text {
   "{start}{subtitle}: {roles.join(", ")}"
 }
 
-// Returns one to three lines that share out this card's copies. Each of its roles is on at least
-// one of them.
+// Returns one to three lines that share out this card's copies. One or two of them have all its
+// roles, and the rest have none.
 pub fn split_card_lines(edit rng: random.Rng, card: Card) -> List<Text> {
   var parts = List.filled(1 + rng.below(3), Card { ..card, copies: 0, roles: [] })
   for _ in 0..card.copies { parts[rng.below(parts.size)].copies += 1 }
-  for role in card.roles + card.roles { parts[rng.below(parts.size)].roles.push_unique(role) }
+  for _ in 0..2 { parts[rng.below(parts.size)].roles = card.roles }
+  for edit part in parts { rng.shuffle(edit part.roles) }
   parts.map(part => {
     roles = part.roles.map(role => "role {role}").join(", ")
     respelled(edit rng, "card {part.copies} {part.name}: {roles}")

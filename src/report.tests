@@ -578,3 +578,32 @@ test "a repeated card's name may have a colon in it" {
 
     """
 }
+
+test "a role that nothing needs is listed, whichever of a card's lines gave it" {
+  file = """
+    hand 7
+    need 2 land
+    card 4 Forest
+    card 36 Other
+    card 18 forest: land, basic
+    card 2 FOREST: Basic, land, land
+    """
+  expect report_for(file) == """
+    Deck: 60 cards
+
+    A playable hand needs
+      2 land  24 cards can fill this
+    Roles that nothing needs: basic
+
+    Cards that fill no need
+      36 Other
+
+    Attempt 1: 7 cards
+      This hand is playable         85.73%  139357/162545
+
+    Overall
+      Some hand is playable         85.73%  139357/162545
+      No hand is playable           14.27%  23188/162545
+
+    """
+}

@@ -66,7 +66,7 @@ test "$(limited_odds 'shrink 1' 'card % (2 * limit + 3) == 0')" \
 # A card may have any number of lines. These add up to 4 aces in 52 cards, of which 5 are dealt.
 {
   printf 'hand 5\nneed 1 ace\ncard 1 Ace: ace\n'
-  seq -f 'card 0 ACE: printing %g' 200000
+  seq 200000 | sed 's/.*/card 0 ACE: Ace, ace/'
   seq 48 | sed 's/.*/card 1 Other/'
   echo 'card 3 ace'
 } | expect_overall 18472/54145
