@@ -88,6 +88,13 @@ test "a line that gives a card different roles is refused" with scenarios {
   })
 }
 
+test "a misspelled limit is refused" with scenarios {
+  file = "hand 7\nneed 2 land\nlimit 4 lands\ncard 24 Forest: land\ncard 36 Other\n"
+  with_tool(() => {
+    expect run_command("-", input: file) == refused(1, "line 3: no card has the role \"lands\"")
+  })
+}
+
 test "more than 1000 redraws are refused" with scenarios {
   with_tool(() => {
     expect run_command("-", input: "hand 1\nneed 1 land\ncard 1 Forest: land\nredraws 1001\n")
