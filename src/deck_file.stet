@@ -32,6 +32,12 @@ type BadLine { message: Text }
 
 spec fn can_be_dealt(deck: Deck) -> Bool { deck.rule.hand <= deck.cards.sum(card => card.copies) }
 
+spec fn are_on_cards(limits: [Limit], cards: [Card]) -> Bool {
+  every limit in limits {
+    any card in cards { card.roles.has(limit.role) }
+  }
+}
+
 pub fn parse(contents: [u8]) -> Deck {
   claim if succeeds { can_be_dealt(result) }
   claim if succeeds { result.rule.redraws <= 1000 }
@@ -39,6 +45,9 @@ pub fn parse(contents: [u8]) -> Deck {
   claim if succeeds {
     result.rule.putback == 0 or are_apart(result.cards, result.limits)
   }
+
+  // A limit that applied to no card would raise the odds.
+  claim if succeeds { are_on_cards(result.limits, result.cards) }
 
   text = contents.utf8() else fail Mistake { line: none, message: "the file isn't UTF-8 text" }
   plain = unicode.split_where(text, is_invisible).join("").replace("\r\n", "\n")
