@@ -143,6 +143,8 @@ The report lists the limits after the needs, and says how many cards each later 
 
 These are refused, whatever the order of the lines:
 - a second limit for a role, or a fifth limit;
+- a limit whose role is on no `card` line, such as `limit 4 lands` for `land`. A card with 0 copies
+  is enough, so you can still try the deck without it;
 - a file that has limits but no need;
 - a second `putback` line, or both `putback` and `shrink`, even of 0;
 - a rule that would keep fewer than 0 cards;
@@ -172,7 +174,7 @@ minute.
 ## What's proved, and what's tested
 
 The proofs are about the deck as the program read it. Reading your file and writing the report's
-text are only tested, apart from the last two points in this list.
+text are only tested, apart from the last three points in this list.
 
 Proved, for a deck of any size:
 - **The count of playable hands is exact.** It's the number that you'd get by dealing every hand,
@@ -197,6 +199,7 @@ Proved, for a deck of any size:
 - Odds are never worked out for more than 1000 redraws, more than 4 limits, a hand that's larger
   than the deck, or a `putback` above 0 with a card that has two limited roles. That such a file is
   refused, and not quietly cut down to fit, is only tested.
+- In an accepted deck, every limit has a role that some card has.
 - Adding a line to a card adds up the copies, keeps the card's spelling and any roles that it has,
   and changes no other card. If the line gives roles, the card then has just those. The step is
   refused only if the two give different roles, or the deck is too large. That your file's lines go

@@ -22,6 +22,7 @@ type Draft {
   cards: Map<Text, Card> = Map(),
   needs: Map<Text, Need> = Map(),
   limits: Map<Text, Limit> = Map(),
+  limit_lines: Map<Text, Int> = Map(),  // the number of each limit's line
   card_count: Size = 0,
 }
   claim @limits.size <= max_limits
@@ -53,7 +54,10 @@ pub fn parse(contents: [u8]) -> Deck {
   plain = unicode.split_where(text, is_invisible).join("").replace("\r\n", "\n")
   var draft = Draft {}
   for index, line in unicode.split_where(plain, ends_line) {
-    draft.add_line(line) catch e { fail Mistake { line: index + 1, message: e.message } }
+    line_number = index + 1
+    draft.add_line(line, line_number) catch e {
+      fail Mistake { line: line_number, message: e.message }
+    }
   }
 
   draft.finish()
@@ -70,7 +74,7 @@ fn ends_line(char: Char) -> Bool {
   char is '\n' | '\u{b}' | '\u{c}' | '\r' | '\u{85}' | '\u{2028}' | '\u{2029}'
 }
 
-fn Draft.add_line(edit self, line: Str) {
+fn Draft.add_line(edit self, line: Str, line_number: Int) {
   words = unicode.words(line).list()
   keyword = words.first() else return
   if keyword.starts_with("#") { return }
@@ -79,7 +83,7 @@ fn Draft.add_line(edit self, line: Str) {
   match keyword.lower_ascii() {
     "card" => @add_card(number_after_keyword(words), rest)
     "need" => @add_need(number_after_keyword(words), rest)
-    "limit" => @add_limit(number_after_keyword(words), rest)
+    "limit" => @add_limit(number_after_keyword(words), rest, line_number)
     else => {
       setting = Setting.from_name(keyword.lower_ascii()) else fail BadLine {
         message: "expected card, need, limit, hand, redraws, shrink or putback, but found \"{keyword}\"",
@@ -218,7 +222,7 @@ fn Draft.add_need(edit self, count: Size, name: Str) {
   @needs[role] = Need { role, count }
 }
 
-fn Draft.add_limit(edit self, count: Size, name: Str) {
+fn Draft.add_limit(edit self, count: Size, name: Str, line_number: Int) {
   role = parse_only_role("limit", name)
   if @limits.has(role) {
     fail BadLine { message: "the limit for \"{role}\" is given twice" }
@@ -229,6 +233,7 @@ fn Draft.add_limit(edit self, count: Size, name: Str) {
   }
 
   @limits[role] = Limit { role, count }
+  @limit_lines[role] = line_number
 }
 
 // A comment that was taken for part of the name would quietly change the odds, so it's refused.
@@ -275,7 +280,22 @@ fn Draft.finish(self) -> Deck {
   cards = @cards.values()
   limits = @limits.values()
   if @settings.has(:putback) { check_limits_are_apart(cards, limits) }
+  @check_limits_are_on_cards(cards, limits)
   Deck { cards, needs: @needs.values(), limits, rule: DealRule { hand, redraws, shrink, putback } }
+}
+
+// A card with 0 copies is enough, so that a deck can be tried without it.
+fn Draft.check_limits_are_on_cards(self, cards: [Card], limits: [Limit]) {
+  claim succeeds == are_on_cards(limits, cards)
+
+  for limit in limits {
+    if not cards.any(card => card.counts_toward(limit)) {
+      fail Mistake {
+        line: @limit_lines.get(limit.role),
+        message: "no card has the role \"{limit.role}\"",
+      }
+    }
+  }
 }
 
 // The count can choose which cards go back only if each counts toward one limit at most.

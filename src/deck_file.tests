@@ -114,7 +114,7 @@ test "a role that looks the same is the same" {
 }
 
 fn cards_of(card_lines: Str) -> List<Card> {
-  parse("hand 1\n{card_lines}\nneed 1 a\nneed 1 b\nlimit 1 x").cards
+  parse("hand 1\n{card_lines}\nneed 1 a\nneed 1 b").cards
 }
 
 test "a card's lines add up, and it has the spelling, the place and the roles of the first" {
@@ -239,7 +239,7 @@ test "up to 1000 redraws are accepted, and more are refused on whichever line th
 
 test "four limits are accepted, and a fifth or a repeated one is refused" {
   file = "hand 7\nneed 2 land\nlimit 4 land\nlimit 1 a\nlimit 0 b\nlimit 1 c\n"
-  cards = "card 24 Forest: land\ncard 36 Other\n"
+  cards = "card 24 Forest: land\ncard 36 Other: a, b, c\n"
   expect parse(file + cards).limits.map(limit => "{limit.count} {limit.role}")
     == ["4 land", "1 a", "0 b", "1 c"]
   expect parse(file + "limit 1 d\n" + cards) fails Mistake {
@@ -251,6 +251,24 @@ test "four limits are accepted, and a fifth or a repeated one is refused" {
     line: 7,
     message: "the limit for \"land\" is given twice",
   }
+}
+
+test "a limit is refused at its line unless some card has its role, in any order" (seed: u64) {
+  var rng = random.new(seed)
+  var lines: List<Text> = ["hand 1", "need 1 b", "limit 1 a", "card 5 Elf: a", "card 1 B"]
+  limit = "limit {rng.below(3)} B"
+  lines.push(limit)
+  rng.shuffle(edit lines)
+  at = lines.find(limit) else panic("it's there")
+  expect parse(lines.join("\n")) fails Mistake {
+    line: at + 1,
+    message: "no card has the role \"b\"",
+  }
+
+  expect parse(lines.join("\n") + "\ncard") fails Mistake { line: 7, .. }
+
+  lines.insert(rng.below(7), "card {rng.below(2)} {["Rat", "B"][rng.below(2)]}: b")
+  expect parse(lines.join("\n")).limits.size == 2
 }
 
 test "putback may keep no cards, but no fewer" {
@@ -277,16 +295,16 @@ test "putback is refused with a second one, or with shrink, in either order and 
 test "any putback line is refused with a card that has two limited roles" (seed: u64) {
   var rng = random.new(seed)
   var lines: List<Text> = ["hand 1", "need 1 a", "limit 1 a", "limit 9 b", "card 5 Elf: a, A, c"]
-  lines.push("putback {rng.below(2)}")
+  lines.append(["card 0 Bog: b", "putback {rng.below(2)}"])
   rng.shuffle(edit lines)
   expect parse(lines.join("\n")).limits.size == 2
 
-  lines.insert(rng.below(7), "card {rng.below(2)} Slow MARSH: b, c, a")
+  lines.insert(rng.below(8), "card {rng.below(2)} Slow MARSH: b, c, a")
   message = parse(lines.join("\n")).cards[0].name catch mistake { mistake.message }
   expect message.starts_with(
     "with putback, a card can have only one limited role, but \"Slow MARSH\""
   )
-  expect parse(lines.filter(line => not line.starts_with("putback")).join("\n")).cards.size == 2
+  expect parse(lines.filter(line => not line.starts_with("putback")).join("\n")).cards.size == 3
 }
 
 test "putback is refused with a repeated card that has two limited roles, even with 0 copies" {

@@ -50,8 +50,15 @@ pub fn random_lines(edit rng: random.Rng, game: Deck) -> List<Text> {
   }
 
   for need in game.needs { lines.push("need {need.count} role {need.role}") }
-  for limit in game.limits { lines.push("limit {limit.count} role {limit.role}") }
   for card in game.cards { lines.push(card_line(edit rng, card)) }
+  for limit in game.limits {
+    lines.push("limit {limit.count} role {limit.role}")
+
+    // A limit's role has to be on some card's line.
+    if not game.cards.any(card => card.roles.has(limit.role)) {
+      lines.push("card 0 Spare {limit.role}: role {limit.role}")
+    }
+  }
 
   rng.shuffle(edit lines)
   for edit line in lines { line = respelled(edit rng, line) }

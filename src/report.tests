@@ -57,7 +57,7 @@ test "a role's name can't control the terminal" {
 }
 
 test "a limited role's name can't control the terminal" {
-  report = report_for("hand 1\nneed 1 a\nlimit 0 b\u{1b}[2J\ncard 1 A: a")
+  report = report_for("hand 1\nneed 1 a\nlimit 0 b\u{1b}[2J\ncard 1 A: a\ncard 0 B: b\u{1b}[2J")
   expect report.contains("at most\n  0 b\u{fffd}[2j  0 cards in the deck\n\nAttempt 1")
 }
 
