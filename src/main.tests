@@ -95,6 +95,22 @@ test "a misspelled limit is refused" with scenarios {
   })
 }
 
+fn refused_for_hiding(line: Int, name: Str, role: Str) -> CommandResult {
+  refused(
+    1,
+    "line {line}: the name \"{name}\" has the limited role \"{role}\" after a colon, "
+      + "so put commas between roles, or retype the name without its colon",
+  )
+}
+
+test "a card whose name hides a limited role is refused" with scenarios {
+  file = "hand 7\nneed 2 land\ncard 12 Forest: land\ncard 8 Marsh: slow: land\n"
+    + "card 4 Bog: slow, land\ncard 36 Other\nlimit 1 slow\n"
+  with_tool(() => {
+    expect run_command("-", input: file) == refused_for_hiding(4, "Marsh: slow", "slow")
+  })
+}
+
 test "more than 1000 redraws are refused" with scenarios {
   with_tool(() => {
     expect run_command("-", input: "hand 1\nneed 1 land\ncard 1 Forest: land\nredraws 1001\n")
