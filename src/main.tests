@@ -1,5 +1,6 @@
 // These tests run the real main on a simulated machine.
 import random
+import unicode
 import server/scenarios { CommandResult, run_command, start_command }
 import ./deck { DealRule, Deck }
 import ./drawn_files
@@ -206,6 +207,43 @@ test "every card fills a need or is listed, whatever slips a file has" (seed: u6
     first_count = if game.limits.is_empty() { 2 } else { 3 }
     after_rules = run.stdout.split_text("\n\n").list()[first_count..].join("\n\n")
     expect after_rules == drawn_files.expected_list(game) + drawn_files.expected_odds(game)
+  })
+}
+
+test "colons typed for commas never take a card out of a limit" (seed: u64) with scenarios {
+  var rng = random.new(seed)
+  var roles: List<Text> = ["Slow", "slow water", "Élan", "land", "1"]
+  rng.shuffle(edit roles)
+  limited = roles[rng.below(roles.size)]
+
+  var description: Text = ["Marsh: ", "Slow: ", "Marsh, slow: ", "Marsh: Deep: "][rng.below(4)]
+  description += roles[0]
+  for role in roles[1..] {
+    description += [", ", ",", " , ", ":", " : "][rng.below(5)] + role
+  }
+
+  // The limited role is among the card's own only if it's after the last colon.
+  (name, some(own)) = description.cut_last(':') else panic("there's a colon")
+  is_hidden = not own.split(',').any(role => role.trim() == limited)
+
+  copies = rng.below(3)
+  marsh = "card {copies} {description}"
+  var lines: List<Text> = [
+    "hand 1",
+    "need 1 a",
+    "limit 1 {limited}",
+    "card 5 Bog: {limited}",
+    marsh,
+  ]
+  rng.shuffle(edit lines)
+  at = lines.find(marsh) else panic("it's there")
+  with_tool(() => {
+    run = run_command("-", input: lines.join("\n"))
+    if is_hidden {
+      expect run == refused_for_hiding(at + 1, name.trim(), unicode.lower(limited))
+    } else {
+      expect run.stdout.contains("  {5 + copies} cards in the deck\n")
+    }
   })
 }
 
