@@ -39,6 +39,8 @@ None.
 - With `shrink`, a smaller hand is dealt at its smaller size, and all of it is kept. With `putback`,
   it's dealt at full size, and exactly as many cards go back as the rule says, even if they're good.
 - A limit that clashes with the needs, or whose cards all have 0 copies, isn't a mistake.
+- A name that hides a limited role, and then a limit whose role no card has, are refused only if no
+  line is refused for another reason. So a hidden role is blamed on its card, and not on its limit.
 - With `putback`, a card that has two limited roles is refused even if it has 0 copies.
 - If several cards have two limited roles, a file with `putback` is refused for the first of them.
 - Cards that share a limited role link their needs only if some attempt puts cards back.

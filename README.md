@@ -79,6 +79,13 @@ full-width colon does the same, and in `card 4 Island: land, cost:1` the only ro
 such a card under "Cards that fill no need". That lists, in the file's order, each card that has at
 least one copy and no role that a `need` line names. It's left out if there's no such card.
 
+A slip that hides a limited role can raise the odds. So what follows the first colon of a card's
+name is split at its colons and commas, and if a whole piece is a limited role, the card's first
+line is refused, even with 0 copies. With `limit 1 slow`, that refuses `card 8 Marsh: slow: land`,
+and accepts `card 4 Marsh: Slow Water: land`. A real name of this form must be retyped without its
+colon, as in `card 8 Marsh Slow: land`. Other slips can still raise the odds, such as a misspelled
+role or `card 8 Marsh, slow: land`, so check each limit's number of cards in the report.
+
 ## Listing a card on several lines
 
 All the `card` lines with the same name are one card, whatever their case and spacing, and their
@@ -221,6 +228,7 @@ Only tested:
 - That every role on any line of an accepted file appears in its report.
 - Printing the list of cards that fill no need, in the file's order, with each name as it was read
   and no raw control character. Drawn files with slips in them are compared with a model.
+- That a colon typed for a comma between roles never takes a card out of a limit.
 - That every number of redraws up to 1000 is accepted, and that a refusal names the line.
 - That the order of a file's lines and roles, their case and their spacing don't change the odds
   that are printed, and that invisible characters and the kind of line break don't change the deck.

@@ -22,6 +22,7 @@ type Draft {
   cards: Map<Text, Card> = Map(),
   needs: Map<Text, Need> = Map(),
   limits: Map<Text, Limit> = Map(),
+  card_lines: Map<Text, Int> = Map(),   // the number of each card's first line
   limit_lines: Map<Text, Int> = Map(),  // the number of each limit's line
   card_count: Size = 0,
 }
@@ -81,7 +82,7 @@ fn Draft.add_line(edit self, line: Str, line_number: Int) {
 
   rest = if words.size > 2 { words[2..].join(" ") } else { "" }
   match keyword.lower_ascii() {
-    "card" => @add_card(number_after_keyword(words), rest)
+    "card" => @add_card(number_after_keyword(words), rest, line_number)
     "need" => @add_need(number_after_keyword(words), rest)
     "limit" => @add_limit(number_after_keyword(words), rest, line_number)
     else => {
@@ -128,7 +129,7 @@ fn Draft.add_setting(edit self, setting: Setting, number: Size, rest: Str) {
   @settings[setting] = number
 }
 
-fn Draft.add_card(edit self, copies: Size, description: Str) {
+fn Draft.add_card(edit self, copies: Size, description: Str, line_number: Int) {
   // The roles follow the last colon, since a card's name may have colons of its own.
   (name, role_list) = description.cut_last(':')
   if name.is_blank() {
@@ -145,7 +146,9 @@ fn Draft.add_card(edit self, copies: Size, description: Str) {
     for role in list.split(',') { roles.push_unique(parse_role(role)) }
   }
 
-  @add_copies(unicode.name_key(name), Card { name: name.trim(), copies, roles })
+  key = unicode.name_key(name)
+  @add_copies(key, Card { name: name.trim(), copies, roles })
+  if not @card_lines.has(key) { @card_lines[key] = line_number }
 }
 
 spec fn have_same_roles(a: Card, b: Card) -> Bool {
@@ -280,8 +283,26 @@ fn Draft.finish(self) -> Deck {
   cards = @cards.values()
   limits = @limits.values()
   if @settings.has(:putback) { check_limits_are_apart(cards, limits) }
+  @check_names_hide_no_limit()
   @check_limits_are_on_cards(cards, limits)
   Deck { cards, needs: @needs.values(), limits, rule: DealRule { hand, redraws, shrink, putback } }
+}
+
+// A colon that's typed for a comma makes the roles before it part of the card's name.
+fn Draft.check_names_hide_no_limit(self) {
+  for key, card in @cards {
+    (_, some(subtitle)) = card.name.cut(':') else continue
+    for piece in subtitle.split_in(ascii_set(":,")) {
+      role = unicode.name_key(piece)
+      if @limits.has(role) {
+        fail Mistake {
+          line: @card_lines.get(key),
+          message: "the name \"{card.name}\" has the limited role \"{role}\" after a colon, "
+            + "so put commas between roles, or retype the name without its colon",
+        }
+      }
+    }
+  }
 }
 
 // A card with 0 copies is enough, so that a deck can be tried without it.

@@ -271,6 +271,13 @@ test "a limit is refused at its line unless some card has its role, in any order
   expect parse(lines.join("\n")).limits.size == 2
 }
 
+test "a name that hides a limited role is refused at the card's first line, after any bad line" {
+  roles = each("", "land", "slow")
+  file = "hand 1\nneed 1 land\ncard 0 Marsh: SLOW:\nlimit 1 slow\ncard 1 marsh: slow: {roles}\n"
+  expect parse(file) fails Mistake { line: 3, .. }
+  expect parse(file + "need 2 land") fails Mistake { line: 6, .. }
+}
+
 test "putback may keep no cards, but no fewer" {
   file = "need 1 a\ncard 9 A\nhand 6\nredraws 3\nputback"
   expect parse(file + " 2").rule == DealRule { hand: 6, redraws: 3, putback: 2 }

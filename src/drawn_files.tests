@@ -50,7 +50,7 @@ pub fn random_lines(edit rng: random.Rng, game: Deck) -> List<Text> {
   }
 
   for need in game.needs { lines.push("need {need.count} role {need.role}") }
-  for card in game.cards { lines.push(card_line(edit rng, card)) }
+  for card in game.cards { lines.push(card_line(edit rng, card, game.limits)) }
   for limit in game.limits {
     lines.push("limit {limit.count} role {limit.role}")
 
@@ -65,7 +65,7 @@ pub fn random_lines(edit rng: random.Rng, game: Deck) -> List<Text> {
   lines
 }
 
-fn card_line(edit rng: random.Rng, card: Card) -> Text {
+fn card_line(edit rng: random.Rng, card: Card, limits: [Limit]) -> Text {
   var roles: List<Text> = card.roles.map(role => "role {role}")
   if rng.below(4) == 0 {
     roles.extend(card.roles.first_items(1).map(role => "role {role}"))
@@ -75,7 +75,11 @@ fn card_line(edit rng: random.Rng, card: Card) -> Text {
 
   start = "card {card.copies} {card.name}"
   if roles.is_empty() and rng.below(2) == 0 { return start }
-  subtitle = if rng.below(3) == 0 { ": role a, role b" } else { "" }
+
+  // A name may look as if it had roles, unless they're limited.
+  lookalikes =
+    ["role a", "role b"].filter(role => not limits.any(limit => role == "role {limit.role}"))
+  subtitle = if rng.below(3) == 0 { ": {lookalikes.join(", ")}" } else { "" }
   "{start}{subtitle}: {roles.join(", ")}"
 }
 

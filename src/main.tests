@@ -186,14 +186,17 @@ test "a drawn file gets the odds of dealing every hand" (seed: u64) with scenari
 test "every card fills a need or is listed, whatever slips a file has" (seed: u64) with scenarios {
   var rng = random.new(seed)
   var game = drawn_files.random_game(edit rng)
-  var lines = drawn_files.random_lines(edit rng, Deck { ..game, cards: [] })
   rng.shuffle(edit game.cards)
+  slips = game.cards.map(card => drawn_files.card_with_slips(edit rng, card))
+  game.cards = slips.map(((_, as_read)) => as_read)
+
+  // A file is refused if a name has a limited role after its colon, so such a limit is left out.
+  subtitles = slips.map(((_, card)) => "{card.name.cut(':').1 else ""}")
+  game.limits.retain(limit => not subtitles.any(text => text.contains("role {limit.role}")))
 
   // The cards' lines keep their order, among the others.
-  var at = 0
-  for edit card in game.cards {
-    (line, as_read) = drawn_files.card_with_slips(edit rng, card)
-    card = as_read
+  var lines = drawn_files.random_lines(edit rng, Deck { ..game, cards: [] }), at = 0
+  for (line, _) in slips {
     at = min(at + rng.below(3), lines.size)
     lines.insert(at, line)
     at += 1

@@ -607,3 +607,35 @@ test "a role that nothing needs is listed, whichever of a card's lines gave it" 
 
     """
 }
+
+test "a name may be like a limited role, and a limit's only card may have 0 copies" {
+  file = """
+    hand 7
+    need 2 land
+    limit 1 slow
+    card 20 Forest: land
+    card 4 Marsh: Slow Water: land
+    card 0 Bog: land, slow
+    card 36 Slow
+    """
+  expect report_for(file) == """
+    Deck: 60 cards
+
+    A playable hand needs
+      2 land  24 cards can fill this
+
+    A playable hand has at most
+      1 slow  0 cards in the deck
+
+    Cards that fill no need
+      36 Slow
+
+    Attempt 1: 7 cards
+      This hand is playable         85.73%  139357/162545
+
+    Overall
+      Some hand is playable         85.73%  139357/162545
+      No hand is playable           14.27%  23188/162545
+
+    """
+}
