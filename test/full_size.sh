@@ -63,6 +63,33 @@ test "$(limited_odds 'putback 1' 'card % 5 == limit')" = '87641647/128735640 105
 test "$(limited_odds 'shrink 1' 'card % (2 * limit + 3) == 0')" \
   = '63721063/96551730 9010917/12515965 0/1 '
 
+# Reads a deck from standard input, and checks that it's refused within a second.
+expect_too_linked() {
+  cat > linked.deck
+  code=0
+  timeout 1 "$PROGRAM" linked.deck > out 2> err || code=$?
+  test "$code" = 1 || { echo "expected $1 linked needs to be refused, but got $code"; exit 1; }
+  test ! -s out
+  grep -q "^hand-odds: too many needs are linked for these limits: $1 needs" err
+}
+
+# With four limits, each of these two decks would take over 8 GB.
+{
+  echo 'hand 14'
+  seq -f 'need 1 r%g' 0 13
+  seq -f 'limit 5 x%g' 0 3
+  for c in $(seq 0 59); do
+    echo "card 1 C$c: r$((c % 14)), r$(((c + 1 + c / 14) % 14)), x$((c % 5))"
+  done
+} | expect_too_linked 14
+
+{
+  printf 'hand 16\nredraws 3\nputback 1\n'
+  seq -f 'need 1 rank %g' 13
+  seq -f 'limit 4 suit %g' 4
+  for c in $(seq 0 51); do echo "card 1 C$c: rank $((c / 4 + 1)), suit $((c % 4 + 1))"; done
+} | expect_too_linked 13
+
 # A card may have any number of lines. These add up to 4 aces in 52 cards, of which 5 are dealt.
 {
   printf 'hand 5\nneed 1 ace\ncard 1 Ace: ace\n'
