@@ -289,6 +289,9 @@ fn total_weight(cards: [Card], needs: [Need], limits: [Limit], scope: Scope) -> 
 
 fn Weigher.new(cards: [Card], needs: [Need], limits: [Limit], scope: Scope) -> Weigher {
   proved require needs.size <= max_linked_needs and is_scope_for(scope, limits)
+
+  // Every set of needs gets a census, and each limit multiplies its size.
+  proved require limits.size < 4 or needs.size <= 12
   claim result.group == Group { cards, needs, limits, scope }
 
   Weigher {
