@@ -13,7 +13,8 @@ None.
 4. Each redraw is dealt from the whole deck, at the size that my rule gives, and only after every
    earlier hand was bad. Another redraw never lowers my overall chance.
 5. A file that can't be understood is refused with the reason, and gets no odds.
-6. A deck of several dozen cards is answered quickly, even if no two cards are alike.
+6. A deck of several dozen cards is answered quickly, even if no two cards are alike, or else is
+   refused at once for its linked needs.
 7. Every card in my deck either can fill a need or is in the report's list of those that fill none,
    and never both.
 8. Adding or tightening a limit never raises an attempt's chance of a playable hand.
@@ -44,6 +45,8 @@ None.
 - With `putback`, a card that has two limited roles is refused even if it has 0 copies.
 - If several cards have two limited roles, a file with `putback` is refused for the first of them.
 - Cards that share a limited role link their needs only if some attempt puts cards back.
+- A deck isn't refused for its linked needs if the hand is too small for all its needs, and a need
+  for 0 cards is linked to no other.
 - More than 1000 redraws are refused at their line, before anything is counted. There's no form for
   unlimited redraws. Up to 1000 are accepted for a deck of any size, however long they take.
 - A role's name can't contain `#`, a comma or a colon. A card's name can, but on a line that has a

@@ -170,9 +170,13 @@ Each limit multiplies the time and the memory, by more if it allows more cards. 
 back, needs whose cards share a limited role are linked too. With 60 different cards, a hand of 7
 and two redraws, 6 needs and 3 limits take under 0.05 s, with or without `putback`. But 18 linked
 needs and one limit of 9 take 18 s and 3 GB, and 14 with three limits of 4, `putback 1` and a hand
-of 16 take 20 s and 4 GB. With four limits of 5 and a hand of 14, 14 linked needs take over 14 GB.
-So a deck with limits can run out of memory with far fewer than 22 linked needs. A hand of 1,000
-with a limit of 500 takes nearly two minutes, even for one need.
+of 16 take 20 s and 4 GB. A hand of 1,000 with a limit of 500 takes nearly two minutes, even for one
+need.
+
+With four limits that are each below the first hand's size, more than 12 linked needs are refused.
+That's the only rule on limits and linked needs, so a deck can still run out of memory: with three
+limits from about 15 linked needs, with one from about 20, and with fewer needs if the hand and the
+limits are large, even with four limits and 12 needs or fewer.
 
 The exact fractions grow with each redraw. With 60 cards, the most that it accepts, 1000, take under
 a second, and print 3 MB for a hand of 7. With 1,000 cards and a hand of 100, they take over a
@@ -202,7 +206,8 @@ Proved, for a deck of any size:
 - The code that writes the report is given the exact odds of the deck that was read. A file that's
   refused gets no report.
 - A deck is refused for its linked needs only if it has more than 22 needs, and a hand of more than
-  22 cards.
+  22 cards, or else four limits, more than 12 needs and a hand of more than 12. More than 12 needs
+  are never counted together with four limits.
 - Odds are never worked out for more than 1000 redraws, more than 4 limits, a hand that's larger
   than the deck, or a `putback` above 0 with a card that has two limited roles. That such a file is
   refused, and not quietly cut down to fit, is only tested.
@@ -232,7 +237,7 @@ Only tested:
 - That every number of redraws up to 1000 is accepted, and that a refusal names the line.
 - That the order of a file's lines and roles, their case and their spacing don't change the odds
   that are printed, and that invisible characters and the kind of line break don't change the deck.
-- That only needs which really are linked are counted together, or toward the limit of 22.
+- That only needs which really are linked are counted together, or toward the limit of 22 or 12.
 - Speed, in test/full_size.sh and slow/most_linked_needs.sh.
 
 The count is also tested against that model, with up to 10 linked needs, and against independent

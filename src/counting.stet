@@ -46,16 +46,25 @@ import ./lemmas/weights { Group, is_block, is_scope_for, meeting, room_for }
 // doubles both. A larger one is refused, so that it doesn't use up the machine's memory.
 pub const max_linked_needs = 22
 
-pub data TooManyLinkedNeeds { count: Size, limits_link: Bool = false }
+// Each limit multiplies the memory, so with all four, a group of this many takes gigabytes.
+const max_linked_with_all_limits = 12
+
+pub data TooManyLinkedNeeds { count: Size, allowed: Size, limits_link: Bool = false }
 
 pub fn TooManyLinkedNeeds.description(self) -> Text {
+  cause: Str = if @allowed < max_linked_needs {
+    "too many needs are linked for these limits: "
+  } else {
+    ""
+  }
+
   note: Str = if @limits_link {
     " (with putback, a limited role links its cards' needs too)"
   } else {
     ""
   }
 
-  "{@count} needs are linked by shared cards, and only {max_linked_needs} can be counted together"
+  "{cause}{@count} needs are linked by shared cards, and only {@allowed} can be counted together"
     + note
 }
 
@@ -110,9 +119,10 @@ pub fn playable_hands(
     }
   }
 
-  // A deck is refused only if it has more than 22 needs, and a hand could meet them all.
+  // A deck is refused only if it has more than 22 needs, or 12 with four limits, and a hand could
+  // meet them all.
   claim if fails {
-    needs.count(need => need.count > 0) > 22
+    needs.count(need => need.count > 0) > (if limits.size == 4 { 12 } else { 22 })
       and any attempt in attempts { needs.sum(need => need.count) <= attempt.kept }
   }
 
@@ -164,7 +174,9 @@ fn meeting_needs(cards: [Card], needs: [Need], limits: [Limit], scope: Scope) ->
     agree(result.terms(), meeting(pile_of(cards), needs, limits, room), scope)
   }
 
-  claim if fails { needs.size > 22 }
+  claim if fails {
+    needs.size > if limits.size == 4 { 12 } else { 22 }
+  }
 
   links: List<Card> = if scope.most_put_back > 0 {
     limits.map(limit => link_of(limit, cards))
@@ -175,9 +187,15 @@ fn meeting_needs(cards: [Card], needs: [Need], limits: [Limit], scope: Scope) ->
   groups = linked_groups(cards + links, needs)
   prove grouping.are_unlinked(cards, links, groups, room.limits)
   proof grouping.groups_are_no_larger(groups)
+  allowed: Size = if limits.size == max_limits {
+    max_linked_with_all_limits
+  } else {
+    max_linked_needs
+  }
+
   for group in groups {
-    if group.size > max_linked_needs {
-      fail TooManyLinkedNeeds { count: group.size, limits_link: not links.is_empty() }
+    if group.size > allowed {
+      fail TooManyLinkedNeeds { count: group.size, allowed, limits_link: not links.is_empty() }
     }
   }
 
@@ -268,6 +286,7 @@ fn linked_groups(cards: [Card], needs: [Need]) -> List<List<Need>> {
 // Returns the sum of the weights of all sets of these needs.
 fn total_weight(cards: [Card], needs: [Need], limits: [Limit], scope: Scope) -> Census {
   proved require needs.size <= max_linked_needs and is_scope_for(scope, limits)
+  proved require limits.size < max_limits or needs.size <= max_linked_with_all_limits
   proved require scope.most_put_back == 0 or are_apart(cards, limits)
   claim agree(
     result.terms(),

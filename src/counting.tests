@@ -92,7 +92,12 @@ test "many needs are quick if no card links them" {
 test "too many linked needs are refused, unless no hand is large enough to meet them" {
   cards = List.filled_by(23, index => card(2, "r{index} r{index + 1}"))
   needs = List.filled_by(23, index => need(1, "r{index}"))
-  expect by_size(cards, needs, 23) fails TooManyLinkedNeeds { count: 23, limits_link: false }
+  expect by_size(cards, needs, 23) fails TooManyLinkedNeeds {
+    count: 23,
+    allowed: 22,
+    limits_link: false,
+  }
+
   expect count(cards, needs, 22) == "0"
 }
 
@@ -219,6 +224,7 @@ test "a limited role links needs only if cards go back, and only those of its ow
   expect count_kept(alike, needs, [limit(22, "x")], 23, 23) == "0"
   expect count_kept(alike, needs, [limit(22, "x")], 24, 23) fails TooManyLinkedNeeds {
     count: 23,
+    allowed: 22,
     limits_link: true,
   }
 
@@ -228,6 +234,25 @@ test "a limited role links needs only if cards go back, and only those of its ow
   limits = List.filled_by(4, index => limit(6, "x{index}"))
   apart = List.filled_by(23, index => card(2, "r{index} x{index % 4}")) + [card(0, "r0 r1 x0")]
   expect count_kept(apart, needs, limits, 24, 23) == "{23 << 22}"
+}
+
+// Counts the one hand that has all the cards of a chain of needs.
+fn count_chain(size: Size, limits: [Limit]) -> Text {
+  cards = List.filled_by(size, index => card(1, "r{index} r{index + 1}"))
+  count_kept(cards, List.filled_by(size, index => need(1, "r{index}")), limits, size, size)
+}
+
+test "13 linked needs are refused only with four limits that are each below the hand" {
+  three = [limit(0, "w"), limit(1, "x"), limit(5, "y")]
+  expect count_chain(13, three + [limit(12, "z")]) fails TooManyLinkedNeeds {
+    count: 13,
+    allowed: 12,
+    limits_link: false,
+  }
+
+  expect count_chain(12, three + [limit(11, "z")]) == "1"
+  expect count_chain(13, three + [limit(13, "z")]) == "1"
+  expect count_chain(13, three) == "1"
 }
 
 // Returns attempts of two sizes, which put back every number of cards that they can.

@@ -38,7 +38,9 @@ pub fn of_deck(deck: Deck) -> Odds {
   proved require deck.limits.size <= max_limits
   proved require deck.rule.putback == 0 or are_apart(deck.cards, deck.limits)
   claim if succeeds { result.are_for(deck) }
-  claim if fails { deck.needs.size > 22 and deck.rule.hand > 22 }
+  claim if fails {
+    min(deck.needs.size, deck.rule.hand) > if deck.limits.size == 4 { 12 } else { 22 }
+  }
 
   attempts = deck.rule.attempts()
   playable_hands = counting.playable_hands(deck.cards, deck.needs, deck.limits, attempts)
