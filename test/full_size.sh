@@ -1,10 +1,10 @@
 #!/bin/sh
-# Runs 60-card decks that would be far too slow to count hand by hand. Each takes under a second.
+# Runs 60-card decks that would be far too slow to count hand by hand. Most take under a second.
 set -eu
 
-# Reads a deck from standard input, and checks its overall chance.
+# Reads a deck from standard input, and checks its overall chance. It has $2 seconds, or else 30.
 expect_overall() {
-  timeout 30 "$PROGRAM" - > out
+  timeout "${2:-30}" "$PROGRAM" - > out || { echo "expected $1, but got exit code $?"; exit 1; }
   grep -q "Some hand is playable .*%  $1\$" out || { echo "expected $1 in: $(cat out)"; exit 1; }
 }
 
@@ -62,6 +62,24 @@ limited_odds() {
 test "$(limited_odds 'putback 1' 'card % 5 == limit')" = '87641647/128735640 10583813/11703240 0/1 '
 test "$(limited_odds 'shrink 1' 'card % (2 * limit + 3) == 0')" \
   = '63721063/96551730 9010917/12515965 0/1 '
+
+# Prints a deck of 60 cards with a hand of $1, and $2 needs of $3 cards that no card links. It has
+# four limits of $4, and card N counts toward those that are N's binary digits.
+unlinked_deck() {
+  echo "hand $1"
+  seq -f "need $3 r%g" 0 $(($2 - 1))
+  seq -f "limit $4 x%g" 0 3
+  for c in $(seq 0 59); do
+    roles="r$((c % $2))"
+    for limit in 0 1 2 3; do
+      if [ $((c >> limit & 1)) = 1 ]; then roles="$roles, x$limit"; fi
+    done
+    echo "card 1 C$c: $roles"
+  done
+}
+
+unlinked_deck 20 3 3 14 | expect_overall 449903140530292/465760500645055 10
+unlinked_deck 25 3 4 16 | expect_overall 49128837053261503/51915437974328292 10
 
 # Reads a deck from standard input, and checks that it's refused within a second.
 expect_too_linked() {
