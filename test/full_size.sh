@@ -81,6 +81,18 @@ unlinked_deck() {
 unlinked_deck 20 3 3 14 | expect_overall 449903140530292/465760500645055 10
 unlinked_deck 25 3 4 16 | expect_overall 49128837053261503/51915437974328292 10
 
+# It's as quick with a few large needs or many small ones, and if no card has two limited roles, as
+# in two ordinary packs. These answers came from multiplying the needs' censuses in full.
+unlinked_deck 25 2 6 16 | expect_overall 334824991128517/350779986313029 10
+unlinked_deck 25 6 2 16 | expect_overall 21142377197739607/25957718987164146 10
+unlinked_deck 25 12 1 16 | expect_overall 289211264439766/683097868083267 10
+{
+  echo 'hand 27'
+  seq -f 'need 6 r%g' 0 2
+  seq -f 'limit 13 suit %g' 0 3
+  for c in $(seq 0 51); do echo "card 2 C$c: r$((c / 4 * 3 / 13)), suit $((c % 4))"; done
+} | expect_overall 2012673033620743004306/2452837973522670094179 10
+
 # Reads a deck from standard input, and checks that it's refused within a second.
 expect_too_linked() {
   cat > linked.deck
