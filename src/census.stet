@@ -8,7 +8,8 @@ import ./algebra { choose, partial_product, term }
 import ./deck { Attempt, Card, Limit, max_limits }
 import ./lemmas/room as rooms { Profile, allowance, card_profile, mark }
 import ./lemmas/terms {
-  Term, agree, cards_of_kind, choices, hands_at, is_product, is_proper, product_at, weighted,
+  Term, agree, cards_of_kind, choices, hands_at, has_product_added, is_product, is_proper,
+  product_at, weighted,
 }
 import ./series { Series }
 
@@ -188,52 +189,72 @@ pub fn Census.times(self, other: Census, scope: Scope) -> Census {
   claim is_product(result.terms(), @terms(), other.terms(), scope)
 
   var product = Census.zero()
-  for index, row in @rows {
-    invariant is_product(product.terms(), terms_of(@rows[..index]), other.terms(), scope)
-
-    prove every hand: Profile {
-      product_at(terms_of(@rows[..index + 1]), other.terms(), hand)
-        == product_at(terms_of(@rows[..index]), other.terms(), hand)
-          + product_at(row.terms(), other.terms(), hand)
-    }
-
-    part = other.times_row(row, scope)
-    if product.rows.is_empty() { product = part } else { product.add(part) }
-  }
-
+  product.add_product(self, other, scope)
   product
 }
 
-fn Census.times_row(self, factor: Row, scope: Scope) -> Census {
-  claim is_product(result.terms(), factor.terms(), @terms(), scope)
+// Adds the part of a product that's in scope. It's quickest if `first` has the fewer terms.
+pub fn Census.add_product(edit self, first: Census, second: Census, scope: Scope) {
+  claim has_product_added(@terms(), (old self).terms(), first.terms(), second.terms(), scope)
 
-  var rows = List<Row>()
+  for index, row in first.rows {
+    invariant has_product_added(
+      @terms(),
+      (old self).terms(),
+      terms_of(first.rows[..index]),
+      second.terms(),
+      scope,
+    )
+
+    prove every hand: Profile {
+      product_at(terms_of(first.rows[..index + 1]), second.terms(), hand)
+        == product_at(terms_of(first.rows[..index]), second.terms(), hand)
+          + product_at(row.terms(), second.terms(), hand)
+    }
+
+    @add_row_product(row, second, scope)
+  }
+}
+
+fn Census.add_row_product(edit self, factor: Row, other: Census, scope: Scope) {
+  claim has_product_added(@terms(), (old self).terms(), factor.terms(), other.terms(), scope)
+
+  known = @rows.size
+  var at = 0
   prove every hand: Profile { product_at(factor.terms(), [], hand) == 0 }
 
-  for index, row in @rows {
+  for index, row in other.rows {
     invariant every hand: Profile {
       if scope.has(hand) {
-        rows_at(rows, hand) == product_at(factor.terms(), terms_of(@rows[..index]), hand)
+        rows_at(@rows, hand)
+          == rows_at(old @rows, hand)
+            + product_at(factor.terms(), terms_of(other.rows[..index]), hand)
       }
     }
 
     counts = sum_of(factor.counts, row.counts)
     prove every hand: Profile {
-      product_at(factor.terms(), terms_of(@rows[..index + 1]), hand)
-        == product_at(factor.terms(), terms_of(@rows[..index]), hand)
+      product_at(factor.terms(), terms_of(other.rows[..index + 1]), hand)
+        == product_at(factor.terms(), terms_of(other.rows[..index]), hand)
           + rows_times(factor, row, hand)
     } by {
-      terms.product_with_joined(factor.terms(), terms_of(@rows[..index]), row.terms(), hand)
+      terms.product_with_joined(factor.terms(), terms_of(other.rows[..index]), row.terms(), hand)
       product_of_rows(factor, row, hand)
     }
 
     if scope.excess(counts) > scope.most_put_back { continue }
 
-    series = factor.series.times(row.series, scope.terms)
-    if not series.is_zero() { rows.push(Row { counts, series }) }
+    // The counts come in order, so each search goes on from the last.
+    while at < known and @rows[at].counts < counts { at += 1 }
+    if at < known and @rows[at].counts == counts {
+      @rows[at].series.add_product(factor.series, row.series, scope.terms)
+    } else {
+      series = factor.series.times(row.series, scope.terms)
+      if not series.is_zero() { @rows.push(Row { counts, series }) }
+    }
   }
 
-  Census { rows }
+  if 0 < known < @rows.size { @rows.sort_by(row => row.counts) }
 }
 
 fn sum_of(a: Counts, b: Counts) -> Counts { [a[0] + b[0], a[1] + b[1], a[2] + b[2], a[3] + b[3]] }

@@ -66,20 +66,39 @@ pub fn Series.add(edit self, other: Series) {
   }
 }
 
-// Adding is most of the work of a count. Most numbers fit in one limb, and then it needs no memory.
 fn add_to(edit sum: Integer, term: Integer) {
   claim sum.value() == (old sum).value() + term.value()
 
-  if sum.magnitude.limbs is [own] and term.magnitude.limbs is [other] {
-    total = if sum.negative == term.negative { i128(own) + other } else { i128(own) - other }
-    if u64.of(total.abs()) is some(limb) and limb > 0 {
-      sum.magnitude.limbs[0] = limb
-      sum.negative = sum.negative != (total < 0)
-      return
-    }
+  if term.magnitude.limbs is [limb] and add_in_place(edit sum, term.negative, limb) { return }
+  sum = sum.add(term)
+}
+
+fn add_product_to(edit sum: Integer, left: Integer, right: Integer) {
+  claim sum.value() == (old sum).value() + left.value() * right.value()
+
+  if left.magnitude.limbs is [a]
+      and right.magnitude.limbs is [b]
+      and a.checked_mul(b) is some(limb) {
+    if add_in_place(edit sum, left.negative != right.negative, limb) { return }
   }
 
-  sum = sum.add(term)
+  sum = sum.add(left.mul(right))
+}
+
+// Adding is most of the work of a count. Most numbers fit in one limb, and then it needs no memory.
+// Returns false, and adds nothing, unless the sum has one limb both before and after.
+fn add_in_place(edit sum: Integer, negative: Bool, magnitude: u64) -> Bool {
+  claim sum.value()
+    == (old sum).value()
+      + if not result { 0 } else if negative { -i128(magnitude) } else { i128(magnitude) }
+
+  [own] = sum.magnitude.limbs else return false
+  total = if sum.negative == negative { i128(own) + magnitude } else { i128(own) - magnitude }
+  limb = u64.of(total.abs()) else return false
+  if limb == 0 { return false }
+  sum.magnitude.limbs[0] = limb
+  sum.negative = sum.negative != (total < 0)
+  true
 }
 
 // Returns the first `terms` terms, with their signs changed.
@@ -93,30 +112,41 @@ pub fn Series.negated(self, terms: Size) -> Series {
 pub fn Series.times(self, other: Series, terms: Size) -> Series {
   claim result.values() == algebra.product(@values(), other.values(), terms)
 
-  spec a = @values()
-  spec b = other.values()
   var product = Series.zero(terms)
-  for i, left in @coefficients.first_items(terms) {
-    invariant every k in 0..terms {
-      product.coefficients[k].value() == partial_product(a, b, k, i)
+  product.add_product(self, other, terms)
+  product
+}
+
+// Adds the first `terms` terms of a product, with no series in between.
+pub fn Series.add_product(edit self, first: Series, second: Series, terms: Size) {
+  claim @values()
+    == algebra.plus((old self).values(), algebra.product(first.values(), second.values(), terms))
+
+  spec a = first.values()
+  spec b = second.values()
+  @coefficients.grow_to(terms, Integer.from_int(0))
+  spec before = @coefficients
+  for i, left in first.coefficients.first_items(terms) {
+    invariant every k in 0..@coefficients.size {
+      @coefficients[k].value()
+        == before[k].value() + if k < terms { partial_product(a, b, k, i) } else { 0 }
     }
 
     if left.is_zero() { continue }
-    for j, right in other.coefficients.first_items(terms - i) {
-      invariant every k in 0..terms {
-        product.coefficients[k].value()
-          == partial_product(a, b, k, if k < i + j { i + 1 } else { i })
+    for j, right in second.coefficients.first_items(terms - i) {
+      invariant every k in 0..@coefficients.size {
+        used = if k < i + j { i + 1 } else { i }
+        @coefficients[k].value()
+          == before[k].value() + if k < terms { partial_product(a, b, k, used) } else { 0 }
       }
 
-      if not right.is_zero() { add_to(edit product.coefficients[i + j], left.mul(right)) }
+      if not right.is_zero() { add_product_to(edit @coefficients[i + j], left, right) }
     }
   }
 
   prove every k in 0..terms {
-    product.coefficients[k].value() == partial_product(a, b, k, k + 1)
+    @coefficients[k].value() == before[k].value() + partial_product(a, b, k, k + 1)
   } by {
     algebra.partial_product_is_complete(a, b, k, min(a.size, terms))
   }
-
-  product
 }

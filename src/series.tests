@@ -37,3 +37,23 @@ test "adding in place agrees with Integer.add, on both sides of a limb's limit" 
     expect sum == left.add(term)
   }
 }
+
+test "adding a product leaves the later terms alone" {
+  var sum = series_of([1, -6, 1, 1])
+  sum.add_product(series_of([1, 2]), series_of([3, 0, -2]), 3)
+  expect sum == series_of([4, 0, -1, 1])
+}
+
+test "adding a product in place agrees with Integer.mul, on both sides of a limb's limit" (
+  a: i8,
+  b: i8,
+) {
+  left = Integer.from_int((each(-1..=1) << 32) + a)
+  right = Integer.from_int((each(-1..=1) << 32) + b)
+  product = left.mul(right)
+  for start in [left, right.neg(), product, product.neg()] {
+    var sum = copy start
+    add_product_to(edit sum, left, right)
+    expect sum == start.add(product)
+  }
+}

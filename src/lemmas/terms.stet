@@ -85,6 +85,21 @@ pub spec fn is_product(whole: [Term], a: [Term], b: [Term], scope: Scope) -> Boo
   }
 }
 
+// Whether `whole` is `start` plus a times b, for each profile that's in scope.
+pub spec fn has_product_added(
+  whole: [Term],
+  start: [Term],
+  a: [Term],
+  b: [Term],
+  scope: Scope,
+) -> Bool {
+  every profile: Profile {
+    if scope.has(profile) {
+      hands_at(whole, profile) == hands_at(start, profile) + product_at(a, b, profile)
+    }
+  }
+}
+
 pub proof fn product_with_last_term(a: [Term], b: [Term], profile: Profile) {
   claim product_at(a, b, profile)
     == if a.last() is some(term) {
