@@ -173,6 +173,9 @@ needs and one limit of 9 take 18 s and 3 GB, and 14 with three limits of 4, `put
 of 16 take 20 s and 4 GB. A hand of 1,000 with a limit of 500 takes nearly two minutes, even for one
 need.
 
+With 60 different cards, three unlinked needs of 4, four limits of 16 and a hand of 25 take about
+5 s. Larger needs, limits and hands take longer.
+
 With four limits that are each below the first hand's size, more than 12 linked needs are refused.
 That's the only rule on limits and linked needs, so a deck can still run out of memory: with three
 limits from about 15 linked needs, with one from about 20, and with fewer needs if the hand and the
@@ -238,7 +241,7 @@ Only tested:
 - That the order of a file's lines and roles, their case and their spacing don't change the odds
   that are printed, and that invisible characters and the kind of line break don't change the deck.
 - That only needs which really are linked are counted together, or toward the limit of 22 or 12.
-- Speed, in test/full_size.sh and slow/most_linked_needs.sh.
+- Speed, in test/full_size.sh and the scripts in slow/.
 
 The count is also tested against that model, with up to 10 linked needs, and against independent
 counts for 60-card decks. That would catch a mistake in src/hands.stet's own definition.

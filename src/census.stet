@@ -95,6 +95,8 @@ pub spec fn Census.terms(self) -> [Term] {
   terms_of(@rows)
 }
 
+pub fn Census.row_count(self) -> Size { @rows.size }
+
 pub fn Census.zero() -> Census {
   claim result.terms() == []
 
@@ -182,6 +184,21 @@ pub fn Census.add(edit self, other: Census) {
   }
 
   if @rows.size > known { @rows.sort_by(row => row.counts) }
+}
+
+// Returns the difference, without the rows that cancel out.
+pub fn Census.minus(self, other: Census, scope: Scope) -> Census {
+  claim every hand: Profile {
+    if scope.has(hand) {
+      hands_at(result.terms(), hand) == hands_at(@terms(), hand) - hands_at(other.terms(), hand)
+    }
+  }
+
+  var difference = other.negated_below(scope.terms, scope)
+  difference.add(self)
+  rows = difference.rows.filter(row => not row.series.is_zero())
+  prove every hand: Profile { rows_at(rows, hand) == rows_at(difference.rows, hand) }
+  Census { rows }
 }
 
 // Returns the part of the product that's in scope. It's quickest if `self` has the fewer terms.

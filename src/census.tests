@@ -40,3 +40,9 @@ test "a card that's over a limit isn't one that a hand can keep" {
   expect by_size(cards(0, 3).negated_below(2, scope), 1) == "-1 -3 0 0 0"
   expect by_size(cards(1, 3).negated_below(2, scope), 1) == "-1 -3 -3 0 0"
 }
+
+test "subtracting leaves out the rows that cancel" {
+  difference = cards(2, 3).minus(cards(2, 1), scope)
+  expect by_size(difference, 1) == "0 2 3 1 0"
+  expect difference.row_count() == 3
+}

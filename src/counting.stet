@@ -32,14 +32,14 @@
 // src/hands.stet defines what has to be counted, and src/lemmas/ proves this argument.
 import big { Integer }
 import ./census { Census, Kind, Scope }
-import ./deck { Attempt, Card, Limit, Need, max_limits }
+import ./deck { Attempt, Card, Limit, Need, card_count, max_limits }
 import ./hands { are_apart, pile_of, playable_count }
 import ./lemmas/assignments { can_fill_one_of }
 import ./lemmas/attempts as outcomes
 import ./lemmas/groups as grouping { groups_served, is_link_of, needs_in, own_meeting }
 import ./lemmas/hall { can_fill_any, has_need }
 import ./lemmas/keeping
-import ./lemmas/terms { agree, choices, is_sum }
+import ./lemmas/terms { agree, choices, is_product, is_sum }
 import ./lemmas/weights { Group, is_block, is_scope_for, meeting, room_for }
 
 // A group of this many needs takes about a minute and several gigabytes, and each further need
@@ -222,7 +222,7 @@ fn meeting_needs(cards: [Card], needs: [Need], limits: [Limit], scope: Scope) ->
       hands.terms(),
       next.terms(),
     )
-    hands = hands.times(next, scope)
+    hands = times_group(hands, next, own, limits, scope)
   }
 
   idle = cards.filter(card => not needs.any(need => card.can_fill(need)))
@@ -242,6 +242,37 @@ fn meeting_needs(cards: [Card], needs: [Need], limits: [Limit], scope: Scope) ->
   }
 
   weigher.times_idle(hands, 0, 1, scope)
+}
+
+// Multiplies by `group`, the census of the ways to meet a group's needs from its `own` cards.
+//
+// With several limits both may have thousands of rows, and each row of one takes a pass over the
+// other. But the group is all the ways to choose from its cards, which take a pass for each card,
+// less those that miss a need, which mostly have few rows. This goes the way that has fewer passes.
+fn times_group(
+  take hands: Census,
+  group: Census,
+  own: [Card],
+  limits: [Limit],
+  scope: Scope,
+) -> Census {
+  proved require is_scope_for(scope, limits)
+  claim is_product(result.terms(), (old hands).terms(), group.terms(), scope)
+
+  spare_passes = min(hands.row_count(), group.row_count()) - card_count(own)
+  if spare_passes <= 0 { return hands.times(group, scope) }
+
+  var weigher = Weigher.new(own, [], limits, scope)
+  empty_hand = Census.binomial(0, 0, scope)
+  spec empty_terms = empty_hand.terms()
+  correction = group.minus(weigher.times_idle(empty_hand, 0, 1, scope), scope)
+  if correction.row_count() >= spare_passes { return hands.times(group, scope) }
+
+  proof weigher.group.idle(0, 1)
+    .stands_in_for(group.terms(), correction.terms(), empty_terms, hands.terms(), scope)
+  var product = weigher.times_idle(hands, 0, 1, scope)
+  product.add_product(correction, hands, scope)
+  product
 }
 
 // If cards go back, the needs compete for the room under a limit, as they would for a single card

@@ -299,3 +299,17 @@ test "adding or tightening a limit never makes more hands playable" (seed: u64) 
     tighter = looser
   }
 }
+
+// These decks have enough rows for times_group to go either way.
+test "multiplying by a group gives the plain product" (seed: u64) {
+  var rng = random.new(seed)
+  limits = "x y z".words().map(role => limit(2 + rng.below(4), role))
+  scope = Scope.of_attempts(whole_hands(7), limits)
+  kinds = ["", "x", "y", "z", "x y", "y z"]
+  earlier = kinds.map(kind => card(rng.below(4), "a {kind}"))
+  own = kinds.map(kind => card(rng.below(4), "b {kind}"))
+  hands = total_weight(earlier, [need(1, "a")], limits, scope)
+  group = total_weight(own, [need(1 + rng.below(5), "b")], limits, scope)
+  product = times_group(hands, group, own, limits, scope)
+  expect product.minus(hands.times(group, scope), scope).row_count() == 0
+}

@@ -1,10 +1,12 @@
 #!/bin/sh
 # Runs 60-card decks that would be far too slow to count hand by hand. Most take under a second.
+# The build that `stet test` gives it is about half as fast as `stet build`'s, so it's
+# slow/ten_seconds.sh that holds the real one to ten seconds.
 set -eu
 
-# Reads a deck from standard input, and checks its overall chance. It has $2 seconds, or else 30.
+# Reads a deck from standard input, and checks its overall chance.
 expect_overall() {
-  timeout "${2:-30}" "$PROGRAM" - > out || { echo "expected $1, but got exit code $?"; exit 1; }
+  timeout "${TIME_LIMIT:-30}" "$PROGRAM" - > out || { echo "expected $1, but got exit code $?"; exit 1; }
   grep -q "Some hand is playable .*%  $1\$" out || { echo "expected $1 in: $(cat out)"; exit 1; }
 }
 
@@ -78,20 +80,20 @@ unlinked_deck() {
   done
 }
 
-unlinked_deck 20 3 3 14 | expect_overall 449903140530292/465760500645055 10
-unlinked_deck 25 3 4 16 | expect_overall 49128837053261503/51915437974328292 10
+unlinked_deck 20 3 3 14 | expect_overall 449903140530292/465760500645055
+unlinked_deck 25 3 4 16 | expect_overall 49128837053261503/51915437974328292
 
 # It's as quick with a few large needs or many small ones, and if no card has two limited roles, as
 # in two ordinary packs. These answers came from multiplying the needs' censuses in full.
-unlinked_deck 25 2 6 16 | expect_overall 334824991128517/350779986313029 10
-unlinked_deck 25 6 2 16 | expect_overall 21142377197739607/25957718987164146 10
-unlinked_deck 25 12 1 16 | expect_overall 289211264439766/683097868083267 10
+unlinked_deck 25 2 6 16 | expect_overall 334824991128517/350779986313029
+unlinked_deck 25 6 2 16 | expect_overall 21142377197739607/25957718987164146
+unlinked_deck 25 12 1 16 | expect_overall 289211264439766/683097868083267
 {
   echo 'hand 27'
   seq -f 'need 6 r%g' 0 2
   seq -f 'limit 13 suit %g' 0 3
   for c in $(seq 0 51); do echo "card 2 C$c: r$((c / 4 * 3 / 13)), suit $((c % 4))"; done
-} | expect_overall 2012673033620743004306/2452837973522670094179 10
+} | expect_overall 2012673033620743004306/2452837973522670094179
 
 # Reads a deck from standard input, and checks that it's refused within a second.
 expect_too_linked() {

@@ -38,6 +38,48 @@ proof fn hands_of_product(a: [Term], b: [Term], profile: Profile) {
   }
 }
 
+proof fn product_of_multiple(last: Term, b: [Term], c: [Term], profile: Profile) {
+  claim product_at(
+    b.map(term => Term {
+      profile: last.profile.plus(term.profile),
+      value: last.value * term.value,
+    }),
+    c,
+    profile,
+  ) == last.value * product_at(b, c, profile.minus(last.profile))
+
+  if b.size > 0 { product_of_multiple(last, b[..b.size - 1], c, profile) }
+}
+
+// `inner` is b times c.
+proof fn products_associate(
+  a: [Term],
+  b: [Term],
+  c: [Term],
+  inner: [Term],
+  scope: Scope,
+  profile: Profile,
+) {
+  require is_proper(a), terms.is_product(inner, b, c, scope), scope.has(profile)
+  claim product_at(product_of(a, b), c, profile) == product_at(a, inner, profile)
+
+  terms.product_with_last_term(a, inner, profile)
+  if a.last() is some(last) {
+    products_associate(a[..a.size - 1], b, c, inner, scope, profile)
+    product_of_multiple(last, b, c, profile)
+    terms.product_of_joined(
+      product_of(a[..a.size - 1], b),
+      b.map(term => Term {
+        profile: last.profile.plus(term.profile),
+        value: last.value * term.value,
+      }),
+      c,
+      profile,
+    )
+    prove scope.has(profile.minus(last.profile))
+  }
+}
+
 // Some idle cards to multiply by, or to divide by if `sign` is -1. Only the choices of fewer than
 // `count` of each kind are used.
 pub spec data Factor { cards: List<Card>, limits: List<Limit>, sign: Int, count: Int }
@@ -320,4 +362,69 @@ pub proof fn Factor.moves_idle_cards(
   prove pile.filter(card => matters(card) or @leaves_in(card, 0)) == before
   prove pile.filter(card => matters(card) or @leaves_in(card, kinds)) == after
   @moves_first_kinds(hands, pile, matters, score, kinds, scope)
+}
+
+// Multiplying by one kind at a time is the same as multiplying by the census of them all.
+proof fn Factor.multiplies_at_once(
+  self,
+  empty_hand: [Term],
+  hands: [Term],
+  kinds: Int,
+  scope: Scope,
+) {
+  require agree(empty_hand, choices(0, 0, scope.terms), scope), scope.terms > 0
+  require is_proper(empty_hand), is_proper(hands), kinds >= 0
+  decreases kinds
+  claim terms.is_product(@times(hands, kinds), @times(empty_hand, kinds), hands, scope)
+
+  if kinds > 0 { @multiplies_at_once(empty_hand, hands, kinds - 1, scope) }
+  prove every profile: Profile {
+    if scope.has(profile) {
+      hands_at(@times(hands, kinds), profile)
+        == product_at(@times(empty_hand, kinds), hands, profile)
+    }
+  } by {
+    if kinds == 0 {
+      terms.products_agree(empty_hand, hands, choices(0, 0, scope.terms), hands, scope, profile)
+      terms.no_choices_change_nothing(0, scope.terms, hands, profile)
+    } else {
+      kind = kinds - 1
+      unfold @times(empty_hand, kinds)
+      @times_next_kind(hands, kind, profile)
+      products_associate(
+        @choices(kind),
+        @times(empty_hand, kind),
+        hands,
+        @times(hands, kind),
+        scope,
+        profile,
+      )
+    }
+  }
+}
+
+// To multiply by `group`, multiply by the factor, and add the product with what the two differ by.
+pub proof fn Factor.stands_in_for(
+  self,
+  group: [Term],
+  correction: [Term],
+  empty_hand: [Term],
+  hands: [Term],
+  scope: Scope,
+) {
+  require agree(empty_hand, choices(0, 0, scope.terms), scope), scope.terms > 0
+  require is_proper(empty_hand), is_proper(hands), is_proper(group), @limits.size <= 4
+  require agree(group, @applied_to(empty_hand) + correction, scope)
+  claim every profile: Profile {
+    if scope.has(profile) {
+      product_at(hands, group, profile)
+        == hands_at(@applied_to(hands), profile) + product_at(correction, hands, profile)
+    }
+  } by {
+    whole = @applied_to(empty_hand)
+    @multiplies_at_once(empty_hand, hands, 1 << @limits.size, scope)
+    terms.products_commute(hands, group, profile)
+    terms.products_agree(group, hands, whole + correction, hands, scope, profile)
+    terms.product_of_joined(whole, correction, hands, profile)
+  }
 }

@@ -125,6 +125,25 @@ pub proof fn product_of_two_terms(a: Term, b: Term, profile: Profile) {
     == if profile == a.profile.plus(b.profile) { a.value * b.value } else { 0 }
 }
 
+proof fn product_with_one_term(a: [Term], term: Term, profile: Profile) {
+  claim product_at(a, [term], profile) == term.value * hands_at(a, profile.minus(term.profile))
+
+  product_with_last_term(a, [term], profile)
+  if a.size > 0 { product_with_one_term(a[..a.size - 1], term, profile) }
+}
+
+pub proof fn products_commute(a: [Term], b: [Term], profile: Profile) {
+  claim product_at(a, b, profile) == product_at(b, a, profile)
+
+  product_with_last_term(a, b, profile)
+  if a.last() is some(term) {
+    products_commute(a[..a.size - 1], b, profile)
+    product_with_joined(b, a[..a.size - 1], [term], profile)
+    product_with_one_term(b, term, profile)
+    prove a[..a.size - 1] + [term] == a
+  }
+}
+
 proof fn product_with_agreeing(
   a: [Term],
   b: [Term],
