@@ -63,20 +63,9 @@ proof fn products_associate(
   require is_proper(a), terms.is_product(inner, b, c, scope), scope.has(profile)
   claim product_at(product_of(a, b), c, profile) == product_at(a, inner, profile)
 
-  terms.product_with_last_term(a, inner, profile)
   if a.last() is some(last) {
     products_associate(a[..a.size - 1], b, c, inner, scope, profile)
     product_of_multiple(last, b, c, profile)
-    terms.product_of_joined(
-      product_of(a[..a.size - 1], b),
-      b.map(term => Term {
-        profile: last.profile.plus(term.profile),
-        value: last.value * term.value,
-      }),
-      c,
-      profile,
-    )
-    prove scope.has(profile.minus(last.profile))
   }
 }
 
@@ -389,7 +378,6 @@ proof fn Factor.multiplies_at_once(
       terms.no_choices_change_nothing(0, scope.terms, hands, profile)
     } else {
       kind = kinds - 1
-      unfold @times(empty_hand, kinds)
       @times_next_kind(hands, kind, profile)
       products_associate(
         @choices(kind),
@@ -425,6 +413,5 @@ pub proof fn Factor.stands_in_for(
     @multiplies_at_once(empty_hand, hands, 1 << @limits.size, scope)
     terms.products_commute(hands, group, profile)
     terms.products_agree(group, hands, whole + correction, hands, scope, profile)
-    terms.product_of_joined(whole, correction, hands, profile)
   }
 }

@@ -135,12 +135,10 @@ proof fn product_with_one_term(a: [Term], term: Term, profile: Profile) {
 pub proof fn products_commute(a: [Term], b: [Term], profile: Profile) {
   claim product_at(a, b, profile) == product_at(b, a, profile)
 
-  product_with_last_term(a, b, profile)
   if a.last() is some(term) {
     products_commute(a[..a.size - 1], b, profile)
     product_with_joined(b, a[..a.size - 1], [term], profile)
     product_with_one_term(b, term, profile)
-    prove a[..a.size - 1] + [term] == a
   }
 }
 
