@@ -172,6 +172,7 @@ test "a bad line is refused, with its number" {
     ("card 72057594037927936 Forest", "the deck is too large"),
     ("card 4 Forest: a,, b", "a role's name is missing"),
     ("card 4 Forest: a # foil", "a comment has to be on a line of its own"),
+    ("card 24 Forest: land # note: basic", "a comment has to be on a line of its own"),
     ("card 4 Elf: a,, b", "a role's name is missing"),
     ("card 4 Elf: a # the best", "a comment has to be on a line of its own"),
     ("card 4 Elf: a # note: the best", "a comment has to be on a line of its own"),
@@ -276,6 +277,16 @@ test "a name that hides a limited role is refused at the card's first line, afte
   file = "hand 1\nneed 1 land\ncard 0 Marsh: SLOW:\nlimit 1 slow\ncard 1 marsh: slow: {roles}\n"
   expect parse(file) fails Mistake { line: 3, .. }
   expect parse(file + "need 2 land") fails Mistake { line: 6, .. }
+}
+
+test "a hidden role is blamed on its card, though its limit has no card either" {
+  file = "hand 7\nneed 2 land\nlimit 1 slow\n"
+    + "card 16 Forest: land\ncard 8 Marsh: slow: land\ncard 36 Other\n"
+  expect parse(file) fails Mistake {
+    line: 5,
+    message: "the name \"Marsh: slow\" has the limited role \"slow\" after a colon, "
+      + "so put commas between roles, or retype the name without its colon",
+  }
 }
 
 test "putback may keep no cards, but no fewer" {

@@ -45,6 +45,19 @@ test "reads the deck from a file or from standard input" with scenarios {
   })
 }
 
+test "a file that was saved on Windows gets the report of a plain one" with scenarios {
+  plain = "hand 7\nredraws 1\nneed 2 land\nneed 1 two drop\n"
+    + "card 17 Plains: land\ncard 6 Squire: two drop\ncard 17 Other\n"
+  saved = "\u{feff}# Draft deck: saved on Windows\r\nHAND 7\r\nRedraws 1\r\n\r\n"
+    + "need 2 Land\r\nneed 1 two  drop\r\n  # card 4 Island: land\r\n"
+    + "card 17 Plains: LAND\r\ncard\t6 Squire : Two Drop\r\ncard 17 Other"
+  scenarios.run(main, autostart: false, files: [("decks/draft.deck", saved)], () => {
+    run = run_command("decks/draft.deck")
+    expect run == run_command("-", input: plain)
+    expect run.stdout.contains("Some hand is playable         85.45%  1784262984/2088033025\n")
+  })
+}
+
 test "a deck that's refused exits with 1, and prints no odds" with scenarios {
   needs = List.filled_by(23, index => "need 1 r{index}\ncard 2 C{index}: r{index}, r{index + 1}\n")
   with_tool(() => {
@@ -152,7 +165,7 @@ test "a refusal says when a limited role may be what links the needs" with scena
 
 test "a missing file or a wrong command line exits with 2" with scenarios {
   with_tool(() => {
-    expect run_command("x") == refused(2, "\"x\": no such file or folder")
+    expect run_command("missing.deck") == refused(2, "\"missing.deck\": no such file or folder")
     expect run_command("").exit_code == 2
     expect run_command("--help").stdout.contains("usage: hand-odds")
   })

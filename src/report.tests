@@ -639,3 +639,41 @@ test "a name may be like a limited role, and a limit's only card may have 0 copi
 
     """
 }
+
+test "a tiny chance isn't shown as none, nor its opposite as certain" {
+  var file = "hand 5\ncard 35 Other\n"
+  for piece in ["head", "left arm", "right arm", "left leg", "right leg"] {
+    file += "need 1 {piece}\ncard 1 {piece}: {piece}\n"
+  }
+
+  report = report_for(file)
+  expect report.contains("  This hand is playable         <0.01%  1/658008\n")
+  expect report.contains("  No hand is playable          >99.99%  658007/658008\n")
+}
+
+test "a halfway percentage rounds up, and a hand may shrink to nothing" {
+  report = report_for("hand 1\nredraws 1\nshrink 1\nneed 1 ace\ncard 1 Ace: ace\ncard 31 Other\n")
+  expect report.ends_with("""
+    Attempt 2: 0 cards
+      This hand is playable          0.00%  0/1
+      It's the first playable one    0.00%  0/1
+
+    Overall
+      Some hand is playable          3.13%  1/32
+      No hand is playable           96.88%  31/32
+
+    """)
+}
+
+test "a fourth limit that no hand can break is listed, and leaves room for 13 linked needs" {
+  var file = "hand 13\nlimit 1 w\nlimit 1 x\nlimit 0 y\nlimit 13 z\n"
+  for index in 0..13 { file += "need 1 r{index}\n" }
+  for index, limited in "w x - - - z - - - - - - - w x y".words().list() {
+    file += "card 1 C{index}: r{index % 13}, r{(index + 1) % 13}"
+    file += if limited == "-" { "\n" } else { ", {limited}\n" }
+  }
+
+  report = report_for(file)
+  expect report.contains("  0 y   1 card in the deck\n  13 z  1 card in the deck\n")
+  expect report.contains("  Some hand is playable          0.71%  1/140\n")
+}
