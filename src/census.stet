@@ -103,6 +103,15 @@ pub fn Census.zero() -> Census {
   Census { rows: [] }
 }
 
+// Returns the census of the one hand that has no cards. Multiplying by it changes nothing.
+pub fn Census.empty_hand() -> Census {
+  claim result.terms() == terms.empty_hand()
+
+  Census {
+    rows: [Row { counts: no_cards, series: Series { coefficients: [Integer.from_int(1)] } }],
+  }
+}
+
 // Returns the census of the ways to choose from n cards of one kind. A negative n gives the one
 // that undoes a multiplication by that of -n cards.
 pub fn Census.binomial(kind: Kind, n: Int, scope: Scope) -> Census {
@@ -194,7 +203,7 @@ pub fn Census.minus(self, other: Census, scope: Scope) -> Census {
     }
   }
 
-  var difference = other.negated_below(scope.terms, scope)
+  var difference = other.negated(scope)
   difference.add(self)
   rows = difference.rows.filter(row => not row.series.is_zero())
   prove every hand: Profile { rows_at(rows, hand) == rows_at(difference.rows, hand) }
@@ -275,6 +284,15 @@ fn Census.add_row_product(edit self, factor: Row, other: Census, scope: Scope) {
 }
 
 fn sum_of(a: Counts, b: Counts) -> Counts { [a[0] + b[0], a[1] + b[1], a[2] + b[2], a[3] + b[3]] }
+
+// Changes the sign of every hand that's in scope, since none of them can keep `scope.terms` cards.
+fn Census.negated(self, scope: Scope) -> Census {
+  claim every hand: Profile {
+    if scope.has(hand) { hands_at(result.terms(), hand) == -hands_at(@terms(), hand) }
+  }
+
+  @negated_below(scope.terms, scope)
+}
 
 // Returns just the hands that can keep fewer than `asked` cards within the limits, with their signs
 // changed.

@@ -19,6 +19,11 @@ test "a card with two limited roles counts toward both" {
   expect by_size(cards(3, 1).times(cards(2, 2), scope), 0) == "1 3 3 0 0"
 }
 
+test "the empty hand is one hand, and multiplying by it changes nothing" {
+  expect by_size(Census.empty_hand(), 0) == "1 0 0 0 0"
+  expect by_size(Census.empty_hand().times(cards(2, 4), scope), 1) == by_size(cards(2, 4), 1)
+}
+
 test "multiplying adds the cards of a kind, and a negative number undoes it" (a: i8, b: i8) {
   kind: Kind = each(0, 1, 2, 3)
   others = cards(1, 3).times(cards(2, 5), scope)

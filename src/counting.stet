@@ -199,7 +199,7 @@ fn meeting_needs(cards: [Card], needs: [Need], limits: [Limit], scope: Scope) ->
     }
   }
 
-  var hands = Census.binomial(0, 0, scope)
+  var hands = Census.empty_hand()
   proof grouping.meeting_no_needs(pile_of(cards), limits, room, scope)
   for at, group in groups {
     invariant agree(
@@ -263,13 +263,11 @@ fn times_group(
   if spare_passes <= 0 { return hands.times(group, scope) }
 
   var weigher = Weigher.new(own, [], limits, scope)
-  empty_hand = Census.binomial(0, 0, scope)
-  spec empty_terms = empty_hand.terms()
-  correction = group.minus(weigher.times_idle(empty_hand, 0, 1, scope), scope)
+  correction = group.minus(weigher.times_idle(Census.empty_hand(), 0, 1, scope), scope)
   if correction.row_count() >= spare_passes { return hands.times(group, scope) }
 
   proof weigher.group.idle(0, 1)
-    .stands_in_for(group.terms(), correction.terms(), empty_terms, hands.terms(), scope)
+    .stands_in_for(group.terms(), correction.terms(), hands.terms(), scope)
   var product = weigher.times_idle(hands, 0, 1, scope)
   product.add_product(correction, hands, scope)
   product
@@ -425,13 +423,12 @@ fn Weigher.weight(edit self, set: NeedSet, take subsets: Census) -> Census {
 
   scope = @scope
   if set == 0 {
-    empty_hand = Census.binomial(0, 0, scope)
     proof {
       @group.empty_set_weighs_one()
-      @group.idle_cards_move(empty_hand.terms(), set, set, set + 1, 1, scope)
+      @group.idle_cards_move(terms.empty_hand(), set, set, set + 1, 1, scope)
     }
 
-    return @times_idle(empty_hand, set, 1, scope)
+    return @times_idle(Census.empty_hand(), set, 1, scope)
   }
 
   var asked = 0

@@ -68,15 +68,9 @@ pub spec fn own_meeting(pile: [Card], needs: [Need], limits: [Limit], room: Room
 }
 
 pub proof fn meeting_no_needs(pile: [Card], limits: [Limit], room: Room, scope: Scope) {
-  require scope.terms > 0
-  claim agree(choices(0, 0, scope.terms), own_meeting(pile, [], limits, room), scope)
+  claim agree(terms.empty_hand(), own_meeting(pile, [], limits, room), scope)
 
   unfold own_meeting(pile, [], limits, room)
-  prove every profile: Profile {
-    hands_at(choices(0, 0, scope.terms), profile) == Int(profile == rooms.no_cards())
-  } by {
-    terms.hands_of_choices(0, 0, scope.terms, profile)
-  }
 }
 
 spec fn score_apart(hand: [Card], a: [Need], b: [Need], room: Room) -> Int {

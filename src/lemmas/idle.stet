@@ -4,7 +4,7 @@ import ../census { Scope, kind_under }
 import ../deck { Card, Limit }
 import ./room as rooms { Profile, card_profile, profile_of }
 import ./tally as tallies { Hand, tally }
-import ./terms { Term, agree, cards_of_kind, choices, hands_at, is_proper, product_at }
+import ./terms { Term, agree, cards_of_kind, choices, empty_hand, hands_at, is_proper, product_at }
 
 // The terms of a times b.
 spec fn product_of(a: [Term], b: [Term]) -> [Term] {
@@ -354,34 +354,26 @@ pub proof fn Factor.moves_idle_cards(
 }
 
 // Multiplying by one kind at a time is the same as multiplying by the census of them all.
-proof fn Factor.multiplies_at_once(
-  self,
-  empty_hand: [Term],
-  hands: [Term],
-  kinds: Int,
-  scope: Scope,
-) {
-  require agree(empty_hand, choices(0, 0, scope.terms), scope), scope.terms > 0
-  require is_proper(empty_hand), is_proper(hands), kinds >= 0
+proof fn Factor.multiplies_at_once(self, hands: [Term], kinds: Int, scope: Scope) {
+  require is_proper(hands), kinds >= 0
   decreases kinds
-  claim terms.is_product(@times(hands, kinds), @times(empty_hand, kinds), hands, scope)
+  claim terms.is_product(@times(hands, kinds), @times(empty_hand(), kinds), hands, scope)
 
-  if kinds > 0 { @multiplies_at_once(empty_hand, hands, kinds - 1, scope) }
+  if kinds > 0 { @multiplies_at_once(hands, kinds - 1, scope) }
   prove every profile: Profile {
     if scope.has(profile) {
       hands_at(@times(hands, kinds), profile)
-        == product_at(@times(empty_hand, kinds), hands, profile)
+        == product_at(@times(empty_hand(), kinds), hands, profile)
     }
   } by {
     if kinds == 0 {
-      terms.products_agree(empty_hand, hands, choices(0, 0, scope.terms), hands, scope, profile)
-      terms.no_choices_change_nothing(0, scope.terms, hands, profile)
+      terms.product_with_last_term(empty_hand(), hands, profile)
     } else {
       kind = kinds - 1
       @times_next_kind(hands, kind, profile)
       products_associate(
         @choices(kind),
-        @times(empty_hand, kind),
+        @times(empty_hand(), kind),
         hands,
         @times(hands, kind),
         scope,
@@ -396,21 +388,19 @@ pub proof fn Factor.stands_in_for(
   self,
   group: [Term],
   correction: [Term],
-  empty_hand: [Term],
   hands: [Term],
   scope: Scope,
 ) {
-  require agree(empty_hand, choices(0, 0, scope.terms), scope), scope.terms > 0
-  require is_proper(empty_hand), is_proper(hands), is_proper(group), @limits.size <= 4
-  require agree(group, @applied_to(empty_hand) + correction, scope)
+  require is_proper(hands), is_proper(group), @limits.size <= 4
+  require agree(group, @applied_to(empty_hand()) + correction, scope)
   claim every profile: Profile {
     if scope.has(profile) {
       product_at(hands, group, profile)
         == hands_at(@applied_to(hands), profile) + product_at(correction, hands, profile)
     }
   } by {
-    whole = @applied_to(empty_hand)
-    @multiplies_at_once(empty_hand, hands, 1 << @limits.size, scope)
+    whole = @applied_to(empty_hand())
+    @multiplies_at_once(hands, 1 << @limits.size, scope)
     terms.products_commute(hands, group, profile)
     terms.products_agree(group, hands, whole + correction, hands, scope, profile)
   }

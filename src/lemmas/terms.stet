@@ -11,6 +11,9 @@ pub spec fn hands_at(terms: [Term], profile: Profile) -> Int {
   terms.sum(term => if term.profile == profile { term.value } else { 0 })
 }
 
+// Just the one hand that has no cards.
+pub spec fn empty_hand() -> [Term] { [Term { profile: rooms.no_cards(), value: 1 }] }
+
 // Whether no term has a negative number of cards.
 pub spec fn is_proper(terms: [Term]) -> Bool {
   every term in terms { term.profile.is_possible() }

@@ -179,17 +179,11 @@ pub proof fn Group.idle_cards_move(
 
 // No card can fill the empty set, so its own cards deal only the empty hand.
 pub proof fn Group.empty_set_weighs_one(self) {
-  require @scope.terms > 0
-  claim agree(choices(0, 0, @scope.terms), @own_weight(0, 0, 1), @scope)
+  claim agree(terms.empty_hand(), @own_weight(0, 0, 1), @scope)
 
   hall.empty_set_is_not_short([], @needs, @room())
   prove fillers(pile_of(@cards), @needs, 0) == []
   unfold @own_weight(0, 0, 1)
-  prove every profile: Profile {
-    hands_at(choices(0, 0, @scope.terms), profile) == Int(profile == rooms.no_cards())
-  } by {
-    terms.hands_of_choices(0, 0, @scope.terms, profile)
-  }
 }
 
 proof fn fillers_are_all_offered(hand: [Card], needs: [Need], limits: [Limit], set: Int) {
