@@ -54,6 +54,11 @@ pub spec fn Scope.has(self, hand: Profile) -> Bool {
   hand.size < @terms and hand.excess(@allowance()) <= @most_put_back
 }
 
+// Whether this is `whole`, except that it may leave out the larger hands.
+pub spec fn Scope.is_cut_from(self, whole: Scope) -> Bool {
+  @terms <= whole.terms and @allowed == whole.allowed and @most_put_back == whole.most_put_back
+}
+
 pub fn Scope.of_attempts(attempts: [Attempt], limits: [Limit]) -> Scope {
   proved require limits.size <= max_limits
   claim result.allowance() == allowance(limits) and result.terms > 0

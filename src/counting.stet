@@ -32,12 +32,14 @@
 // src/hands.stet defines what has to be counted, and src/lemmas/ proves this argument.
 import big { Integer }
 import ./census { Census, Kind, Scope }
+import ./choosing { Chooser, times_choices }
 import ./deck { Attempt, Card, Limit, Need, card_count, max_limits }
 import ./hands { are_apart, pile_of, playable_count }
 import ./lemmas/assignments { can_fill_one_of }
 import ./lemmas/attempts as outcomes
 import ./lemmas/groups as grouping { groups_served, is_link_of, needs_in, own_meeting }
 import ./lemmas/hall { can_fill_any, has_need }
+import ./lemmas/idle { Factor }
 import ./lemmas/keeping
 import ./lemmas/terms { agree, choices, is_product, is_sum }
 import ./lemmas/weights { Group, is_block, is_scope_for, meeting, room_for }
@@ -86,18 +88,14 @@ type Weigher {
   counts: List<Size>,
   supplies: List<Supply>,
   kind_count: Size,
-  scope: Scope,
-  binomials: Map<(Kind, Int), Census> = Map(),  // This caches Census.binomial.
+  chooser: Chooser,
 }
-  claim @scope == @group.scope and is_scope_for(@scope, @group.limits)
+  claim @chooser.scope == @group.scope and is_scope_for(@group.scope, @group.limits)
   claim @kind_count == 1 << @group.limits.size and @group.needs.size <= max_linked_needs
   claim @counts == @group.needs.map(need => need.count)
   claim @supplies.size == @group.cards.size
   claim every at, supply in @supplies { supply.stands_for(@group.cards[at], @group) }
-  claim every key, cached in @binomials {
-    agree(cached.terms(), choices(key.0, key.1, @scope.terms), @scope)
-  }
-  claim every method except [binomial] { @group == old @group }
+  claim every method { @group == old @group }
 
 // Returns the number of playable hands at each attempt. Copies of a card count as different cards,
 // so all hands of one size are equally likely.
@@ -226,7 +224,6 @@ fn meeting_needs(cards: [Card], needs: [Need], limits: [Limit], scope: Scope) ->
   }
 
   idle = cards.filter(card => not needs.any(need => card.can_fill(need)))
-  var weigher = Weigher.new(idle, [], limits, scope)
   proof {
     prove idle == cards.filter(card => not can_fill_one_of(card, needs))
     prove groups[..groups.size] == groups
@@ -234,14 +231,14 @@ fn meeting_needs(cards: [Card], needs: [Need], limits: [Limit], scope: Scope) ->
       cards,
       needs_in(groups),
       needs,
-      weigher.group.idle(0, 1),
+      Factor.of(idle, limits, scope),
       room,
       scope,
       hands.terms(),
     )
   }
 
-  weigher.times_idle(hands, 0, 1, scope)
+  times_choices(hands, idle, limits, scope)
 }
 
 // Multiplies by `group`, the census of the ways to meet a group's needs from its `own` cards.
@@ -262,13 +259,12 @@ fn times_group(
   spare_passes = min(hands.row_count(), group.row_count()) - card_count(own)
   if spare_passes <= 0 { return hands.times(group, scope) }
 
-  var weigher = Weigher.new(own, [], limits, scope)
-  correction = group.minus(weigher.times_idle(Census.empty_hand(), 0, 1, scope), scope)
+  correction = group.minus(times_choices(Census.empty_hand(), own, limits, scope), scope)
   if correction.row_count() >= spare_passes { return hands.times(group, scope) }
 
-  proof weigher.group.idle(0, 1)
+  proof Factor.of(own, limits, scope)
     .stands_in_for(group.terms(), correction.terms(), hands.terms(), scope)
-  var product = weigher.times_idle(hands, 0, 1, scope)
+  var product = times_choices(hands, own, limits, scope)
   product.add_product(correction, hands, scope)
   product
 }
@@ -351,7 +347,7 @@ fn Weigher.new(cards: [Card], needs: [Need], limits: [Limit], scope: Scope) -> W
       copies: card.copies,
     }),
     kind_count: 1 << limits.size,
-    scope,
+    chooser: Chooser.new(scope),
   }
 }
 
@@ -421,7 +417,7 @@ fn Weigher.weight(edit self, set: NeedSet, take subsets: Census) -> Census {
     and agree(subsets.terms(), @group.weight(set, 0, set), @group.scope)
   claim agree(result.terms(), @group.weight(set, set, set + 1), @group.scope)
 
-  scope = @scope
+  scope = @chooser.scope
   if set == 0 {
     proof {
       @group.empty_set_weighs_one()
@@ -459,37 +455,23 @@ fn Weigher.times_idle(
   sign: Int,
   scope: Scope,
 ) -> Census {
-  proved require hall.is_set(set) and scope.terms <= @scope.terms
-  proved require scope.allowed == @scope.allowed and scope.most_put_back == @scope.most_put_back
+  proved require hall.is_set(set) and scope.is_cut_from(@group.scope)
   spec factor = (old @group).idle(set, sign)
-  spec given = (old hands).terms()
-  claim agree(result.terms(), factor.applied_to(given), scope)
+  claim agree(result.terms(), factor.applied_to((old hands).terms()), scope)
 
-  var product = hands
-  for kind in 0..@kind_count {
-    invariant @group == old @group and agree(product.terms(), factor.times(given, kind), scope)
-
-    idle = @supplies.sum(supply => {
-      if supply.kind == kind and supply.fills & set == 0 { supply.copies } else { 0 }
-    })
-
-    proof supplies_add_up(@supplies, @group.cards, @group, set, kind)
-    prove idle == factor.copies(kind)
-    if idle > 0 {
-      edit ways = @binomial(Kind(kind), sign * idle)
-      proof factor.step_agrees(given, kind, ways.terms(), product.terms(), scope)
-      product = ways.times(product, scope)
-    } else {
-      proof factor.absent_kind_changes_nothing(given, kind)
-    }
-  }
-
-  product
+  copies = List.filled_by(@kind_count, kind => sign * @idle_copies(set, kind))
+  @chooser.times(hands, copies, proof_only(factor), scope)
 }
 
-fn Weigher.binomial(edit self, kind: Kind, n: Int) -> edit Census {
-  scope = @scope
-  @binomials.get_or_insert_by((kind, n), () => Census.binomial(kind, n, scope))
+// Returns the number of cards of this kind that can't fill any of the set.
+fn Weigher.idle_copies(self, set: NeedSet, kind: Int) -> Int {
+  proved require hall.is_set(set)
+  claim result == @group.idle(set, 1).copies(kind)
+
+  proof supplies_add_up(@supplies, @group.cards, @group, set, kind)
+  @supplies.sum(supply => {
+    if supply.kind == kind and supply.fills & set == 0 { supply.copies } else { 0 }
+  })
 }
 
 proof fn supplies_add_up(supplies: [Supply], cards: [Card], group: Group, set: Int, kind: Int) {

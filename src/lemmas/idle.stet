@@ -2,6 +2,7 @@
 // cards adds them to its pile, and dividing takes them out.
 import ../census { Scope, kind_under }
 import ../deck { Card, Limit }
+import ../hands { pile_of }
 import ./room as rooms { Profile, card_profile, profile_of }
 import ./tally as tallies { Hand, tally }
 import ./terms { Term, agree, cards_of_kind, choices, empty_hand, hands_at, is_proper, product_at }
@@ -73,6 +74,11 @@ proof fn products_associate(
 // `count` of each kind are used.
 pub spec data Factor { cards: List<Card>, limits: List<Limit>, sign: Int, count: Int }
 
+// The factor that multiplies by every copy of these cards.
+pub spec fn Factor.of(cards: [Card], limits: [Limit], scope: Scope) -> Factor {
+  Factor { cards: pile_of(cards), limits, sign: 1, count: scope.terms }
+}
+
 pub spec fn Factor.copies(self, kind: Int) -> Int {
   @cards.count(card => kind_under(card, @limits) == kind)
 }
@@ -125,7 +131,7 @@ pub proof fn Factor.step_agrees(
 }
 
 pub proof fn Factor.absent_kind_changes_nothing(self, hands: [Term], kind: Int) {
-  require kind >= 0, @count > 0, @copies(kind) == 0
+  require kind >= 0, @count > 0, @sign * @copies(kind) == 0
   claim every profile: Profile {
     hands_at(@times(hands, kind + 1), profile) == hands_at(@times(hands, kind), profile)
   } by {
