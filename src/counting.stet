@@ -43,32 +43,7 @@ import ./lemmas/idle { Factor }
 import ./lemmas/keeping
 import ./lemmas/terms { agree, choices, is_product, is_sum }
 import ./lemmas/weights { Group, is_block, is_scope_for, meeting, room_for }
-
-// A group of this many needs takes about a minute and several gigabytes, and each further need
-// doubles both. A larger one is refused, so that it doesn't use up the machine's memory.
-pub const max_linked_needs = 22
-
-// Each limit multiplies the memory, so with all four, a group of this many takes gigabytes.
-const max_linked_with_all_limits = 12
-
-pub data TooManyLinkedNeeds { count: Size, allowed: Size, limits_link: Bool = false }
-
-pub fn TooManyLinkedNeeds.description(self) -> Text {
-  cause: Str = if @allowed < max_linked_needs {
-    "too many needs are linked for these limits: "
-  } else {
-    ""
-  }
-
-  note: Str = if @limits_link {
-    " (with putback, a limited role links its cards' needs too)"
-  } else {
-    ""
-  }
-
-  "{cause}{@count} needs are linked by shared cards, and only {@allowed} can be counted together"
-    + note
-}
+import ./linking { most_linked }
 
 // A set of needs has bit i set if it has need i.
 type NeedSet = Int
@@ -91,7 +66,7 @@ type Weigher {
   chooser: Chooser,
 }
   claim @chooser.scope == @group.scope and is_scope_for(@group.scope, @group.limits)
-  claim @kind_count == 1 << @group.limits.size and @group.needs.size <= max_linked_needs
+  claim @kind_count == 1 << @group.limits.size and @group.needs.size <= most_linked(@group.limits)
   claim @counts == @group.needs.map(need => need.count)
   claim @supplies.size == @group.cards.size
   claim every at, supply in @supplies { supply.stands_for(@group.cards[at], @group) }
@@ -117,10 +92,9 @@ pub fn playable_hands(
     }
   }
 
-  // A deck is refused only if it has more than 22 needs, or 12 with four limits, and a hand could
-  // meet them all.
+  // A deck is refused only if it has more needs than may be linked, and a hand could meet them all.
   claim if fails {
-    needs.count(need => need.count > 0) > (if limits.size == 4 { 12 } else { 22 })
+    needs.count(need => need.count > 0) > most_linked(limits)
       and any attempt in attempts { needs.sum(need => need.count) <= attempt.kept }
   }
 
@@ -172,30 +146,32 @@ fn meeting_needs(cards: [Card], needs: [Need], limits: [Limit], scope: Scope) ->
     agree(result.terms(), meeting(pile_of(cards), needs, limits, room), scope)
   }
 
-  claim if fails {
-    needs.size > if limits.size == 4 { 12 } else { 22 }
-  }
+  claim if fails { needs.size > most_linked(limits) }
 
-  links: List<Card> = if scope.most_put_back > 0 {
-    limits.map(limit => link_of(limit, cards))
-  } else {
-    []
-  }
+  groups = linking.group_needs(cards, needs, limits, scope)
+  hands = meeting_groups(cards, groups, limits, scope)
+  idle = cards.filter(card => not needs.any(need => card.can_fill(need)))
+  prove idle == cards.filter(card => not can_fill_one_of(card, needs))
+  proof grouping.meeting_with_idle_cards(
+    cards,
+    needs_in(groups),
+    needs,
+    Factor.of(idle, limits, scope),
+    room,
+    scope,
+    hands.terms(),
+  )
+  times_choices(hands, idle, limits, scope)
+}
 
-  groups = linked_groups(cards + links, needs)
-  prove grouping.are_unlinked(cards, links, groups, room.limits)
-  proof grouping.groups_are_no_larger(groups)
-  allowed: Size = if limits.size == max_limits {
-    max_linked_with_all_limits
-  } else {
-    max_linked_needs
-  }
-
-  for group in groups {
-    if group.size > allowed {
-      fail TooManyLinkedNeeds { count: group.size, allowed, limits_link: not links.is_empty() }
-    }
-  }
+// Returns the census of the hands that can meet every group's needs, and have no card that's idle.
+fn meeting_groups(cards: [Card], groups: [List<Need>], limits: [Limit], scope: Scope) -> Census {
+  proved require is_scope_for(scope, limits)
+    and (scope.most_put_back == 0 or are_apart(cards, limits))
+  spec room = room_for(limits, scope)
+  proved require grouping.are_independent(groups, cards, room.limits)
+  proved require every group in groups { group.size <= most_linked(limits) }
+  claim agree(result.terms(), own_meeting(pile_of(cards), needs_in(groups), limits, room), scope)
 
   var hands = Census.empty_hand()
   proof grouping.meeting_no_needs(pile_of(cards), limits, room, scope)
@@ -211,7 +187,6 @@ fn meeting_needs(cards: [Card], needs: [Need], limits: [Limit], scope: Scope) ->
     next = total_weight(own, group, limits, scope)
     proof grouping.meeting_with_next_group(
       cards,
-      links,
       groups,
       at,
       limits,
@@ -223,22 +198,8 @@ fn meeting_needs(cards: [Card], needs: [Need], limits: [Limit], scope: Scope) ->
     hands = times_group(hands, next, own, limits, scope)
   }
 
-  idle = cards.filter(card => not needs.any(need => card.can_fill(need)))
-  proof {
-    prove idle == cards.filter(card => not can_fill_one_of(card, needs))
-    prove groups[..groups.size] == groups
-    grouping.meeting_with_idle_cards(
-      cards,
-      needs_in(groups),
-      needs,
-      Factor.of(idle, limits, scope),
-      room,
-      scope,
-      hands.terms(),
-    )
-  }
-
-  times_choices(hands, idle, limits, scope)
+  prove groups[..groups.size] == groups
+  hands
 }
 
 // Multiplies by `group`, the census of the ways to meet a group's needs from its `own` cards.
@@ -269,49 +230,9 @@ fn times_group(
   product
 }
 
-// If cards go back, the needs compete for the room under a limit, as they would for a single card
-// that had the roles of all of its cards. This returns that card.
-fn link_of(limit: Limit, cards: [Card]) -> Card {
-  claim is_link_of(result, limit, cards)
-
-  limited = cards.filter(card => card.copies > 0 and card.counts_toward(limit))
-  Card { name: limit.role, copies: 1, roles: limited.flat_map(card => card.roles) }
-}
-
-// Splits the needs into as many groups as it can, such that no card can fill needs in two groups.
-fn linked_groups(cards: [Card], needs: [Need]) -> List<List<Need>> {
-  claim is_permutation(needs_in(result), needs)
-  claim every card in cards { card.copies == 0 or groups_served(card, result) <= 1 }
-
-  var groups: List<List<Need>> = needs.map(need => [need])
-  for card in cards {
-    invariant is_permutation(needs_in(groups), needs)
-
-    if card.copies == 0 { continue }
-    spec before = groups
-    var apart = List<List<Need>>(), linked = List<Need>()
-    for at, group in take groups {
-      invariant is_permutation(needs_in(apart) + linked, needs_in(before[..at]))
-      invariant groups_served(card, apart) == 0
-      invariant every other in cards {
-        groups_served(other, apart) + Int(can_fill_one_of(other, linked))
-          <= groups_served(other, before[..at])
-      }
-
-      if group.any(need => card.can_fill(need)) { linked.append(group) } else { apart.push(group) }
-    }
-
-    if not linked.is_empty() { apart.push(linked) }
-    groups = apart
-  }
-
-  groups
-}
-
 // Returns the sum of the weights of all sets of these needs.
 fn total_weight(cards: [Card], needs: [Need], limits: [Limit], scope: Scope) -> Census {
-  proved require needs.size <= max_linked_needs and is_scope_for(scope, limits)
-  proved require limits.size < max_limits or needs.size <= max_linked_with_all_limits
+  proved require needs.size <= most_linked(limits) and is_scope_for(scope, limits)
   proved require scope.most_put_back == 0 or are_apart(cards, limits)
   claim agree(
     result.terms(),
@@ -332,10 +253,7 @@ fn total_weight(cards: [Card], needs: [Need], limits: [Limit], scope: Scope) -> 
 }
 
 fn Weigher.new(cards: [Card], needs: [Need], limits: [Limit], scope: Scope) -> Weigher {
-  proved require needs.size <= max_linked_needs and is_scope_for(scope, limits)
-
-  // Every set of needs gets a census, and each limit multiplies its size.
-  proved require limits.size < 4 or needs.size <= 12
+  proved require needs.size <= most_linked(limits) and is_scope_for(scope, limits)
   claim result.group == Group { cards, needs, limits, scope }
 
   Weigher {
@@ -359,7 +277,7 @@ spec fn is_filled_set(set: Int, card: Card, needs: [Need]) -> Bool {
 }
 
 fn needs_filled_by(card: Card, needs: [Need]) -> NeedSet {
-  proved require needs.size <= max_linked_needs
+  proved require needs.size <= 62  // A set has room for this many.
   claim is_filled_set(result, card, needs)
 
   var set = 0

@@ -1,13 +1,7 @@
 import random
+import ./linking { TooManyLinkedNeeds }
 import ./model { can_assign, count_by_dealing, random_deck }
-
-fn card(copies: Size, roles: Str) -> Card {
-  Card { name: "Card", copies, roles: roles.words().map(role => "{role}") }
-}
-
-fn need(count: Size, role: Str) -> Need { Need { role, count } }
-
-fn limit(count: Size, role: Str) -> Limit { Limit { role, count } }
+import ./shorthand { card, limit, need }
 
 // Returns an attempt of each size up to the largest, at which every card is kept.
 fn whole_hands(largest: Size) -> List<Attempt> {
@@ -53,36 +47,6 @@ test "needs that no hand can meet" {
   expect count([card(9, "a")], [need(1 << 56, "a"), need(1 << 56, "b")], 5) == "0"
 }
 
-test "needs are grouped by the cards that link them" {
-  cards = [card(1, "a b"), card(1, "c d"), card(0, "d e"), card(1, "b c"), card(1, "")]
-  groups = linked_groups(cards, "a b c d e".words().map(role => need(1, role)))
-  expect groups.map(group => group.map(member => member.role).sorted().join("")) == ["e", "abcd"]
-}
-
-// Returns the roles that can be reached from this one, by going from card to card.
-fn roles_linked_to(role: Str, cards: [Card]) -> List<Text> {
-  var reached: List<Text> = [role]
-  for _ in cards {
-    for each_card in cards {
-      if each_card.copies == 0 or not each_card.roles.any(own => reached.has(own)) { continue }
-      for own in each_card.roles { reached.push_unique(own) }
-    }
-  }
-
-  reached.sorted()
-}
-
-// A group that's too large would give the right count, but slowly, or would be refused.
-test "a group has only needs that really are linked" (seed: u64) {
-  var rng = random.new(seed)
-  needs = List.filled_by(30, index => need(1, "r{index}"))
-  cards =
-    List.filled_by(rng.below(40), _ => card(rng.below(3), "r{rng.below(30)} r{rng.below(30)}"))
-  for group in linked_groups(cards, needs) {
-    expect group.map(member => member.role).sorted() == roles_linked_to(group[0].role, cards)
-  }
-}
-
 test "many needs are quick if no card links them" {
   cards = List.filled_by(40, index => card(2, "r{index}"))
   needs = List.filled_by(40, index => need(1, "r{index}"))
@@ -94,7 +58,7 @@ test "too many linked needs are refused, unless no hand is large enough to meet 
   needs = List.filled_by(23, index => need(1, "r{index}"))
   expect by_size(cards, needs, 23) fails TooManyLinkedNeeds {
     count: 23,
-    allowed: 22,
+    ceiling: :usual,
     limits_link: false,
   }
 
@@ -129,7 +93,7 @@ test "agrees with dealing every hand, for every deck of four cards and three rol
 test "agrees with dealing every hand, for six to ten linked needs" (seed: u64) {
   var rng = random.new(seed)
   (cards, needs) = model.random_linked_deck(edit rng, 6 + rng.below(5))
-  expect linked_groups(cards, needs).size == 1
+  expect linking.group_needs(cards, needs, [], Scope.of_attempts([], [])).size == 1
 
   counts = by_size(cards, needs, deck.card_count(cards))
   asked = model.slots_of(needs).size
@@ -224,7 +188,7 @@ test "a limited role links needs only if cards go back, and only those of its ow
   expect count_kept(alike, needs, [limit(22, "x")], 23, 23) == "0"
   expect count_kept(alike, needs, [limit(22, "x")], 24, 23) fails TooManyLinkedNeeds {
     count: 23,
-    allowed: 22,
+    ceiling: :usual,
     limits_link: true,
   }
 
@@ -246,7 +210,7 @@ test "13 linked needs are refused only with four limits that are each below the 
   three = [limit(0, "w"), limit(1, "x"), limit(5, "y")]
   expect count_chain(13, three + [limit(12, "z")]) fails TooManyLinkedNeeds {
     count: 13,
-    allowed: 12,
+    ceiling: :with_all_limits,
     limits_link: false,
   }
 

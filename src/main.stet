@@ -4,8 +4,8 @@
 import cli
 import io
 import system
-import ./counting
 import ./deck_file
+import ./linking
 import ./odds
 import ./report
 
@@ -43,7 +43,7 @@ fn main() -> u8 {
   print_odds(options.file) catch e {
     return match e {
       deck_file.Mistake(mistake) => report_error(1, mistake.description())
-      counting.TooManyLinkedNeeds(linked) => report_error(1, linked.description())
+      linking.TooManyLinkedNeeds(linked) => report_error(1, linked.description())
       io.Error(failure) => report_error(2, "{failure}")
     }
   }

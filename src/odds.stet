@@ -5,6 +5,7 @@ import ./deck { Deck, card_count, max_limits }
 import ./hands { are_apart, hand_count, playable_count }
 import ./lemmas/groups
 import ./lemmas/keeping
+import ./linking { most_linked }
 import ./series { Series }
 
 // Each list has an item for each attempt, in order.
@@ -39,7 +40,7 @@ pub fn of_deck(deck: Deck) -> Odds {
   proved require deck.rule.putback == 0 or are_apart(deck.cards, deck.limits)
   claim if succeeds { result.are_for(deck) }
   claim if fails {
-    min(deck.needs.size, deck.rule.hand) > if deck.limits.size == 4 { 12 } else { 22 }
+    min(deck.needs.size, deck.rule.hand) > most_linked(deck.limits)
   }
 
   attempts = deck.rule.attempts()

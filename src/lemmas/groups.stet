@@ -154,12 +154,7 @@ pub spec fn is_link_of(link: Card, limit: Limit, cards: [Card]) -> Bool {
 }
 
 // Whether no card serves two groups, and nor do any two that share a limit.
-pub spec fn are_unlinked(
-  cards: [Card],
-  links: [Card],
-  groups: [List<Need>],
-  limits: [Limit],
-) -> Bool {
+spec fn are_unlinked(cards: [Card], links: [Card], groups: [List<Need>], limits: [Limit]) -> Bool {
   links.size == limits.size
     and every at, link in links {
       is_link_of(link, limits[at], cards) and groups_served(link, groups) <= 1
@@ -221,10 +216,32 @@ proof fn next_group_is_separate(
   }
 }
 
+// Whether no group competes with those before it, for a card or for the room under a limit.
+pub spec fn are_independent(groups: [List<Need>], cards: [Card], limits: [Limit]) -> Bool {
+  every at, group in groups {
+    are_separate(pile_of(cards), needs_in(groups[..at]), group, limits)
+  }
+}
+
+pub proof fn unlinked_groups_are_independent(
+  cards: [Card],
+  links: [Card],
+  groups: [List<Need>],
+  limits: [Limit],
+) {
+  require are_unlinked(cards, links, groups, limits)
+  claim are_independent(groups, cards, limits)
+
+  prove every at, group in groups {
+    are_separate(pile_of(cards), needs_in(groups[..at]), group, limits)
+  } by {
+    next_group_is_separate(cards, links, groups, limits, at)
+  }
+}
+
 // `done` is for the groups before the one at `at`, and `next` for that one.
 pub proof fn meeting_with_next_group(
   cards: [Card],
-  links: [Card],
   groups: [List<Need>],
   at: Int,
   limits: [Limit],
@@ -233,7 +250,7 @@ pub proof fn meeting_with_next_group(
   done: [Term],
   next: [Term],
 ) {
-  require 0 <= at < groups.size, are_unlinked(cards, links, groups, room.limits), is_proper(done)
+  require 0 <= at < groups.size, are_independent(groups, cards, room.limits), is_proper(done)
   require agree(done, own_meeting(pile_of(cards), needs_in(groups[..at]), limits, room), scope)
   require agree(
     next,
@@ -250,7 +267,6 @@ pub proof fn meeting_with_next_group(
   pile = pile_of(cards)
   earlier = needs_in(groups[..at])
   group = groups[at]
-  next_group_is_separate(cards, links, groups, room.limits, at)
   filter_commutes_with_pile(cards, card => can_fill_one_of(card, group))
   prove every profile: Profile {
     if scope.has(profile) {
