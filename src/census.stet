@@ -6,7 +6,7 @@ part lemmas/rows
 import big { Integer }
 import ./algebra { choose, partial_product, term }
 import ./deck { Attempt, Card, Limit, max_limits }
-import ./lemmas/room as rooms { Profile, allowance, card_profile, mark }
+import ./lemmas/room as rooms { Profile, allowance, mark }
 import ./lemmas/terms {
   Term, agree, cards_of_kind, choices, hands_at, has_product_added, is_product, is_proper,
   product_at, weighted,

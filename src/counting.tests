@@ -2,6 +2,7 @@ import random
 import ./linking { TooManyLinkedNeeds }
 import ./model { can_assign, count_by_dealing, random_deck }
 import ./shorthand { card, limit, need }
+import ./weighing
 
 // Returns an attempt of each size up to the largest, at which every card is kept.
 fn whole_hands(largest: Size) -> List<Attempt> {
@@ -272,8 +273,8 @@ test "multiplying by a group gives the plain product" (seed: u64) {
   kinds = ["", "x", "y", "z", "x y", "y z"]
   earlier = kinds.map(kind => card(rng.below(4), "a {kind}"))
   own = kinds.map(kind => card(rng.below(4), "b {kind}"))
-  hands = total_weight(earlier, [need(1, "a")], limits, scope)
-  group = total_weight(own, [need(1 + rng.below(5), "b")], limits, scope)
+  hands = weighing.total_weight(earlier, [need(1, "a")], limits, scope)
+  group = weighing.total_weight(own, [need(1 + rng.below(5), "b")], limits, scope)
   product = times_group(hands, group, own, limits, scope)
   expect product.minus(hands.times(group, scope), scope).row_count() == 0
 }

@@ -4,7 +4,7 @@ import ../deck { Attempt, Card, Limit, Need }
 import ../hands { are_apart, can_keep, hands_of, pile_of, playable_count }
 import ./assignments { can_meet }
 import ./keeping
-import ./room as rooms { Profile, has_single_limits, profile_of }
+import ./room as rooms { has_single_limits, profile_of }
 import ./tally as tallies
 import ./terms { Term, agree, weighted }
 import ./weights { is_scope_for, meeting, room_for }

@@ -1,5 +1,5 @@
 // The signs of a hand's chains of short sets add up to 1 if it can meet its needs within its
-// limits, and to 0 if it can't. src/counting.stet says what a chain is.
+// limits, and to 0 if it can't. src/weighing.stet says what a chain is.
 import ../deck { Card, Need }
 import ./assignments { can_meet }
 import ./hall { can_fill_any, is_set, is_subset, shortfall }

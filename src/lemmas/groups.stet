@@ -7,7 +7,7 @@ import ./assignments { are_separate, can_fill_one_of, can_meet, share_a_limit }
 import ./idle { Factor }
 import ./room as rooms { Profile, Room }
 import ./tally as tallies { Hand }
-import ./terms { Term, agree, choices, hands_at, is_product, is_proper, product_at }
+import ./terms { Term, agree, hands_at, is_product, is_proper, product_at }
 import ./weights { is_scope_for, meeting }
 
 pub proof fn hands_are_choices(pile: [Card], size: Int) {

@@ -1,6 +1,5 @@
 // A *score* gives a number to each hand, and its *tally* has a term for each hand that a pile can
 // deal, of any size, with that hand's profile and score.
-import ../census { Scope }
 import ../deck { Card, Limit }
 import ../hands { hands_of }
 import ./room as rooms { Profile, profile_of }

@@ -1,4 +1,4 @@
-// The weights that src/counting.stet works out, and why each step of that work is right.
+// The weights that src/weighing.stet works out, and why each step of that work is right.
 import ../census { Scope }
 import ../deck { Card, Limit, Need }
 import ../hands { are_apart, pile_of }
@@ -8,7 +8,7 @@ import ./hall { asked, can_fill_any, is_set, is_subset }
 import ./idle { Factor }
 import ./room as rooms { Profile, Room, allowance, has_single_limits, profile_of }
 import ./tally as tallies { Hand, tally }
-import ./terms { Term, agree, choices, hands_at }
+import ./terms { Term, agree, hands_at }
 
 // Whether this is a scope for these limits.
 pub spec fn is_scope_for(scope: Scope, limits: [Limit]) -> Bool {
@@ -232,7 +232,7 @@ proof fn Group.short_hands_change_sign(
   }
 }
 
-// The formula at the top of src/counting.stet, for a set's own cards.
+// The formula at the top of src/weighing.stet, for a set's own cards.
 pub proof fn Group.weight_from_chains(self, set: Int) {
   require is_scope_for(@scope, @limits), is_set(set), set > 0
   claim every profile: Profile {
