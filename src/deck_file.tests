@@ -221,6 +221,27 @@ test "a file that's incomplete or can't be dealt is refused" {
   expect parse([0xff]) fails Mistake { line: none, message: "the file isn't UTF-8 text" }
 }
 
+test "a file with several faults is refused for them in a fixed order" {
+  var file = "limit 1 absent\nlimit 1 slow\nlimit 1 land\nredraws 3\nputback 4\n"
+    + "card 4 Marsh: slow: land\ncard 4 Bog: slow, land\n# no hand\n# no need\nbad line\n"
+  for (reason, fault, mended) in [
+    ("expected card", "bad line", ""),
+    ("there's no hand size", "# no hand", "hand 9"),
+    ("there's no need", "# no need", "need 1 land"),
+    ("can't be dealt", "hand 9", "hand 7"),
+    ("too small to put back", "putback 4", "putback 1"),
+    ("only one limited role", "Bog: slow, land", "Bog: slow"),
+    ("after a colon", "Marsh: slow:", "Marsh:"),
+    ("no card has the role", "limit 1 absent", ""),
+  ] {
+    message = parse(file).cards[0].name catch mistake { mistake.message }
+    expect message.contains(reason)
+    file = file.replace(fault, mended)
+  }
+
+  expect parse(file).limits.size == 2
+}
+
 test "up to 1000 redraws are accepted, and more are refused on whichever line they are" {
   lines: List<Text> = ["hand 1", "need 1 a", "card 1 A"]
   for redraws in List.filled_by(1100, n => n) + List.filled_by(45, power => 1000 << power) {
