@@ -16,18 +16,20 @@ pub fn Mistake.description(self) -> Text {
 // The lines that give one number of the deal rule.
 type Setting = hand | redraws | shrink | putback
 
+// `line` is the number of the card's first line.
+data ListedCard { card: Card, line: Int }
+data ListedLimit { limit: Limit, line: Int }
+
 // What the lines so far have said. Cards are keyed by name, and needs and limits by role.
 type Draft {
   settings: Map<Setting, Size> = Map(),
-  cards: Map<Text, Card> = Map(),
+  cards: Map<Text, ListedCard> = Map(),
   needs: Map<Text, Need> = Map(),
-  limits: Map<Text, Limit> = Map(),
-  card_lines: Map<Text, Int> = Map(),   // the number of each card's first line
-  limit_lines: Map<Text, Int> = Map(),  // the number of each limit's line
+  limits: Map<Text, ListedLimit> = Map(),
   card_count: Size = 0,
 }
   claim @limits.size <= max_limits
-  claim @card_count == @cards.values().sum(card => card.copies)
+  claim @card_count == @cards.values().sum(listed => listed.card.copies)
   claim if @settings.get(:redraws) is some(redraws) { redraws <= max_redraws }
 
 type BadLine { message: Text }
@@ -146,9 +148,7 @@ fn Draft.add_card(edit self, copies: Size, description: Str, line_number: Int) {
     for role in list.split(',') { roles.push_unique(parse_role(role)) }
   }
 
-  key = unicode.name_key(name)
-  @add_copies(key, Card { name: name.trim(), copies, roles })
-  if not @card_lines.has(key) { @card_lines[key] = line_number }
+  @add_copies(unicode.name_key(name), Card { name: name.trim(), copies, roles }, line_number)
 }
 
 spec fn have_same_roles(a: Card, b: Card) -> Bool {
@@ -160,50 +160,54 @@ spec fn disagree(a: Card, b: Card) -> Bool {
   not a.roles.is_empty() and not b.roles.is_empty() and not have_same_roles(a, b)
 }
 
-// `listed` is what one line says of the card with this key.
-fn Draft.add_copies(edit self, key: Str, take listed: Card) {
-  // The copies add up. The card keeps its first spelling and its first roles, and no other changes.
+// `added` is what one line says of the card with this key.
+fn Draft.add_copies(edit self, key: Str, take added: Card, line_number: Int) {
+  // The copies add up. The card keeps its first line, spelling and roles, and no other changes.
   claim if succeeds {
     @cards.get(key)
       == if (old @cards).get(key) is some(first) {
-        Card {
-          name: first.name,
-          copies: Size(first.copies + old listed.copies),
-          roles: if first.roles.is_empty() { old listed.roles } else { first.roles },
+        ListedCard {
+          card: Card {
+            name: first.card.name,
+            copies: Size(first.card.copies + old added.copies),
+            roles: if first.card.roles.is_empty() { old added.roles } else { first.card.roles },
+          },
+          line: first.line,
         }
       } else {
-        old listed
+        ListedCard { card: old added, line: line_number }
       }
   }
 
   // No copy gains a role that its line leaves out, or loses one that it gives, if it gives any.
-  claim if succeeds and not (old listed).roles.is_empty() {
-    @cards.get(key) is some(card) and have_same_roles(card, old listed)
+  claim if succeeds and not (old added).roles.is_empty() {
+    @cards.get(key) is some(listed) and have_same_roles(listed.card, old added)
   }
 
   claim every other: Text { other == key or @cards.get(other) == (old @cards).get(other) }
 
   // A card is refused for being repeated only if two of its lines give different roles.
   claim fails
-    == (Size.of(old @card_count + old listed.copies) is none
-      or ((old @cards).get(key) is some(first) and disagree(first, old listed)))
+    == (Size.of(old @card_count + old added.copies) is none
+      or ((old @cards).get(key) is some(first) and disagree(first.card, old added)))
 
-  card_count = Size.of(@card_count + listed.copies)
+  card_count = Size.of(@card_count + added.copies)
     else fail BadLine { message: "the deck is too large" }
 
-  if edit @cards.get(key) is some(card) {
+  if edit @cards.get(key) is some(listed) {
+    edit card = listed.card
     if card.roles.is_empty() {
-      card.roles = listed.roles
-    } else if not listed.roles.is_empty() and Set.of(listed.roles) != Set.of(card.roles) {
+      card.roles = added.roles
+    } else if not added.roles.is_empty() and Set.of(added.roles) != Set.of(card.roles) {
       fail BadLine {
         message: "\"{card.name}\" has different roles on an earlier line, "
           + "so give these copies a name of their own",
       }
     }
 
-    card.copies += listed.copies
+    card.copies += added.copies
   } else {
-    @cards[key] = listed
+    @cards[key] = ListedCard { card: added, line: line_number }
   }
 
   @card_count = card_count
@@ -235,8 +239,7 @@ fn Draft.add_limit(edit self, count: Size, name: Str, line_number: Int) {
     fail BadLine { message: "there can be at most {max_limits} limits" }
   }
 
-  @limits[role] = Limit { role, count }
-  @limit_lines[role] = line_number
+  @limits[role] = ListedLimit { limit: Limit { role, count }, line: line_number }
 }
 
 // A comment that was taken for part of the name would quietly change the odds, so it's refused.
@@ -261,43 +264,73 @@ fn parse_only_role(keyword: Str, name: Str) -> Text {
 
 fn Draft.finish(self) -> Deck {
   hand = @settings.get(:hand) else fail whole_file("there's no hand size, such as \"hand 7\"")
-  redraws = @settings.get(:redraws) else 0
-  shrink = @settings.get(:shrink) else 0
-  putback = @settings.get(:putback) else 0
   if @needs.is_empty() {
     fail whole_file("there's no need, such as \"need 2 resource\"")
   }
 
+  rule = @deal_rule(hand)
+  @check_limits()
+  Deck { cards: @deck_cards(), needs: @needs.values(), limits: @deck_limits(), rule }
+}
+
+fn Draft.deck_cards(self) -> List<Card> { @cards.map((_, listed) => listed.card) }
+
+fn Draft.deck_limits(self) -> List<Limit> { @limits.map((_, listed) => listed.limit) }
+
+fn Draft.deal_rule(self, hand: Size) -> DealRule {
   if hand > @card_count {
     fail whole_file("a hand of {hand} can't be dealt from {@card_count.with_noun("card", "cards")}")
   }
 
-  if i128(redraws) * shrink > hand {
-    fail whole_file("a hand of {hand} is too small to shrink by {shrink} at every redraw")
+  redraws = @settings.get(:redraws) else 0
+  shrink = @settings.get(:shrink) else 0
+  putback = @settings.get(:putback) else 0
+
+  // A file has only one of `shrink` and `putback`.
+  if i128(redraws) * (shrink + putback) > hand {
+    loss = if shrink > 0 { "shrink by {shrink}" } else { "put back {putback} more" }
+    fail whole_file("a hand of {hand} is too small to {loss} at every redraw")
   }
 
-  if i128(redraws) * putback > hand {
-    fail whole_file("a hand of {hand} is too small to put back {putback} more at every redraw")
-  }
+  DealRule { hand, redraws, shrink, putback }
+}
 
-  cards = @cards.values()
-  limits = @limits.values()
-  if @settings.has(:putback) { check_limits_are_apart(cards, limits) }
+// The order is a rule, since a file is refused for its first fault. A clash with `putback` comes
+// first. A name that hides a role may leave that role's limit with no card, so the names come next,
+// and the slip is blamed on the card that has it.
+fn Draft.check_limits(self) {
+  if @settings.has(:putback) { @check_limits_are_apart() }
   @check_names_hide_no_limit()
-  @check_limits_are_on_cards(cards, limits)
-  Deck { cards, needs: @needs.values(), limits, rule: DealRule { hand, redraws, shrink, putback } }
+  @check_limits_are_on_cards()
+}
+
+// The count can choose which cards go back only if each counts toward one limit at most.
+fn Draft.check_limits_are_apart(self) {
+  claim succeeds == are_apart(@deck_cards(), @deck_limits())
+
+  limits = @deck_limits()
+  for _, listed in @cards {
+    own = limits.filter(limit => listed.card.counts_toward(limit))
+    if own.size > 1 {
+      fail whole_file(
+        "with putback, a card can have only one limited role, "
+          + "but \"{listed.card.name}\" has \"{own[0].role}\" and \"{own[1].role}\""
+      )
+    }
+  }
 }
 
 // A colon that's typed for a comma makes the roles before it part of the card's name.
 fn Draft.check_names_hide_no_limit(self) {
-  for key, card in @cards {
-    (_, some(subtitle)) = card.name.cut(':') else continue
+  for _, listed in @cards {
+    name = listed.card.name
+    (_, some(subtitle)) = name.cut(':') else continue
     for piece in subtitle.split_in(ascii_set(":,")) {
       role = unicode.name_key(piece)
       if @limits.has(role) {
         fail Mistake {
-          line: @card_lines.get(key),
-          message: "the name \"{card.name}\" has the limited role \"{role}\" after a colon, "
+          line: listed.line,
+          message: "the name \"{name}\" has the limited role \"{role}\" after a colon, "
             + "so put commas between roles, or retype the name without its colon",
         }
       }
@@ -306,30 +339,12 @@ fn Draft.check_names_hide_no_limit(self) {
 }
 
 // A card with 0 copies is enough, so that a deck can be tried without it.
-fn Draft.check_limits_are_on_cards(self, cards: [Card], limits: [Limit]) {
-  claim succeeds == are_on_cards(limits, cards)
+fn Draft.check_limits_are_on_cards(self) {
+  claim succeeds == are_on_cards(@deck_limits(), @deck_cards())
 
-  for limit in limits {
-    if not cards.any(card => card.counts_toward(limit)) {
-      fail Mistake {
-        line: @limit_lines.get(limit.role),
-        message: "no card has the role \"{limit.role}\"",
-      }
-    }
-  }
-}
-
-// The count can choose which cards go back only if each counts toward one limit at most.
-fn check_limits_are_apart(cards: [Card], limits: [Limit]) {
-  claim succeeds == are_apart(cards, limits)
-
-  for card in cards {
-    own = limits.filter(limit => card.counts_toward(limit))
-    if own.size > 1 {
-      fail whole_file(
-        "with putback, a card can have only one limited role, "
-          + "but \"{card.name}\" has \"{own[0].role}\" and \"{own[1].role}\""
-      )
+  for _, ListedLimit { limit, line } in @limits {
+    if not @cards.any((_, listed) => listed.card.counts_toward(limit)) {
+      fail Mistake { line, message: "no card has the role \"{limit.role}\"" }
     }
   }
 }
