@@ -6,7 +6,7 @@ part lemmas/rows
 import big { Integer }
 import ./algebra { choose, partial_product, term }
 import ./deck { Attempt, Card, Limit, max_limits }
-import ./lemmas/room as rooms { Profile, allowance, mark }
+import ./lemmas/rooms { Profile, allowance, mark }
 import ./lemmas/terms {
   Term, agree, cards_of_kind, choices, hands_at, has_product_added, is_product, is_proper,
   product_at, weighted,
@@ -44,35 +44,37 @@ pub fn kind_of(card: Card, limits: [Limit]) -> Kind {
   Kind(kind)
 }
 
-// The hands that are worth counting: those that have fewer than `terms` cards, and are over their
-// limits by no more than can be put back. More cards never bring a hand back into scope.
-pub data Scope { allowed: Counts, most_put_back: Size, terms: Size }
+// The hands that are worth counting: those that have fewer than `size_bound` cards, and are over
+// their limits by no more than can be put back. More cards never bring a hand back into scope.
+pub data Scope { allowed: Counts, most_put_back: Size, size_bound: Size }
 
 pub spec fn Scope.allowance(self) -> Profile { profile(0, @allowed) }
 
 pub spec fn Scope.has(self, hand: Profile) -> Bool {
-  hand.size < @terms and hand.excess(@allowance()) <= @most_put_back
+  hand.size < @size_bound and hand.excess(@allowance()) <= @most_put_back
 }
 
 // Whether this is `whole`, except that it may leave out the larger hands.
 pub spec fn Scope.is_cut_from(self, whole: Scope) -> Bool {
-  @terms <= whole.terms and @allowed == whole.allowed and @most_put_back == whole.most_put_back
+  @size_bound <= whole.size_bound
+    and @allowed == whole.allowed
+    and @most_put_back == whole.most_put_back
 }
 
 pub fn Scope.of_attempts(attempts: [Attempt], limits: [Limit]) -> Scope {
   proved require limits.size <= max_limits
-  claim result.allowance() == allowance(limits) and result.terms > 0
+  claim result.allowance() == allowance(limits) and result.size_bound > 0
   claim every attempt in attempts {
-    attempt.dealt < result.terms and attempt.dealt - attempt.kept <= result.most_put_back
+    attempt.dealt < result.size_bound and attempt.dealt - attempt.kept <= result.most_put_back
   }
 
   claim result.most_put_back == 0 or any attempt in attempts { attempt.kept < attempt.dealt }
 
-  var scope = Scope { allowed: no_cards, most_put_back: 0, terms: 1 }
+  var scope = Scope { allowed: no_cards, most_put_back: 0, size_bound: 1 }
   for index, limit in limits { scope.allowed[index] = limit.count }
   for attempt in attempts {
     scope.most_put_back = max(scope.most_put_back, attempt.dealt - attempt.kept)
-    scope.terms = max(scope.terms, attempt.dealt + 1)
+    scope.size_bound = max(scope.size_bound, attempt.dealt + 1)
   }
 
   scope
@@ -120,20 +122,20 @@ pub fn Census.empty_hand() -> Census {
 // Returns the census of the ways to choose from n cards of one kind. A negative n gives the one
 // that undoes a multiplication by that of -n cards.
 pub fn Census.binomial(kind: Kind, n: Int, scope: Scope) -> Census {
-  claim agree(result.terms(), choices(kind, n, scope.terms), scope)
+  claim agree(result.terms(), choices(kind, n, scope.size_bound), scope)
 
   prove every hand: Profile {
-    hands_at(choices(kind, n, scope.terms), hand)
-      == if hand.size < scope.terms and hand == cards_of_kind(kind, hand.size) {
+    hands_at(choices(kind, n, scope.size_bound), hand)
+      == if hand.size < scope.size_bound and hand == cards_of_kind(kind, hand.size) {
         choose(n, hand.size)
       } else {
         0
       }
   } by {
-    terms.hands_of_choices(kind, n, scope.terms, hand)
+    terms.hands_of_choices(kind, n, scope.size_bound, hand)
   }
 
-  all_ways = Series.binomial(n, scope.terms)
+  all_ways = Series.binomial(n, scope.size_bound)
   if kind == 0 {
     return Census { rows: [Row { counts: no_cards, series: all_ways }] }
   }
@@ -278,9 +280,9 @@ fn Census.add_row_product(edit self, factor: Row, other: Census, scope: Scope) {
     // The counts come in order, so each search goes on from the last.
     while at < known and @rows[at].counts < counts { at += 1 }
     if at < known and @rows[at].counts == counts {
-      @rows[at].series.add_product(factor.series, row.series, scope.terms)
+      @rows[at].series.add_product(factor.series, row.series, scope.size_bound)
     } else {
-      series = factor.series.times(row.series, scope.terms)
+      series = factor.series.times(row.series, scope.size_bound)
       if not series.is_zero() { @rows.push(Row { counts, series }) }
     }
   }
@@ -290,13 +292,13 @@ fn Census.add_row_product(edit self, factor: Row, other: Census, scope: Scope) {
 
 fn sum_of(a: Counts, b: Counts) -> Counts { [a[0] + b[0], a[1] + b[1], a[2] + b[2], a[3] + b[3]] }
 
-// Changes the sign of every hand that's in scope, since none of them can keep `scope.terms` cards.
+// Changes the sign of every hand in scope, since none of them has `size_bound` cards to keep.
 fn Census.negated(self, scope: Scope) -> Census {
   claim every hand: Profile {
     if scope.has(hand) { hands_at(result.terms(), hand) == -hands_at(@terms(), hand) }
   }
 
-  @negated_below(scope.terms, scope)
+  @negated_below(scope.size_bound, scope)
 }
 
 // Returns just the hands that can keep fewer than `asked` cards within the limits, with their signs

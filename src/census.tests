@@ -1,8 +1,8 @@
-const scope = Scope { allowed: [1, 2, 0, 0], most_put_back: 1, terms: 5 }
+const scope = Scope { allowed: [1, 2, 0, 0], most_put_back: 1, size_bound: 5 }
 
 // Returns the number of hands of each size.
 fn by_size(census: Census, put_back: Size) -> Text {
-  List.filled_by(scope.terms, size => census.hands(size, put_back, scope).decimal()).join(" ")
+  List.filled_by(scope.size_bound, size => census.hands(size, put_back, scope).decimal()).join(" ")
 }
 
 fn cards(kind: Kind, n: Int) -> Census { Census.binomial(kind, n, scope) }

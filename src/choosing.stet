@@ -39,7 +39,7 @@ fn copies_by_kind(cards: [Card], limits: [Limit]) -> List<Int> {
 // Caches Census.binomial, for a caller that has many products to find.
 pub type Chooser { pub readonly scope: Scope, binomials: Map<(Kind, Int), Census> = Map() }
   claim every key, cached in @binomials {
-    agree(cached.terms(), choices(key.0, key.1, @scope.terms), @scope)
+    agree(cached.terms(), choices(key.0, key.1, @scope.size_bound), @scope)
   }
 
 pub fn Chooser.new(scope: Scope) -> Chooser { Chooser { scope } }
@@ -54,7 +54,7 @@ pub fn Chooser.times(
   scope: Scope,
 ) -> Census {
   proved require scope.is_cut_from(@scope)
-  proved require factor.count == @scope.terms and is_scope_for(@scope, factor.limits)
+  proved require factor.count == @scope.size_bound and is_scope_for(@scope, factor.limits)
   proved require copies.size == 1 << factor.limits.size
   proved require every kind, n in copies { n == factor.sign * factor.copies(kind) }
   spec given = (old hands).terms()

@@ -17,8 +17,8 @@ import ./choosing { times_choices }
 import ./deck { Attempt, Card, Limit, Need, card_count, max_limits }
 import ./hands { are_apart, pile_of, playable_count }
 import ./lemmas/assignments { can_fill_one_of }
-import ./lemmas/attempts as outcomes
-import ./lemmas/groups as grouping { needs_in, own_meeting }
+import ./lemmas/admission
+import ./lemmas/grouping { needs_in, own_meeting }
 import ./lemmas/idle { Factor }
 import ./lemmas/keeping
 import ./lemmas/terms { agree, is_product }
@@ -75,8 +75,8 @@ pub fn playable_hands(
     if attempt.kept < asked { return Integer.from_int(0) }
     put_back = Size(attempt.dealt - attempt.kept)
     proof {
-      outcomes.only_real_rules_count(cards, needs, limits, breakable, attempt)
-      outcomes.admitted_hands_are_playable(
+      admission.only_real_rules_count(cards, needs, limits, breakable, attempt)
+      admission.admitted_hands_are_playable(
         cards,
         asking,
         breakable,

@@ -6,7 +6,7 @@
 import ./census { Scope }
 import ./deck { Card, Limit, Need, max_limits }
 import ./lemmas/assignments { can_fill_one_of }
-import ./lemmas/groups as grouping { are_independent, groups_served, is_link_of, needs_in }
+import ./lemmas/grouping { are_independent, groups_served, is_link_of, needs_in }
 import ./lemmas/weights { room_for }
 
 // The rule on linked needs, for claims to use. It doesn't take its numbers from `Ceiling`, so that

@@ -181,7 +181,7 @@ fn Weigher.weight(edit self, set: NeedSet, take subsets: Census) -> Census {
   }
 
   // No larger hand can be short.
-  small = Scope { ..scope, terms: min(scope.terms, asked + scope.most_put_back) }
+  small = Scope { ..scope, size_bound: min(scope.size_bound, asked + scope.most_put_back) }
   proof @group.idle_cards_move(subsets.terms(), set, 0, set, -1, small)
   chains = @times_idle(subsets, set, -1, small)
   short = chains.negated_below(asked, scope)

@@ -1,7 +1,7 @@
 // How the needs that a hand can meet within its limits relate to each other.
 import ../deck { Card, Limit, Need }
 import ../hands { after_giving, is_playable, is_wanted }
-import ./room as rooms { Room, card_profile, has_single_limits, profile_of }
+import ./rooms { Room, card_profile, has_single_limits, profile_of }
 
 // Whether some assignment meets every need, and the cards that it uses fit in the room.
 pub spec fn can_meet(hand: [Card], needs: [Need], room: Room) -> Bool {

@@ -3,7 +3,7 @@
 import ../deck { Card, Need }
 import ./assignments { can_meet }
 import ./hall { can_fill_any, is_set, is_subset, shortfall }
-import ./room as rooms { Room, has_single_limits }
+import ./rooms { Room, has_single_limits }
 
 // The sum of the signs of the chains that end at this set. The empty chain ends at the empty set.
 pub spec fn signs_at(hand: [Card], needs: [Need], room: Room, set: Int) -> Int {

@@ -3,7 +3,7 @@
 import ../deck { Card, Limit, Need }
 import ../hands { after_giving }
 import ./assignments { can_meet, need_served }
-import ./room as rooms { Profile, Room, card_profile, has_single_limits, no_cards }
+import ./rooms { Profile, Room, card_profile, has_single_limits, no_cards }
 
 // A set has room for 62 needs, so that the number of all sets still fits an Int.
 pub spec fn is_set(set: Int) -> Bool { 0 <= set < 1 << 62 }

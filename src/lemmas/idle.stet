@@ -3,8 +3,8 @@
 import ../census { Scope, kind_under }
 import ../deck { Card, Limit }
 import ../hands { pile_of }
-import ./room as rooms { Profile, card_profile, profile_of }
-import ./tally as tallies { Hand, tally }
+import ./rooms { Profile, card_profile, profile_of }
+import ./tallies { Hand, tally }
 import ./terms { Term, agree, cards_of_kind, choices, empty_hand, hands_at, is_proper, product_at }
 
 // The terms of a times b.
@@ -76,7 +76,7 @@ pub spec data Factor { cards: List<Card>, limits: List<Limit>, sign: Int, count:
 
 // The factor that multiplies by every copy of these cards.
 pub spec fn Factor.of(cards: [Card], limits: [Limit], scope: Scope) -> Factor {
-  Factor { cards: pile_of(cards), limits, sign: 1, count: scope.terms }
+  Factor { cards: pile_of(cards), limits, sign: 1, count: scope.size_bound }
 }
 
 pub spec fn Factor.copies(self, kind: Int) -> Int {
@@ -295,7 +295,7 @@ proof fn Factor.moves_first_kinds(
 ) {
   require every hand: Hand { score(hand.cards) == score(hand.cards.filter(matters)) }
   require @cards == pile.filter(card => not matters(card)), @sign == 1 or @sign == -1
-  require 0 < @count, scope.terms <= @count, kinds >= 0
+  require 0 < @count, scope.size_bound <= @count, kinds >= 0
   require agree(
     hands,
     tally(pile.filter(card => matters(card) or @leaves_in(card, 0)), [], @limits, score),
@@ -343,7 +343,7 @@ pub proof fn Factor.moves_idle_cards(
 ) {
   require every hand: Hand { score(hand.cards) == score(hand.cards.filter(matters)) }
   require @cards == pile.filter(card => not matters(card)), @sign == 1 or @sign == -1
-  require 0 < @count, scope.terms <= @count, @limits.size <= 4
+  require 0 < @count, scope.size_bound <= @count, @limits.size <= 4
 
   spec before = if @sign == 1 { pile.filter(matters) } else { pile }
   spec after = if @sign == 1 { pile } else { pile.filter(matters) }

@@ -5,7 +5,7 @@ import ../hands {
   after_giving, can_keep, hands_of, is_playable, is_within, pile_of, playable_count,
 }
 import ./assignments { can_meet, need_served }
-import ./room as rooms { Room, has_single_limits }
+import ./rooms { Room, has_single_limits }
 
 spec fn is_choice(kept: [Card], hand: [Card]) -> Bool {
   decreases hand.size

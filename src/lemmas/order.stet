@@ -203,13 +203,13 @@ proof fn alike_hand_is_within(a: [Card], b: [Card], limit: Limit) {
   }
 }
 
-spec fn is_good_choice(kept: [Card], needs: [Need], limits: [Limit]) -> Bool {
+spec fn meets_every_rule(kept: [Card], needs: [Need], limits: [Limit]) -> Bool {
   is_within(kept, limits) and is_playable(kept, needs)
 }
 
 proof fn keeping_is_a_way(hand: [Card], needs: [Need], limits: [Limit], size: Int) {
   claim can_keep(hand, needs, limits, size)
-    == (ways(hand, [], kept => is_good_choice(kept, needs, limits), size) > 0)
+    == (ways(hand, [], kept => meets_every_rule(kept, needs, limits), size) > 0)
 }
 
 proof fn alike_hand_can_keep(a: [Card], b: [Card], needs: [Need], limits: [Limit], size: Int) {
@@ -218,7 +218,7 @@ proof fn alike_hand_can_keep(a: [Card], b: [Card], needs: [Need], limits: [Limit
 
   prove every pair: Pair {
     if are_alike(pair.a, pair.b) {
-      is_good_choice(pair.a, needs, limits) == is_good_choice(pair.b, needs, limits)
+      meets_every_rule(pair.a, needs, limits) == meets_every_rule(pair.b, needs, limits)
     }
   } by {
     alike_hand_is_playable(pair.a, pair.b, needs)
@@ -230,10 +230,10 @@ proof fn alike_hand_can_keep(a: [Card], b: [Card], needs: [Need], limits: [Limit
     }
   }
 
-  alike_piles_deal_alike(a, [], b, [], kept => is_good_choice(kept, needs, limits), size)
+  alike_piles_deal_alike(a, [], b, [], kept => meets_every_rule(kept, needs, limits), size)
   keeping_is_a_way(a, needs, limits, size)
 
-  // The other hand has as many good choices, so it has one if this hand does.
+  // The other hand has as many choices that meet every rule, so it has one if this hand does.
   keeping_is_a_way(b, needs, limits, size)
 }
 
@@ -263,19 +263,19 @@ proof fn neighbors_swap(before: [Card], x: Card, y: Card, after: [Card], needs: 
     if is_playable(rest, needs) {
       neighbors_swap(before, x, y, fewer, needs)
     } else {
-      neighbors_swap(before, x, y, fewer, after_giving(needs, need_served(hand, needs)))
+      neighbors_swap(before, x, y, fewer, after_giving(needs, need_given_last_card(hand, needs)))
     }
   } else {
     prove rest == before + [x] and rest[..before.size] == before
     prove (before + [y, x] + after)[..hand.size - 1] == before + [y]
       and (before + [y])[..before.size] == before
     if not is_playable(rest, needs) {
-      for_y = need_served(hand, needs)
+      for_y = need_given_last_card(hand, needs)
       left = after_giving(needs, for_y)
       if is_playable(before, left) {
         prove is_playable(before + [y], needs)
       } else {
-        for_x = need_served(rest, left)
+        for_x = need_given_last_card(rest, left)
         prove after_giving(after_giving(needs, for_x), for_y) == after_giving(left, for_x)
         prove is_playable(before + [y], after_giving(needs, for_x))
       }
@@ -357,7 +357,7 @@ proof fn swapped_hand_can_keep(hands: Swap, needs: [Need], limits: [Limit], size
     == can_keep(hands.second(), needs, limits, size)
 
   prove every swap: Swap {
-    is_good_choice(swap.first(), needs, limits) == is_good_choice(swap.second(), needs, limits)
+    meets_every_rule(swap.first(), needs, limits) == meets_every_rule(swap.second(), needs, limits)
   } by {
     if is_playable(swap.first(), needs) {
       neighbors_swap(swap.before, swap.x, swap.y, swap.after, needs)
@@ -374,7 +374,7 @@ proof fn swapped_hand_can_keep(hands: Swap, needs: [Need], limits: [Limit], size
     hands.first(),
     hands.second(),
     [],
-    kept => is_good_choice(kept, needs, limits),
+    kept => meets_every_rule(kept, needs, limits),
     size,
   )
   keeping_is_a_way(hands.first(), needs, limits, size)
@@ -382,7 +382,7 @@ proof fn swapped_hand_can_keep(hands: Swap, needs: [Need], limits: [Limit], size
 }
 
 // The need that a playable hand gives its last card to, if it can't do without that card.
-spec fn need_served(hand: [Card], needs: [Need]) -> Int {
+spec fn need_given_last_card(hand: [Card], needs: [Need]) -> Int {
   opaque
 
   require hand.size > 0, is_playable(hand, needs), not is_playable(hand[..hand.size - 1], needs)

@@ -2,7 +2,7 @@
 // that have some profile.
 import ../algebra { choose }
 import ../census { Scope }
-import ./room as rooms { Profile }
+import ./rooms { Profile }
 
 pub spec data Term { profile: Profile, value: Int }
 

@@ -6,13 +6,13 @@ import ./assignments { can_meet }
 import ./chains { fillers, signs_within }
 import ./hall { asked, can_fill_any, is_set, is_subset }
 import ./idle { Factor }
-import ./room as rooms { Profile, Room, allowance, has_single_limits, profile_of }
-import ./tally as tallies { Hand, tally }
+import ./rooms { Profile, Room, allowance, has_single_limits, profile_of }
+import ./tallies { Hand, tally }
 import ./terms { Term, agree, hands_at }
 
 // Whether this is a scope for these limits.
 pub spec fn is_scope_for(scope: Scope, limits: [Limit]) -> Bool {
-  limits.size <= 4 and scope.allowance() == allowance(limits) and scope.terms > 0
+  limits.size <= 4 and scope.allowance() == allowance(limits) and scope.size_bound > 0
 }
 
 // If no card goes back, each hand in scope is within the limits, so they don't restrict its needs.
@@ -83,7 +83,7 @@ pub spec fn Group.idle(self, set: Int, sign: Int) -> Factor {
     cards: pile_of(@cards).filter(card => not can_fill_any(card, @needs, set)),
     limits: @limits,
     sign,
-    count: @scope.terms,
+    count: @scope.size_bound,
   }
 }
 
@@ -145,7 +145,7 @@ pub proof fn Group.idle_cards_move(
   sign: Int,
   scope: Scope,
 ) {
-  require is_scope_for(@scope, @limits), scope.terms <= @scope.terms
+  require is_scope_for(@scope, @limits), scope.size_bound <= @scope.size_bound
   require is_set(set), 0 <= from <= to, sign == 1 or sign == -1
   require agree(
     hands,

@@ -2,7 +2,7 @@
 // deal, of any size, with that hand's profile and score.
 import ../deck { Card, Limit }
 import ../hands { hands_of }
-import ./room as rooms { Profile, profile_of }
+import ./rooms { Profile, profile_of }
 import ./terms { Term, hands_at, is_proper, product_at, weighted }
 
 // This lets a lemma speak of every hand, however large.

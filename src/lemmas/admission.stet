@@ -4,8 +4,8 @@ import ../deck { Attempt, Card, Limit, Need }
 import ../hands { are_apart, can_keep, hands_of, pile_of, playable_count }
 import ./assignments { can_meet }
 import ./keeping
-import ./room as rooms { has_single_limits, profile_of }
-import ./tally as tallies
+import ./rooms { has_single_limits, profile_of }
+import ./tallies
 import ./terms { Term, agree, weighted }
 import ./weights { is_scope_for, meeting, room_for }
 
@@ -54,7 +54,7 @@ pub proof fn admitted_hands_are_playable(
   put_back: Int,
 ) {
   require is_scope_for(scope, limits), scope.most_put_back == 0 or are_apart(cards, limits)
-  require size < scope.terms, 0 <= put_back <= scope.most_put_back
+  require size < scope.size_bound, 0 <= put_back <= scope.most_put_back
   require needs.sum(need => need.count) <= size - put_back
   require agree(hands, meeting(pile_of(cards), needs, limits, room_for(limits, scope)), scope)
   claim weighted(hands, hand => scope.admits(hand, size, put_back))

@@ -5,18 +5,18 @@ import ../deck { Card, Limit, Need }
 import ../hands { hands_of, pile_of }
 import ./assignments { are_separate, can_fill_one_of, can_meet, share_a_limit }
 import ./idle { Factor }
-import ./room as rooms { Profile, Room }
-import ./tally as tallies { Hand }
+import ./rooms { Profile, Room }
+import ./tallies { Hand }
 import ./terms { Term, agree, hands_at, is_product, is_proper, product_at }
 import ./weights { is_scope_for, meeting }
 
-pub proof fn hands_are_choices(pile: [Card], size: Int) {
+pub proof fn hand_count_is_binomial(pile: [Card], size: Int) {
   decreases pile.size
   claim hands_of(pile, size).size == choose(pile.size, size)
 
   if pile.size > 0 {
-    hands_are_choices(pile[..pile.size - 1], size)
-    hands_are_choices(pile[..pile.size - 1], size - 1)
+    hand_count_is_binomial(pile[..pile.size - 1], size)
+    hand_count_is_binomial(pile[..pile.size - 1], size - 1)
   }
 }
 
@@ -298,7 +298,7 @@ pub proof fn meeting_with_idle_cards(
 ) {
   require is_permutation(met, needs), is_scope_for(scope, idle.limits)
   require idle.cards == pile_of(cards.filter(card => not can_fill_one_of(card, needs)))
-  require idle.sign == 1, idle.count == scope.terms
+  require idle.sign == 1, idle.count == scope.size_bound
   require agree(hands, own_meeting(pile_of(cards), met, idle.limits, room), scope)
   claim agree(idle.applied_to(hands), meeting(pile_of(cards), needs, idle.limits, room), scope)
 
