@@ -6,11 +6,9 @@ part lemmas/rows
 import big { Integer }
 import ./algebra { choose, partial_product, term }
 import ./deck { Attempt, Card, Limit, max_limits }
+import ./lemmas/products { has_product_added, is_product, product_at }
 import ./lemmas/rooms { Profile, allowance, mark }
-import ./lemmas/terms {
-  Term, agree, cards_of_kind, choices, hands_at, has_product_added, is_product, is_proper,
-  product_at, weighted,
-}
+import ./lemmas/terms { Term, agree, cards_of_kind, choices, hands_at, is_proper, weighted }
 import ./series { Series }
 
 // A number of cards for each limit. It's 0 for a limit that the deck doesn't have.
@@ -271,7 +269,7 @@ fn Census.add_row_product(edit self, factor: Row, other: Census, scope: Scope) {
         == product_at(factor.terms(), terms_of(other.rows[..index]), hand)
           + rows_times(factor, row, hand)
     } by {
-      terms.product_with_joined(factor.terms(), terms_of(other.rows[..index]), row.terms(), hand)
+      products.product_with_joined(factor.terms(), terms_of(other.rows[..index]), row.terms(), hand)
       product_of_rows(factor, row, hand)
     }
 

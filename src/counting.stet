@@ -21,7 +21,8 @@ import ./lemmas/admission
 import ./lemmas/grouping { needs_in, own_meeting }
 import ./lemmas/idle { Factor }
 import ./lemmas/keeping
-import ./lemmas/terms { agree, is_product }
+import ./lemmas/products { is_product }
+import ./lemmas/terms { agree }
 import ./lemmas/weights { is_scope_for, meeting, room_for }
 import ./linking { most_linked }
 import ./weighing

@@ -3,8 +3,8 @@ import ./chance { Chance }
 import ./counting
 import ./deck { Deck, card_count, max_limits }
 import ./hands { are_apart, hand_count, playable_count }
-import ./lemmas/grouping
 import ./lemmas/keeping
+import ./lemmas/piles
 import ./linking { most_linked }
 import ./series { Series }
 
@@ -49,7 +49,7 @@ pub fn of_deck(deck: Deck) -> Odds {
   prove every size in 0..=deck.rule.hand {
     all_hands[size].value() == hand_count(deck.cards, size)
   } by {
-    grouping.hand_count_is_binomial(hands.pile_of(deck.cards), size)
+    piles.hand_count_is_binomial(hands.pile_of(deck.cards), size)
   }
 
   of_attempts(List.filled_by(attempts.size, at => {

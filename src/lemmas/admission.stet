@@ -4,6 +4,7 @@ import ../deck { Attempt, Card, Limit, Need }
 import ../hands { are_apart, can_keep, hands_of, pile_of, playable_count }
 import ./assignments { can_meet }
 import ./keeping
+import ./piles
 import ./rooms { has_single_limits, profile_of }
 import ./tallies
 import ./terms { Term, agree, weighted }
@@ -76,7 +77,7 @@ pub proof fn admitted_hands_are_playable(
     hand => scope.admits(hand, size, put_back),
     size,
   )
-  weights.pile_has_only_copies(cards)
+  piles.pile_has_only_copies(cards)
   rooms.apart_has_single_limits(pile, room.limits)
   hands_have_single_limits(pile, room.limits, size)
   prove every hand in hands_of(pile, size) {

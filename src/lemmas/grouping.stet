@@ -1,24 +1,15 @@
 // How the playable hands are built up from groups of needs that share no card.
-import ../algebra { choose }
 import ../census { Scope }
 import ../deck { Card, Limit, Need }
-import ../hands { hands_of, pile_of }
+import ../hands { pile_of }
 import ./assignments { are_separate, can_fill_one_of, can_meet, share_a_limit }
 import ./idle { Factor }
+import ./piles
+import ./products { is_product, product_at }
 import ./rooms { Profile, Room }
 import ./tallies { Hand }
-import ./terms { Term, agree, hands_at, is_product, is_proper, product_at }
+import ./terms { Term, agree, hands_at, is_proper }
 import ./weights { is_scope_for, meeting }
-
-pub proof fn hand_count_is_binomial(pile: [Card], size: Int) {
-  decreases pile.size
-  claim hands_of(pile, size).size == choose(pile.size, size)
-
-  if pile.size > 0 {
-    hand_count_is_binomial(pile[..pile.size - 1], size)
-    hand_count_is_binomial(pile[..pile.size - 1], size - 1)
-  }
-}
 
 pub spec fn needs_in(groups: [List<Need>]) -> [Need] { groups.flat_map(group => group) }
 
@@ -31,26 +22,6 @@ pub proof fn groups_are_no_larger(groups: [List<Need>]) {
 // The number of groups in which the card can fill a need.
 pub spec fn groups_served(card: Card, groups: [List<Need>]) -> Int {
   groups.count(group => can_fill_one_of(card, group))
-}
-
-proof fn filter_commutes_with_pile(cards: [Card], is_picked: fn(Card) -> Bool) {
-  claim pile_of(cards.filter(is_picked)) == pile_of(cards).filter(is_picked)
-
-  if cards.last() is some(card) {
-    rest = cards[..cards.size - 1]
-    copies = range_list(0, card.copies).map(_ => card)
-    filter_commutes_with_pile(rest, is_picked)
-    prove pile_of(cards).filter(is_picked)
-      == pile_of(rest).filter(is_picked) + copies.filter(is_picked)
-    if is_picked(card) {
-      prove copies.filter(is_picked) == copies
-      prove cards.filter(is_picked) == rest.filter(is_picked) + [card]
-      prove pile_of(rest.filter(is_picked) + [card]) == pile_of(rest.filter(is_picked)) + copies
-    } else {
-      prove copies.filter(is_picked) == []
-      prove cards.filter(is_picked) == rest.filter(is_picked)
-    }
-  }
 }
 
 // The cards that can fill any of the needs.
@@ -119,13 +90,13 @@ proof fn separate_needs_multiply(
     card => pile.has(card),
     hand => score_apart(hand, a, b, room),
   )
-  tallies.filters_combine(
+  piles.filters_combine(
     pile,
     card => can_fill_one_of(card, both),
     card => can_fill_one_of(card, a),
     card => can_fill_one_of(card, a),
   )
-  tallies.filters_combine(
+  piles.filters_combine(
     pile,
     card => can_fill_one_of(card, both),
     card => can_fill_one_of(card, b),
@@ -197,7 +168,7 @@ proof fn next_group_is_separate(
   require 0 <= at < groups.size, are_unlinked(cards, links, groups, limits)
   claim are_separate(pile_of(cards), needs_in(groups[..at]), groups[at], limits)
 
-  weights.pile_has_only_copies(cards)
+  piles.pile_has_only_copies(cards)
   prove every x in pile_of(cards) {
     if can_fill_one_of(x, needs_in(groups[..at])) {
       not can_fill_one_of(x, groups[at]) and every y in pile_of(cards) {
@@ -267,7 +238,7 @@ pub proof fn meeting_with_next_group(
   pile = pile_of(cards)
   earlier = needs_in(groups[..at])
   group = groups[at]
-  filter_commutes_with_pile(cards, card => can_fill_one_of(card, group))
+  piles.filter_commutes_with_pile(cards, card => can_fill_one_of(card, group))
   prove every profile: Profile {
     if scope.has(profile) {
       hands_at(own_meeting(pile, earlier + group, limits, room), profile)
@@ -275,7 +246,7 @@ pub proof fn meeting_with_next_group(
     }
   } by {
     separate_needs_multiply(pile, earlier, group, limits, room, profile)
-    terms.products_agree(
+    products.products_agree(
       done,
       next,
       own_meeting(pile, earlier, limits, room),
@@ -338,7 +309,7 @@ pub proof fn meeting_with_idle_cards(
     )
   }
 
-  filter_commutes_with_pile(cards, card => not can_fill_one_of(card, needs))
+  piles.filter_commutes_with_pile(cards, card => not can_fill_one_of(card, needs))
   idle.moves_idle_cards(
     hands,
     pile,

@@ -3,72 +3,11 @@
 import ../census { Scope, kind_under }
 import ../deck { Card, Limit }
 import ../hands { pile_of }
+import ./piles
+import ./products { hands_of_product, product_at, product_of, products_associate }
 import ./rooms { Profile, card_profile, profile_of }
 import ./tallies { Hand, tally }
-import ./terms { Term, agree, cards_of_kind, choices, empty_hand, hands_at, is_proper, product_at }
-
-// The terms of a times b.
-spec fn product_of(a: [Term], b: [Term]) -> [Term] {
-  claim if is_proper(a) and is_proper(b) { is_proper(result) }
-
-  last = a.last() else return []
-  product_of(a[..a.size - 1], b) + b.map(term => Term {
-    profile: last.profile.plus(term.profile),
-    value: last.value * term.value,
-  })
-}
-
-proof fn hands_of_multiple(last: Term, b: [Term], profile: Profile) {
-  claim hands_at(
-    b.map(term => Term {
-      profile: last.profile.plus(term.profile),
-      value: last.value * term.value,
-    }),
-    profile,
-  ) == last.value * hands_at(b, profile.minus(last.profile))
-
-  if b.size > 0 { hands_of_multiple(last, b[..b.size - 1], profile) }
-}
-
-proof fn hands_of_product(a: [Term], b: [Term], profile: Profile) {
-  claim hands_at(product_of(a, b), profile) == product_at(a, b, profile)
-
-  if a.last() is some(last) {
-    hands_of_product(a[..a.size - 1], b, profile)
-    hands_of_multiple(last, b, profile)
-  }
-}
-
-proof fn product_of_multiple(last: Term, b: [Term], c: [Term], profile: Profile) {
-  claim product_at(
-    b.map(term => Term {
-      profile: last.profile.plus(term.profile),
-      value: last.value * term.value,
-    }),
-    c,
-    profile,
-  ) == last.value * product_at(b, c, profile.minus(last.profile))
-
-  if b.size > 0 { product_of_multiple(last, b[..b.size - 1], c, profile) }
-}
-
-// `inner` is b times c.
-proof fn products_associate(
-  a: [Term],
-  b: [Term],
-  c: [Term],
-  inner: [Term],
-  scope: Scope,
-  profile: Profile,
-) {
-  require is_proper(a), terms.is_product(inner, b, c, scope), scope.has(profile)
-  claim product_at(product_of(a, b), c, profile) == product_at(a, inner, profile)
-
-  if a.last() is some(last) {
-    products_associate(a[..a.size - 1], b, c, inner, scope, profile)
-    product_of_multiple(last, b, c, profile)
-  }
-}
+import ./terms { Term, agree, cards_of_kind, choices, empty_hand, hands_at, is_proper }
 
 // Some idle cards to multiply by, or to divide by if `sign` is -1. Only the choices of fewer than
 // `count` of each kind are used.
@@ -118,7 +57,7 @@ pub proof fn Factor.step_agrees(
 ) {
   require kind >= 0, is_proper(hands), is_proper(ways)
   require agree(ways, @choices(kind), scope), agree(so_far, @times(hands, kind), scope)
-  claim terms.is_product(@times(hands, kind + 1), ways, so_far, scope)
+  claim products.is_product(@times(hands, kind + 1), ways, so_far, scope)
 
   prove every profile: Profile {
     if scope.has(profile) {
@@ -126,7 +65,7 @@ pub proof fn Factor.step_agrees(
     }
   } by {
     @times_next_kind(hands, kind, profile)
-    terms.products_agree(ways, so_far, @choices(kind), @times(hands, kind), scope, profile)
+    products.products_agree(ways, so_far, @choices(kind), @times(hands, kind), scope, profile)
   }
 }
 
@@ -136,7 +75,7 @@ pub proof fn Factor.absent_kind_changes_nothing(self, hands: [Term], kind: Int) 
     hands_at(@times(hands, kind + 1), profile) == hands_at(@times(hands, kind), profile)
   } by {
     @times_next_kind(hands, kind, profile)
-    terms.no_choices_change_nothing(kind, @count, @times(hands, kind), profile)
+    products.no_choices_change_nothing(kind, @count, @times(hands, kind), profile)
   }
 }
 
@@ -211,8 +150,8 @@ proof fn idle_cards_are_choices(
     if stays(last) {
       idle_cards_are_choices(rest, held, limits, matters, stays, score, kind, n, count, profile)
       idle_cards_are_choices(rest, more, limits, matters, stays, score, kind, n, count, profile)
-      terms.product_with_joined(choices(kind, n, count), without, with_it, profile)
-      terms.product_with_joined(
+      products.product_with_joined(choices(kind, n, count), without, with_it, profile)
+      products.product_with_joined(
         choices(kind, n + rest.count(card => not stays(card)), count),
         tally(rest.filter(stays), held, limits, score),
         tally(rest.filter(stays), more, limits, score),
@@ -228,7 +167,7 @@ proof fn idle_cards_are_choices(
         idle_card_shifts_tally(rest, held, more, limits, matters, score, one, other)
       }
 
-      terms.one_more_choice(kind, n, count, without, with_it, profile)
+      products.one_more_choice(kind, n, count, without, with_it, profile)
       terms.no_hands_are_impossible(without, profile.minus(cards_of_kind(kind, count)))
       idle_cards_are_choices(rest, held, limits, matters, stays, score, kind, n + 1, count, profile)
     }
@@ -260,7 +199,7 @@ proof fn Factor.moves_one_kind(
 
   larger = if @sign == 1 { after } else { before }
   smaller = if @sign == 1 { before } else { after }
-  tallies.filters_combine(
+  piles.filters_combine(
     pile,
     card => matters(card) or @leaves_in(card, if @sign == 1 { kind + 1 } else { kind }),
     card => matters(card) or kind_under(card, @limits) != kind,
@@ -281,7 +220,7 @@ proof fn Factor.moves_one_kind(
     @count,
     profile,
   )
-  terms.no_choices_change_nothing(kind, @count, tally(after, [], @limits, score), profile)
+  products.no_choices_change_nothing(kind, @count, tally(after, [], @limits, score), profile)
 }
 
 proof fn Factor.moves_first_kinds(
@@ -317,7 +256,7 @@ proof fn Factor.moves_first_kinds(
       }
     } by {
       @times_next_kind(hands, kind, profile)
-      terms.products_agree(
+      products.products_agree(
         @choices(kind),
         @times(hands, kind),
         @choices(kind),
@@ -363,7 +302,7 @@ pub proof fn Factor.moves_idle_cards(
 proof fn Factor.multiplies_at_once(self, hands: [Term], kinds: Int, scope: Scope) {
   require is_proper(hands), kinds >= 0
   decreases kinds
-  claim terms.is_product(@times(hands, kinds), @times(empty_hand(), kinds), hands, scope)
+  claim products.is_product(@times(hands, kinds), @times(empty_hand(), kinds), hands, scope)
 
   if kinds > 0 { @multiplies_at_once(hands, kinds - 1, scope) }
   prove every profile: Profile {
@@ -373,7 +312,7 @@ proof fn Factor.multiplies_at_once(self, hands: [Term], kinds: Int, scope: Scope
     }
   } by {
     if kinds == 0 {
-      terms.product_with_last_term(empty_hand(), hands, profile)
+      products.product_with_last_term(empty_hand(), hands, profile)
     } else {
       kind = kinds - 1
       @times_next_kind(hands, kind, profile)
@@ -407,7 +346,7 @@ pub proof fn Factor.stands_in_for(
   } by {
     whole = @applied_to(empty_hand())
     @multiplies_at_once(hands, 1 << @limits.size, scope)
-    terms.products_commute(hands, group, profile)
-    terms.products_agree(group, hands, whole + correction, hands, scope, profile)
+    products.products_commute(hands, group, profile)
+    products.products_agree(group, hands, whole + correction, hands, scope, profile)
   }
 }

@@ -5,6 +5,7 @@ import ../hands {
   after_giving, can_keep, hands_of, is_playable, is_wanted, is_within, pile_of, playable_count,
 }
 import ./keeping
+import ./piles
 
 pub proof fn order_of_needs_is_ignored(
   cards: [Card],
@@ -87,10 +88,10 @@ pub proof fn order_of_cards_is_ignored(
   prove every card in pile_of(a) + pile_of(b) {
     pile_of(a).count_of(card) == pile_of(b).count_of(card)
   } by {
-    copies_in_pile(a, card)
+    piles.copies_in_pile(a, card)
 
     // The other deck lists the card as often, so its pile has as many.
-    copies_in_pile(b, card)
+    piles.copies_in_pile(b, card)
   }
 
   prove every swap: Swap {
@@ -235,12 +236,6 @@ proof fn alike_hand_can_keep(a: [Card], b: [Card], needs: [Need], limits: [Limit
 
   // The other hand has as many choices that meet every rule, so it has one if this hand does.
   keeping_is_a_way(b, needs, limits, size)
-}
-
-proof fn copies_in_pile(cards: [Card], card: Card) {
-  claim pile_of(cards).count_of(card) == cards.count_of(card) * card.copies
-
-  if cards.last() is some(last) { copies_in_pile(cards[..cards.size - 1], card) }
 }
 
 // Two hands that differ only in the order of two neighbors.

@@ -73,7 +73,7 @@ proof fn product_of_first_terms(a: Row, count: Int, b: Row, hand: Profile) {
       0
     }
 
-  terms.product_with_last_term(a.first_terms(count), b.terms(), hand)
+  products.product_with_last_term(a.first_terms(count), b.terms(), hand)
   if count > 0 {
     product_of_first_terms(a, count - 1, b, hand)
     hands_of_row(b, b.series.coefficients.size, hand.minus(profile(count - 1, a.counts)))

@@ -2,8 +2,9 @@
 // deal, of any size, with that hand's profile and score.
 import ../deck { Card, Limit }
 import ../hands { hands_of }
+import ./products { product_at }
 import ./rooms { Profile, profile_of }
-import ./terms { Term, hands_at, is_proper, product_at, weighted }
+import ./terms { Term, hands_at, is_proper, weighted }
 
 // This lets a lemma speak of every hand, however large.
 pub spec data Hand { cards: List<Card> }
@@ -99,14 +100,14 @@ pub proof fn tallies_multiply(
     rights = tally(rest.filter(is_right), held.filter(is_right), limits, right)
     if is_left(last) {
       with_it = tally(rest.filter(is_left), more.filter(is_left), limits, left)
-      terms.product_of_joined(lefts, with_it, rights, profile)
+      products.product_of_joined(lefts, with_it, rights, profile)
     } else {
       with_it = tally(rest.filter(is_right), more.filter(is_right), limits, right)
-      terms.product_with_joined(lefts, rights, with_it, profile)
+      products.product_with_joined(lefts, rights, with_it, profile)
     }
   } else {
     profile_splits(held, limits, is_left, is_right)
-    terms.product_of_two_terms(
+    products.product_of_two_terms(
       Term { profile: profile_of(held.filter(is_left), limits), value: left(held.filter(is_left)) },
       Term {
         profile: profile_of(held.filter(is_right), limits),
@@ -171,16 +172,4 @@ pub proof fn tally_weighs_hands(
     tally_weighs_hands(pile[..pile.size - 1], held, limits, score, worth, size)
     tally_weighs_hands(pile[..pile.size - 1], [card] + held, limits, score, worth, size - 1)
   }
-}
-
-pub proof fn filters_combine(
-  pile: [Card],
-  first: fn(Card) -> Bool,
-  second: fn(Card) -> Bool,
-  both: fn(Card) -> Bool,
-) {
-  require every card in pile { both(card) == (first(card) and second(card)) }
-  claim pile.filter(first).filter(second) == pile.filter(both)
-
-  if pile.size > 0 { filters_combine(pile[..pile.size - 1], first, second, both) }
 }

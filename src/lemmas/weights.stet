@@ -6,6 +6,7 @@ import ./assignments { can_meet }
 import ./chains { fillers, signs_within }
 import ./hall { asked, can_fill_any, is_set, is_subset }
 import ./idle { Factor }
+import ./piles
 import ./rooms { Profile, Room, allowance, has_single_limits, profile_of }
 import ./tallies { Hand, tally }
 import ./terms { Term, agree, hands_at }
@@ -125,13 +126,9 @@ pub proof fn Group.all_sets_weigh_meeting(self) {
   claim @weight((1 << @needs.size) - 1, 0, 1 << @needs.size)
     == meeting(pile_of(@cards), @needs, @limits, @room())
 
-  pile_has_only_copies(@cards)
+  piles.pile_has_only_copies(@cards)
   rooms.apart_has_single_limits(pile_of(@cards), @room().limits)
   @signs_weigh_meeting((1 << @needs.size) - 1, 0, 1 << @needs.size)
-}
-
-pub proof fn pile_has_only_copies(cards: [Card]) {
-  claim every card in pile_of(cards) { card.copies > 0 and cards.has(card) }
 }
 
 // Multiplying by the idle cards turns the weight of a set's own cards into that of all the cards,
