@@ -103,23 +103,8 @@ spec fn is_at_most(a: Chance, b: Chance) -> Bool {
   a.favorable.value() * b.possible.value() <= b.favorable.value() * a.possible.value()
 }
 
-pub proof fn another_redraw_never_hurts(playable: [Chance]) {
-  require playable.size > 0
-  claim is_at_most(
-    of_attempts(playable[..playable.size - 1]).overall,
-    of_attempts(playable).overall,
-  )
-
-  bad_share_never_grows(playable)
-}
-
-// The same of two whole decks, which differ only in that the second allows one more redraw.
-pub proof fn another_redraw_never_hurts_a_deck(
-  deck: Deck,
-  odds: Odds,
-  longer: Deck,
-  longer_odds: Odds,
-) {
+// The two decks differ only in that the second allows one more redraw.
+pub proof fn another_redraw_never_hurts(deck: Deck, odds: Odds, longer: Deck, longer_odds: Odds) {
   require longer.cards == deck.cards and longer.needs == deck.needs and longer.limits == deck.limits
   require longer.rule.hand == deck.rule.hand and longer.rule.shrink == deck.rule.shrink
   require longer.rule.putback == deck.rule.putback
