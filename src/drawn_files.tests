@@ -169,6 +169,36 @@ fn with_noise(edit rng: random.Rng, line: Str) -> Text {
   noisy
 }
 
+// Returns the report down to its limits, with the blank line below them. A drawn game's counts and
+// roles are one character each, so the columns need no padding.
+pub fn expected_rules(game: Deck) -> Text {
+  var text = "Deck: {cards_text(game.cards.sum(card => card.copies))}\n\nA playable hand needs\n"
+  for need in game.needs {
+    text += "  {need.count} {need.role}  {cards_with_role(game, need.role)} can fill this\n"
+  }
+
+  var spare = game.cards.flat_map(card => card.roles).sorted()
+  spare.dedup()
+  spare.retain(role => game.needs.all(need => need.role != role))
+  spare.retain(role => game.limits.all(limit => limit.role != role))
+  if not spare.is_empty() { text += "Roles that nothing needs: {spare.join(", ")}\n" }
+
+  if not game.limits.is_empty() { text += "\nA playable hand has at most\n" }
+  for limit in game.limits {
+    text += "  {limit.count} {limit.role}  {cards_with_role(game, limit.role)} in the deck\n"
+  }
+
+  text + "\n"
+}
+
+fn cards_with_role(game: Deck, role: Str) -> Text {
+  cards_text(game.cards.sum(card => if card.roles.has(role) { card.copies } else { 0 }))
+}
+
+fn cards_text(count: Int) -> Text {
+  if count == 1 { "1 card" } else { "{count} cards" }
+}
+
 // Returns the report's list of the cards that fill no need, with the blank line below it.
 pub fn expected_list(game: Deck) -> Text {
   named = game.needs.map(need => need.role)
@@ -197,7 +227,7 @@ pub fn expected_odds(game: Deck) -> Text {
     deals *= hands
     good_deals = good_deals * hands + bad_deals * playable
 
-    report += "Attempt {attempt}: {size} {if size == 1 { "card" } else { "cards" }}"
+    report += "Attempt {attempt}: {cards_text(size)}"
     report += if kept < size { ", keep {kept}\n" } else { "\n" }
     report += odds_line("This hand is playable       ", Fraction { top: playable, bottom: hands })
     if attempt > 1 {
