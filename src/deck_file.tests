@@ -15,6 +15,16 @@ const sample = """
   limit 3 resource
   """
 
+fn cards_of(card_lines: Str) -> List<Card> {
+  parse("hand 1\n{card_lines}\nneed 1 a\nneed 1 b").cards
+}
+
+fn roles_of(card_line: Str) -> List<Text> { parse("hand 1\nneed 1 a\n{card_line}").cards[0].roles }
+
+fn name_of(card_line: Str) -> Text { parse("hand 1\nneed 1 a\n{card_line}").cards[0].name }
+
+// ## Good lines
+
 test "reads every kind of line" {
   expect parse(sample) == Deck {
     cards: [
@@ -27,6 +37,22 @@ test "reads every kind of line" {
     rule: DealRule { hand: 4, redraws: 2, shrink: 1 },
   }
 }
+
+expect parse("hand 1\nneed 1 a\ncard 1 A").rule == DealRule { hand: 1, redraws: 0, shrink: 0 }
+
+expect roles_of("card 1 Ward #2: Red, Blue: a, b") == ["a", "b"]
+expect roles_of("card 1 #1 Fan: a") == ["a"]
+expect roles_of("card 1 Ward: Red:").is_empty()
+expect roles_of("card 1 Ward # 2").is_empty()
+expect roles_of("card 1 Elf:a,A , É") == ["a", "é"]
+
+expect name_of("card 1 \u{a0} ZOMBIE \t\u{200b} Hor\u{200b}de\u{3000} : a") == "ZOMBIE Horde"
+expect name_of("card 1 Ward #2: Red, Blue: a, b") == "Ward #2: Red, Blue"
+expect name_of("card 1 Ward : Red :") == "Ward : Red"
+expect name_of("card 1 Elf #1 pick: a") == "Elf #1 pick"
+expect name_of("card 1 Ward # 2 ") == "Ward # 2"
+
+// ## Case, spacing and invisible characters
 
 test "case makes no difference, except that a card's name keeps it" {
   var intended = parse(sample)
@@ -82,30 +108,6 @@ test "an invisible character makes no difference, wherever it is" {
   }
 }
 
-test "the flags of England and Scotland are different roles" {
-  england = "\u{1f3f4}\u{e0067}\u{e0062}\u{e0065}\u{e006e}\u{e0067}\u{e007f}"
-  scotland = "\u{1f3f4}\u{e0067}\u{e0062}\u{e0073}\u{e0063}\u{e0074}\u{e007f}"
-  expect roles_of("card 1 Fan: {england}, {scotland}") == [england, scotland]
-}
-
-expect parse("hand 1\nneed 1 a\ncard 1 A").rule == DealRule { hand: 1, redraws: 0, shrink: 0 }
-
-fn roles_of(card_line: Str) -> List<Text> { parse("hand 1\nneed 1 a\n{card_line}").cards[0].roles }
-
-expect roles_of("card 1 Ward #2: Red, Blue: a, b") == ["a", "b"]
-expect roles_of("card 1 #1 Fan: a") == ["a"]
-expect roles_of("card 1 Ward: Red:").is_empty()
-expect roles_of("card 1 Ward # 2").is_empty()
-expect roles_of("card 1 Elf:a,A , É") == ["a", "é"]
-
-fn name_of(card_line: Str) -> Text { parse("hand 1\nneed 1 a\n{card_line}").cards[0].name }
-
-expect name_of("card 1 \u{a0} ZOMBIE \t\u{200b} Hor\u{200b}de\u{3000} : a") == "ZOMBIE Horde"
-expect name_of("card 1 Ward #2: Red, Blue: a, b") == "Ward #2: Red, Blue"
-expect name_of("card 1 Ward : Red :") == "Ward : Red"
-expect name_of("card 1 Elf #1 pick: a") == "Elf #1 pick"
-expect name_of("card 1 Ward # 2 ") == "Ward # 2"
-
 test "a role that looks the same is the same" {
   expect roles_of("card 1 Elf: a\u{200b}") == ["a"]
 
@@ -113,9 +115,13 @@ test "a role that looks the same is the same" {
   expect roles_of("card 1 Elf: ⚔\u{fe0f}") == roles_of("card 1 Elf: ⚔")
 }
 
-fn cards_of(card_lines: Str) -> List<Card> {
-  parse("hand 1\n{card_lines}\nneed 1 a\nneed 1 b").cards
+test "the flags of England and Scotland are different roles" {
+  england = "\u{1f3f4}\u{e0067}\u{e0062}\u{e0065}\u{e006e}\u{e0067}\u{e007f}"
+  scotland = "\u{1f3f4}\u{e0067}\u{e0062}\u{e0073}\u{e0063}\u{e0074}\u{e007f}"
+  expect roles_of("card 1 Fan: {england}, {scotland}") == [england, scotland]
 }
+
+// ## Cards on several lines
 
 test "a card's lines add up, and it has the spelling, the place and the roles of the first" {
   later = each("", ":", " : a, c", ": c, a", ": C, a, A")
@@ -131,12 +137,23 @@ test "a line with no roles takes the card's, even from a line below it" {
     == [Card { name: "Elf", copies: 6, roles: ["b", "c"] }]
 }
 
+const other_roles_message =
+  "\"Elf\" has different roles on an earlier line, so give these copies a name of their own"
+
 test "the first line with more, fewer or other roles is refused, needed or not" {
   later = "card {each(0, 2)} ELF: {each("a", "d", "a, d", "a, c, b", "a, c, d")}"
   expect cards_of("card 4 Elf: a, c\ncard 1 Elf\n{later}\ncard 1 Elf: e") fails Mistake {
     line: 4,
-    ..,
+    message: other_roles_message,
   }
+}
+
+test "a card's roles may not change, even if its first line had none or the new one is limited" {
+  lines = each(
+    "card 2 Elf\ncard 2 Elf: a\ncard 4 elf: Black",
+    "limit 1 foil\ncard 20 Elf: a\ncard 4 Elf: a, foil",
+  )
+  expect cards_of(lines) fails Mistake { line: 4, message: other_roles_message }
 }
 
 test "the hand may be as large as all of a card's lines together" {
@@ -147,6 +164,8 @@ test "the hand may be as large as all of a card's lines together" {
     message: "a hand of 6 can't be dealt from 5 cards",
   }
 }
+
+// ## Bad lines and bad files
 
 test "a bad line is refused, with its number" {
   for (line, message) in [
@@ -161,6 +180,7 @@ test "a bad line is refused, with its number" {
     ("redraws 9223372036854775807", "9223372036854775807 is too large"),
     ("hand 72057594037927936", "72057594037927936 is too large"),
     ("card 72057594037927936 Elf", "the deck is too large"),
+    ("redraws 9999", "there can be at most 1000 redraws"),
     ("redraws 4294967296", "there can be at most 1000 redraws"),
     ("redraws 2 smaller", "unexpected \"smaller\" after the number"),
     ("shrink 1", "\"shrink\" is given twice"),
@@ -185,6 +205,7 @@ test "a bad line is refused, with its number" {
     ("card 1 Ward: Red, #2: a, b", "a comment has to be on a line of its own"),
     ("need 1", "a role's name is missing"),
     ("need 1 b, c", "a need names one role, with no comma or colon"),
+    ("need 1 a", "the need for \"a\" is given twice"),
     ("need 2 A", "the need for \"a\" is given twice"),
     ("limit", "expected a number after \"limit\""),
     ("limit -1 b", "expected a whole number, 0 or more, but found \"-1\""),
@@ -193,178 +214,9 @@ test "a bad line is refused, with its number" {
     ("limit 1 b: c", "a limit names one role, with no comma or colon"),
     ("limit 1 b # at most", "a comment has to be on a line of its own"),
   ] {
-    expect parse("card 9 Forest: a\nneed 1 a\nshrink 0\n\n{line}\nhand 7") fails Mistake {
-      line: 5,
-      message,
-    }
+    file = "card 9 Forest: a\ncard 4 Forest\nneed 1 a\nshrink 0\n\n{line}\nhand 7"
+    expect parse(file) fails Mistake { line: 6, message }
   }
-}
-
-test "a file that's incomplete or can't be dealt is refused" {
-  for (text, message) in [
-    ("", "there's no hand size, such as \"hand 7\""),
-    ("hand 1\ncard 1 A", "there's no need, such as \"need 2 resource\""),
-    ("hand 1\nlimit 1 a\ncard 1 A: a", "there's no need, such as \"need 2 resource\""),
-    ("hand 2\nneed 1 a\ncard 1 A", "a hand of 2 can't be dealt from 1 card"),
-    (
-      "hand 5\nredraws 3\nshrink 2\nneed 1 a\ncard 9 A",
-      "a hand of 5 is too small to shrink by 2 at every redraw",
-    ),
-    (
-      "hand 5\nredraws 1000\nshrink 4294967296\nneed 1 a\ncard 9 A",
-      "a hand of 5 is too small to shrink by 4294967296 at every redraw",
-    ),
-  ] {
-    expect parse(text) fails Mistake { line: none, message }
-  }
-
-  expect parse([0xff]) fails Mistake { line: none, message: "the file isn't UTF-8 text" }
-}
-
-test "a file with several faults is refused for them in a fixed order" {
-  var file = "limit 1 absent\nlimit 1 slow\nlimit 1 land\nredraws 3\nputback 4\n"
-    + "card 4 Marsh: slow: land\ncard 4 Bog: slow, land\n# no hand\n# no need\nbad line\n"
-  for (reason, fault, mended) in [
-    ("expected card", "bad line", ""),
-    ("there's no hand size", "# no hand", "hand 9"),
-    ("there's no need", "# no need", "need 1 land"),
-    ("can't be dealt", "hand 9", "hand 7"),
-    ("too small to put back", "putback 4", "putback 1"),
-    ("only one limited role", "Bog: slow, land", "Bog: slow"),
-    ("after a colon", "Marsh: slow:", "Marsh:"),
-    ("no card has the role", "limit 1 absent", ""),
-  ] {
-    message = parse(file).cards[0].name catch mistake { mistake.message }
-    expect message.contains(reason)
-    file = file.replace(fault, mended)
-  }
-
-  expect parse(file).limits.size == 2
-}
-
-test "up to 1000 redraws are accepted, and more are refused on whichever line they are" {
-  lines: List<Text> = ["hand 1", "need 1 a", "card 1 A"]
-  for redraws in List.filled_by(1100, n => n) + List.filled_by(45, power => 1000 << power) {
-    for at in 0..=lines.size {
-      file = (lines[..at] + ["redraws {redraws}"] + lines[at..]).join("\n")
-      if redraws <= 1000 {
-        expect parse(file).rule.redraws == redraws
-      } else {
-        expect parse(file) fails Mistake {
-          line: at + 1,
-          message: "there can be at most 1000 redraws",
-        }
-      }
-    }
-  }
-}
-
-test "four limits are accepted, and a fifth or a repeated one is refused" {
-  file = "hand 7\nneed 2 land\nlimit 4 land\nlimit 1 a\nlimit 0 b\nlimit 1 c\n"
-  cards = "card 24 Forest: land\ncard 36 Other: a, b, c\n"
-  expect parse(file + cards).limits.map(limit => "{limit.count} {limit.role}")
-    == ["4 land", "1 a", "0 b", "1 c"]
-  expect parse(file + "limit 1 d\n" + cards) fails Mistake {
-    line: 7,
-    message: "there can be at most 4 limits",
-  }
-
-  expect parse(file + "limit 4 LAND\n" + cards) fails Mistake {
-    line: 7,
-    message: "the limit for \"land\" is given twice",
-  }
-}
-
-test "a limit is refused at its line unless some card has its role, in any order" (seed: u64) {
-  var rng = random.new(seed)
-  var lines: List<Text> = ["hand 1", "need 1 b", "limit 1 a", "card 5 Elf: a", "card 1 B"]
-  limit = "limit {rng.below(3)} B"
-  lines.push(limit)
-  rng.shuffle(edit lines)
-  at = lines.find(limit) else panic("it's there")
-  expect parse(lines.join("\n")) fails Mistake {
-    line: at + 1,
-    message: "no card has the role \"b\"",
-  }
-
-  expect parse(lines.join("\n") + "\ncard") fails Mistake { line: 7, .. }
-
-  lines.insert(rng.below(7), "card {rng.below(2)} {["Rat", "B"][rng.below(2)]}: b")
-  expect parse(lines.join("\n")).limits.size == 2
-}
-
-test "a name that hides a limited role is refused at the card's first line, after any bad line" {
-  roles = each("", "land", "slow")
-  file = "hand 1\nneed 1 land\ncard 0 Marsh: SLOW:\nlimit 1 slow\ncard 1 marsh: slow: {roles}\n"
-  expect parse(file) fails Mistake { line: 3, .. }
-  expect parse(file + "need 2 land") fails Mistake { line: 6, .. }
-}
-
-test "a hidden role is blamed on its card, though its limit has no card either" {
-  file = "hand 7\nneed 2 land\nlimit 1 slow\n"
-    + "card 16 Forest: land\ncard 8 Marsh: slow: land\ncard 36 Other\n"
-  expect parse(file) fails Mistake {
-    line: 5,
-    message: "the name \"Marsh: slow\" has the limited role \"slow\" after a colon, "
-      + "so put commas between roles, or retype the name without its colon",
-  }
-}
-
-test "putback may keep no cards, but no fewer" {
-  file = "need 1 a\ncard 9 A\nhand 6\nredraws 3\nputback"
-  expect parse(file + " 2").rule == DealRule { hand: 6, redraws: 3, putback: 2 }
-  expect parse(file + " 3") fails Mistake {
-    line: none,
-    message: "a hand of 6 is too small to put back 3 more at every redraw",
-  }
-}
-
-test "putback is refused with a second one, or with shrink, in either order and even for 0" {
-  both = "\"putback\" and \"shrink\" can't both be given"
-  for (first, second, message) in [
-    ("putback", "putback", "\"putback\" is given twice"),
-    ("putback", "shrink", both),
-    ("shrink", "putback", both),
-  ] {
-    file = "{first} {each(0, 1)}\nhand 1\nneed 1 a\ncard 1 A\n{second} {each(0, 1)}"
-    expect parse(file) fails Mistake { line: 5, message }
-  }
-}
-
-test "any putback line is refused with a card that has two limited roles" (seed: u64) {
-  var rng = random.new(seed)
-  var lines: List<Text> = ["hand 1", "need 1 a", "limit 1 a", "limit 9 b", "card 5 Elf: a, A, c"]
-  lines.append(["card 0 Bog: b", "putback {rng.below(2)}"])
-  rng.shuffle(edit lines)
-  expect parse(lines.join("\n")).limits.size == 2
-
-  lines.insert(rng.below(8), "card {rng.below(2)} Slow MARSH: b, c, a")
-  message = parse(lines.join("\n")).cards[0].name catch mistake { mistake.message }
-  expect message.starts_with(
-    "with putback, a card can have only one limited role, but \"Slow MARSH\""
-  )
-  expect parse(lines.filter(line => not line.starts_with("putback")).join("\n")).cards.size == 3
-}
-
-test "putback is refused with a repeated card that has two limited roles, even with 0 copies" {
-  rules = "hand 7\nredraws 1\nputback 1\nneed 2 land\nlimit 4 land\nlimit 1 slow\n"
-  (first, later) =
-    each((": land, slow", ""), ("", ": land, slow"), (": land, slow", ": slow, land"))
-  cards = "card 20 Forest: land\ncard 0 Slow Marsh{first}\ncard 36 Spells\ncard 0 slow marsh{later}"
-  expect parse(rules + cards) fails Mistake {
-    line: none,
-    message: "with putback, a card can have only one limited role, "
-      + "but \"Slow Marsh\" has \"land\" and \"slow\"",
-  }
-}
-
-test "a damaged file is refused, or can still be dealt" (position: u16, new_byte: u8?) {
-  var contents = copy sample.bytes
-  index = Int(position) % contents.size
-  if new_byte is some(byte) { contents[index] = byte } else { contents.truncate(index) }
-
-  parsed = parse(contents) catch _ { return }
-  expect parsed.rule.attempts().all(attempt => attempt.dealt <= deck.card_count(parsed.cards))
 }
 
 fn is_card_line(line: Str) -> Bool { line.trim().lower_ascii().starts_with("card") }
@@ -395,4 +247,182 @@ test "a comment at the end of a line is refused, or changes at most a name" (see
   }
 
   expect parsed == intended
+}
+
+test "a file that's incomplete or can't be dealt is refused" {
+  for (text, message) in [
+    ("", "there's no hand size, such as \"hand 7\""),
+    ("hand 1\ncard 1 A", "there's no need, such as \"need 2 resource\""),
+    ("hand 1\nlimit 1 a\ncard 1 A: a", "there's no need, such as \"need 2 resource\""),
+    ("hand 2\nneed 1 a\ncard 1 A", "a hand of 2 can't be dealt from 1 card"),
+    (
+      "hand 5\nredraws 3\nshrink 2\nneed 1 a\ncard 9 A",
+      "a hand of 5 is too small to shrink by 2 at every redraw",
+    ),
+    (
+      "hand 5\nredraws 1000\nshrink 4294967296\nneed 1 a\ncard 9 A",
+      "a hand of 5 is too small to shrink by 4294967296 at every redraw",
+    ),
+  ] {
+    expect parse(text) fails Mistake { line: none, message }
+  }
+
+  expect parse([0xff]) fails Mistake { line: none, message: "the file isn't UTF-8 text" }
+}
+
+test "a damaged file is refused, or can still be dealt" (position: u16, new_byte: u8?) {
+  var contents = copy sample.bytes
+  index = Int(position) % contents.size
+  if new_byte is some(byte) { contents[index] = byte } else { contents.truncate(index) }
+
+  parsed = parse(contents) catch _ { return }
+  expect parsed.rule.attempts().all(attempt => attempt.dealt <= deck.card_count(parsed.cards))
+}
+
+test "a file with several faults is refused for them in a fixed order" {
+  var file = "limit 1 absent\nlimit 1 slow\nlimit 1 land\nredraws 3\nputback 4\n"
+    + "card 4 Marsh: slow: land\ncard 4 Bog: slow, land\n# no hand\n# no need\nbad line\n"
+  for (reason, fault, mended) in [
+    ("expected card", "bad line", ""),
+    ("there's no hand size", "# no hand", "hand 9"),
+    ("there's no need", "# no need", "need 1 land"),
+    ("can't be dealt", "hand 9", "hand 7"),
+    ("too small to put back", "putback 4", "putback 1"),
+    ("only one limited role", "Bog: slow, land", "Bog: slow"),
+    ("after a colon", "Marsh: slow:", "Marsh:"),
+    ("no card has the role", "limit 1 absent", ""),
+  ] {
+    message = parse(file).cards[0].name catch mistake { mistake.message }
+    expect message.contains(reason)
+    file = file.replace(fault, mended)
+  }
+
+  expect parse(file).limits.size == 2
+}
+
+// ## Redraws and putback
+
+test "up to 1000 redraws are accepted, and more are refused on whichever line they are" {
+  lines: List<Text> = ["hand 1", "need 1 a", "card 1 A"]
+  for redraws in List.filled_by(1100, n => n) + List.filled_by(45, power => 1000 << power) {
+    for at in 0..=lines.size {
+      file = (lines[..at] + ["redraws {redraws}"] + lines[at..]).join("\n")
+      if redraws <= 1000 {
+        expect parse(file).rule.redraws == redraws
+      } else {
+        expect parse(file) fails Mistake {
+          line: at + 1,
+          message: "there can be at most 1000 redraws",
+        }
+      }
+    }
+  }
+}
+
+test "putback may keep no cards, but no fewer" {
+  file = "need 1 a\ncard 9 A\nhand 6\nredraws 3\nputback"
+  expect parse(file + " 2").rule == DealRule { hand: 6, redraws: 3, putback: 2 }
+  expect parse(file + " 3") fails Mistake {
+    line: none,
+    message: "a hand of 6 is too small to put back 3 more at every redraw",
+  }
+}
+
+test "putback is refused with a second one, or with shrink, in either order and even for 0" {
+  both = "\"putback\" and \"shrink\" can't both be given"
+  for (first, second, message) in [
+    ("putback", "putback", "\"putback\" is given twice"),
+    ("putback", "shrink", both),
+    ("shrink", "putback", both),
+  ] {
+    file = "{first} {each(0, 1)}\nhand 1\nneed 1 a\ncard 1 A\n{second} {each(0, 1)}"
+    expect parse(file) fails Mistake { line: 5, message }
+  }
+}
+
+// ## Limits
+
+test "four limits are accepted, and a fifth or a repeated one is refused" {
+  file = "hand 7\nneed 2 land\nlimit 4 land\nlimit 1 a\nlimit 0 b\nlimit 1 c\n"
+  cards = "card 24 Forest: land\ncard 36 Other: a, b, c\n"
+  expect parse(file + cards).limits.map(limit => "{limit.count} {limit.role}")
+    == ["4 land", "1 a", "0 b", "1 c"]
+  expect parse(file + "limit 1 d\n" + cards) fails Mistake {
+    line: 7,
+    message: "there can be at most 4 limits",
+  }
+
+  expect parse(file + "limit 4 LAND\n" + cards) fails Mistake {
+    line: 7,
+    message: "the limit for \"land\" is given twice",
+  }
+}
+
+test "any putback line is refused with a card that has two limited roles" (seed: u64) {
+  var rng = random.new(seed)
+  var lines: List<Text> = ["hand 1", "need 1 a", "limit 1 a", "limit 9 b", "card 5 Elf: a, A, c"]
+  lines.append(["card 0 Bog: b", "putback {rng.below(2)}"])
+  rng.shuffle(edit lines)
+  expect parse(lines.join("\n")).limits.size == 2
+
+  lines.insert(rng.below(8), "card {rng.below(2)} Slow MARSH: b, c, a")
+  message = parse(lines.join("\n")).cards[0].name catch mistake { mistake.message }
+  expect message.starts_with(
+    "with putback, a card can have only one limited role, but \"Slow MARSH\""
+  )
+  expect parse(lines.filter(line => not line.starts_with("putback")).join("\n")).cards.size == 3
+}
+
+test "putback is refused with a repeated card that has two limited roles, even with 0 copies" {
+  rules = "hand 7\nredraws 1\nputback 1\nneed 2 land\nlimit 4 land\nlimit 1 slow\n"
+  (first, later) =
+    each((": land, slow", ""), ("", ": land, slow"), (": land, slow", ": slow, land"))
+  cards = "card 20 Forest: land\ncard {each(0, 4)} Slow Marsh{first}\n"
+    + "card 36 Spells\ncard 0 slow marsh{later}"
+  expect parse(rules + cards) fails Mistake {
+    line: none,
+    message: "with putback, a card can have only one limited role, "
+      + "but \"Slow Marsh\" has \"land\" and \"slow\"",
+  }
+}
+
+test "a name that hides a limited role is refused at the card's first line, after any bad line" {
+  roles = each("", "land", "slow")
+  file = "hand 1\nneed 1 land\ncard 0 Marsh: SLOW:\nlimit 1 slow\ncard 1 marsh: slow: {roles}\n"
+  expect parse(file) fails Mistake { line: 3, .. }
+  expect parse(file + "need 2 land") fails Mistake { line: 6, .. }
+}
+
+test "a hidden role is blamed on its card, whether or not its limit has another" {
+  file = "hand 7\nneed 2 land\nlimit 1 slow\n"
+    + "card 16 Forest: land\ncard 8 Marsh: slow: land\ncard 36 Other\n"
+    + each("", "card 4 Bog: slow, land")
+  expect parse(file) fails Mistake {
+    line: 5,
+    message: "the name \"Marsh: slow\" has the limited role \"slow\" after a colon, "
+      + "so put commas between roles, or retype the name without its colon",
+  }
+}
+
+test "a misspelled limit is refused" {
+  file = "hand 7\nneed 2 land\nlimit 4 lands\ncard 24 Forest: land\ncard 36 Other\n"
+  expect parse(file) fails Mistake { line: 3, message: "no card has the role \"lands\"" }
+}
+
+test "a limit is refused at its line unless some card has its role, in any order" (seed: u64) {
+  var rng = random.new(seed)
+  var lines: List<Text> = ["hand 1", "need 1 b", "limit 1 a", "card 5 Elf: a", "card 1 B"]
+  limit = "limit {rng.below(3)} B"
+  lines.push(limit)
+  rng.shuffle(edit lines)
+  at = lines.find(limit) else panic("it's there")
+  expect parse(lines.join("\n")) fails Mistake {
+    line: at + 1,
+    message: "no card has the role \"b\"",
+  }
+
+  expect parse(lines.join("\n") + "\ncard") fails Mistake { line: 7, .. }
+
+  lines.insert(rng.below(7), "card {rng.below(2)} {["Rat", "B"][rng.below(2)]}: b")
+  expect parse(lines.join("\n")).limits.size == 2
 }

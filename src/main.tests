@@ -69,20 +69,6 @@ test "a deck that's refused exits with 1, and prints no odds" with scenarios {
   })
 }
 
-test "a file that repeats a card is still refused for a bad line or a repeated need"
-    with scenarios {
-  bad_line =
-    "hand 7\nneed 2 land\ncard 20 Forest: land\ncard 36 Spells\ncard 4 Forest\ncard -2 Forest\n"
-  two_needs =
-    "hand 7\ncard 20 Forest: land\ncard 4 Forest\ncard 36 Spells\nneed 1 land\nneed 1 land\n"
-  with_tool(() => {
-    expect run_command("-", input: bad_line)
-      == refused(1, "line 6: expected a whole number, 0 or more, but found \"-2\"")
-    expect run_command("-", input: two_needs)
-      == refused(1, "line 6: the need for \"land\" is given twice")
-  })
-}
-
 fn refused_for_other_roles(line: Int, name: Str) -> CommandResult {
   refused(
     1,
@@ -91,64 +77,12 @@ fn refused_for_other_roles(line: Int, name: Str) -> CommandResult {
   )
 }
 
-test "a line that gives a card different roles is refused" with scenarios {
-  foils = "hand 7\nneed 2 land\nlimit 1 foil\n"
-    + "card 20 Forest: land\ncard 36 Other\ncard 4 Forest: land, foil\n"
-  allies =
-    "hand 7\nneed 1 ally\ncard 2 Goku\ncard 2 Goku: ally\ncard 52 Other\ncard 4 goku: Black\n"
-  with_tool(() => {
-    expect run_command("-", input: foils) == refused_for_other_roles(6, "Forest")
-    expect run_command("-", input: allies) == refused_for_other_roles(6, "Goku")
-  })
-}
-
-test "a misspelled limit is refused" with scenarios {
-  file = "hand 7\nneed 2 land\nlimit 4 lands\ncard 24 Forest: land\ncard 36 Other\n"
-  with_tool(() => {
-    expect run_command("-", input: file) == refused(1, "line 3: no card has the role \"lands\"")
-  })
-}
-
 fn refused_for_hiding(line: Int, name: Str, role: Str) -> CommandResult {
   refused(
     1,
     "line {line}: the name \"{name}\" has the limited role \"{role}\" after a colon, "
       + "so put commas between roles, or retype the name without its colon",
   )
-}
-
-test "a card whose name hides a limited role is refused" with scenarios {
-  file = "hand 7\nneed 2 land\ncard 12 Forest: land\ncard 8 Marsh: slow: land\n"
-    + "card 4 Bog: slow, land\ncard 36 Other\nlimit 1 slow\n"
-  with_tool(() => {
-    expect run_command("-", input: file) == refused_for_hiding(4, "Marsh: slow", "slow")
-  })
-}
-
-test "more than 1000 redraws are refused" with scenarios {
-  with_tool(() => {
-    expect run_command("-", input: "hand 1\nneed 1 land\ncard 1 Forest: land\nredraws 1001\n")
-      == refused(1, "line 4: there can be at most 1000 redraws")
-
-    deck = "hand 7\nredraws 9999\nneed 2 land\ncard 24 Forest: land\ncard 36 Other\n"
-    expect run_command("-", input: deck) == refused(1, "line 2: there can be at most 1000 redraws")
-  })
-}
-
-test "putback is refused with shrink, or with a card that has two limited roles" with scenarios {
-  both =
-    "hand 7\nredraws 2\nshrink 1\nputback 1\nneed 2 land\ncard 24 Forest: land\ncard 36 Other\n"
-  marsh = "card 4 Slow Marsh: land, slow\ncard 20 Forest: land\ncard 36 Other\nhand 7\nredraws 1\n"
-    + "need 2 land\nlimit 4 land\nlimit 1 slow\nputback 1\n"
-  with_tool(() => {
-    expect run_command("-", input: both)
-      == refused(1, "line 4: \"putback\" and \"shrink\" can't both be given")
-    expect run_command("-", input: marsh) == refused(
-      1,
-      "with putback, a card can have only one limited role, "
-        + "but \"Slow Marsh\" has \"land\" and \"slow\"",
-    )
-  })
 }
 
 test "a refusal says when a limited role may be what links the needs" with scenarios {
