@@ -1,5 +1,5 @@
 import random
-import ./drawn_files
+import ./drawn_files { is_card_line }
 
 const sample = """
   # Lines may come in any order.
@@ -218,8 +218,6 @@ test "a bad line is refused, with its number" {
     expect parse(file) fails Mistake { line: 6, message }
   }
 }
-
-fn is_card_line(line: Str) -> Bool { line.trim().lower_ascii().starts_with("card") }
 
 test "a comment at the end of a line is refused, or changes at most a name" (seed: u64) {
   var rng = random.new(seed)

@@ -3,6 +3,8 @@ import random
 import ./deck { Attempt, Card, DealRule, Deck, Limit }
 import ./model
 
+// ## Games
+
 // Returns a deck of up to 10 cards, with a rule of up to three redraws. Odds of 0 or 1 would hide
 // most mistakes, so a deck whose first hand has them is usually drawn again.
 pub fn random_game(edit rng: random.Rng) -> Deck {
@@ -37,6 +39,8 @@ fn any_game(edit rng: random.Rng) -> Deck {
   Deck { cards, needs: kept, limits, rule }
 }
 
+// ## Good files
+
 // Returns the lines of a file for this deck. Each call draws a new order for the lines and for each
 // card's roles, and a new spelling for every word.
 pub fn random_lines(edit rng: random.Rng, game: Deck) -> List<Text> {
@@ -49,14 +53,14 @@ pub fn random_lines(edit rng: random.Rng, game: Deck) -> List<Text> {
     lines.push("shrink {rule.shrink}")
   }
 
-  for need in game.needs { lines.push("need {need.count} role {need.role}") }
+  for need in game.needs { lines.push("need {need.count} {role_name(need.role)}") }
   for card in game.cards { lines.push(card_line(edit rng, card, game.limits)) }
   for limit in game.limits {
-    lines.push("limit {limit.count} role {limit.role}")
+    lines.push("limit {limit.count} {role_name(limit.role)}")
 
     // A limit's role has to be on some card's line.
     if not game.cards.any(card => card.roles.has(limit.role)) {
-      lines.push("card 0 Spare {limit.role}: role {limit.role}")
+      lines.push("card 0 Spare {limit.role}: {role_name(limit.role)}")
     }
   }
 
@@ -65,11 +69,11 @@ pub fn random_lines(edit rng: random.Rng, game: Deck) -> List<Text> {
   lines
 }
 
+const lookalike_roles: List<Text> = ["a", "b"]
+
 fn card_line(edit rng: random.Rng, card: Card, limits: [Limit]) -> Text {
-  var roles: List<Text> = card.roles.map(role => "role {role}")
-  if rng.below(4) == 0 {
-    roles.extend(card.roles.first_items(1).map(role => "role {role}"))
-  }
+  var roles = copy card.roles
+  if rng.below(4) == 0 { roles.extend(card.roles.first_items(1)) }
 
   rng.shuffle(edit roles)
 
@@ -77,37 +81,50 @@ fn card_line(edit rng: random.Rng, card: Card, limits: [Limit]) -> Text {
   if roles.is_empty() and rng.below(2) == 0 { return start }
 
   // A name may look as if it had roles, unless they're limited.
-  lookalikes =
-    ["role a", "role b"].filter(role => not limits.any(limit => role == "role {limit.role}"))
-  subtitle = if rng.below(3) == 0 { ": {lookalikes.join(", ")}" } else { "" }
-  "{start}{subtitle}: {roles.join(", ")}"
+  lookalikes = lookalike_roles.filter(role => not limits.any(limit => limit.role == role))
+  subtitle = if rng.below(3) == 0 { ": {role_list(lookalikes)}" } else { "" }
+  "{start}{subtitle}: {role_list(roles)}"
+}
+
+// A game's role is one word. Its name in a file has two, so that the spacing between them can vary.
+fn role_name(role: Str) -> Text { "role {role}" }
+
+fn role_list(roles: [Text]) -> Text { roles.map(role => role_name(role)).join(", ") }
+
+fn respelled(edit rng: random.Rng, line: Str) -> Text {
+  var spelled = ""
+  for word in line.words() {
+    spelled += [" ", " ", "  ", "\t"][rng.below(4)]
+    spelled += if rng.below(3) == 0 { word.upper_ascii() } else { "{word}" }
+  }
+
+  spelled
+}
+
+pub fn is_card_line(line: Str) -> Bool { line.trim().lower_ascii().starts_with("card") }
+
+// Returns the lines of a file for this deck, in which a card may have several lines.
+pub fn lines_with_split_cards(edit rng: random.Rng, game: Deck) -> List<Text> {
+  var lines = random_lines(edit rng, Deck { ..game, cards: [] })
+  for card in game.cards { lines.append(split_card_lines(edit rng, card)) }
+  rng.shuffle(edit lines)
+  lines
 }
 
 // Returns one to three lines that share out this card's copies. One or two of them have all its
 // roles, and the rest have none.
-pub fn split_card_lines(edit rng: random.Rng, card: Card) -> List<Text> {
+fn split_card_lines(edit rng: random.Rng, card: Card) -> List<Text> {
   var parts = List.filled(1 + rng.below(3), Card { ..card, copies: 0, roles: [] })
   for _ in 0..card.copies { parts[rng.below(parts.size)].copies += 1 }
   for _ in 0..2 { parts[rng.below(parts.size)].roles = card.roles }
   for edit part in parts { rng.shuffle(edit part.roles) }
-  parts.map(part => {
-    roles = part.roles.map(role => "role {role}").join(", ")
-    respelled(edit rng, "card {part.copies} {part.name}: {roles}")
-  })
-}
-
-// Returns a line for 0 to 2 Elves that has just these roles, in any order, and perhaps twice each.
-pub fn elf_line(edit rng: random.Rng, roles: [Text]) -> Text {
-  var given = roles.flat_map(role => List.filled(1 + rng.below(2), role))
-  rng.shuffle(edit given)
-  colon = if given.is_empty() and rng.below(2) == 0 { "" } else { ":" }
-  "card {rng.below(3)} Elf{colon}" + respelled(edit rng, given.join(", "))
+  parts.map(part => respelled(edit rng, "card {part.copies} {part.name}: {role_list(part.roles)}"))
 }
 
 // Moves none, some or all of one card line's copies to a new last line, which may repeat its roles.
 pub fn move_copies_to_end(edit rng: random.Rng, edit lines: List<Text>) {
   var at = rng.below(lines.size)
-  while not lines[at].trim().lower_ascii().starts_with("card") { at = rng.below(lines.size) }
+  while not is_card_line(lines[at]) { at = rng.below(lines.size) }
 
   words: List<Text> = lines[at].words().map(word => "{word}")
   copies = words[1].to_int() else panic("a card's line has a number")
@@ -121,14 +138,60 @@ pub fn move_copies_to_end(edit rng: random.Rng, edit lines: List<Text>) {
   lines.push(respelled(edit rng, "card {moved} {again}"))
 }
 
-fn respelled(edit rng: random.Rng, line: Str) -> Text {
-  var spelled = ""
-  for word in line.words() {
-    spelled += [" ", " ", "  ", "\t"][rng.below(4)]
-    spelled += if rng.below(3) == 0 { word.upper_ascii() } else { "{word}" }
+// ## Files with slips
+
+// Repeats a need, a limit or a setting anywhere, and returns the number of the later line.
+pub fn repeat_a_rule(edit rng: random.Rng, edit lines: List<Text>) -> Int {
+  rules = lines.filter(
+    line => line.words().first() is some(word) and word != "#" and not is_card_line(line)
+  )
+  repeated = rules[rng.below(rules.size)]
+  lines.insert(rng.below(lines.size + 1), repeated)
+  1 + (lines.find_last_where(line => line == repeated) else panic("it's there"))
+}
+
+// Returns the roles on each of a card's two to four lines. A line usually has the same ones as the
+// others, but may have none, or one more or fewer.
+pub fn roles_by_line(edit rng: random.Rng, roles: [Text]) -> List<List<Text>> {
+  usual = roles.filter(_ => rng.below(2) == 0)
+  List.filled_by(2 + rng.below(3), _ => {
+    slip = roles[rng.below(roles.size)]
+    match rng.below(4) {
+      0 => []
+      1 => roles.filter(role => usual.has(role) != (role == slip))
+      else => usual
+    }
+  })
+}
+
+// Returns a line for 0 to 2 Elves that has just these roles, in any order, and perhaps twice each.
+pub fn elf_line(edit rng: random.Rng, roles: [Text]) -> Text {
+  var given = roles.flat_map(role => List.filled(1 + rng.below(2), role))
+  rng.shuffle(edit given)
+  colon = if given.is_empty() and rng.below(2) == 0 { "" } else { ":" }
+  "card {rng.below(3)} Elf{colon}" + respelled(edit rng, given.join(", "))
+}
+
+// Returns the lines of a file whose cards may have slips, and the deck that it has to be read as.
+pub fn file_with_slips(edit rng: random.Rng) -> (List<Text>, Deck) {
+  var game = random_game(edit rng)
+  rng.shuffle(edit game.cards)
+  slips = game.cards.map(card => card_with_slips(edit rng, card))
+  game.cards = slips.map(((_, as_read)) => as_read)
+
+  // A file is refused if a name has a limited role after its colon, so such a limit is left out.
+  subtitles = game.cards.map(card => "{card.name.cut(':').1 else ""}")
+  game.limits.retain(limit => not subtitles.any(text => text.contains(role_name(limit.role))))
+
+  // The cards' lines keep their order, among the others.
+  var lines = random_lines(edit rng, Deck { ..game, cards: [] }), at = 0
+  for (line, _) in slips {
+    at = min(at + rng.below(3), lines.size)
+    lines.insert(at, line)
+    at += 1
   }
 
-  spelled
+  (lines, game)
 }
 
 const name_words: List<Text> = [
@@ -143,10 +206,10 @@ const name_words: List<Text> = [
 ]
 
 // Returns a card's line, which may have a slip in it, and the card that it has to be read as.
-pub fn card_with_slips(edit rng: random.Rng, meant: Card) -> (Text, Card) {
+fn card_with_slips(edit rng: random.Rng, meant: Card) -> (Text, Card) {
   words = List.filled_by(rng.below(3), _ => name_words[rng.below(name_words.size)])
   name = (words + [meant.name]).join(" ")
-  roles = meant.roles.map(role => "role {role}").join(", ")
+  roles = role_list(meant.roles)
   (description, card) = match rng.below(9) {
     0 => ("{name} {roles}", Card { ..meant, name: "{name} {roles}".trim(), roles: [] })
     1 => ("{name}\u{ff1a}{roles}", Card { ..meant, name: "{name}\u{ff1a}{roles}", roles: [] })
@@ -168,6 +231,38 @@ fn with_noise(edit rng: random.Rng, line: Str) -> Text {
 
   noisy
 }
+
+// A file that has 5 Bogs with the role `limited`, and some Marshes that are meant to have it too.
+pub data MarshFile {
+  text: Text,
+  limited: Text,
+  copies: Size,
+  description: Text,  // the Marshes' name and roles
+  line_number: Int,
+}
+
+// Any of the commas between the Marshes' roles may be typed as a colon.
+pub fn file_with_colons_for_commas(edit rng: random.Rng) -> MarshFile {
+  var roles: List<Text> = ["Slow", "slow water", "Élan", "land", "1"]
+  rng.shuffle(edit roles)
+  limited = roles[rng.below(roles.size)]
+
+  var description: Text = ["Marsh: ", "Slow: ", "Marsh, slow: ", "Marsh: Deep: "][rng.below(4)]
+  description += roles[0]
+  for role in roles[1..] {
+    description += [", ", ",", " , ", ":", " : "][rng.below(5)] + role
+  }
+
+  copies = rng.below(3)
+  marsh = "card {copies} {description}"
+  var lines: List<Text> = ["hand 1", "need 1 a", "limit 1 {limited}", "card 5 Bog: {limited}"]
+  lines.push(marsh)
+  rng.shuffle(edit lines)
+  at = lines.find(marsh) else panic("it's there")
+  MarshFile { text: lines.join("\n"), limited, copies, description, line_number: at + 1 }
+}
+
+// ## A model of the report
 
 // Returns the report down to its limits, with the blank line below them. A drawn game's counts and
 // roles are one character each, so the columns need no padding.

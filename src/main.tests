@@ -38,6 +38,16 @@ fn refused(exit_code: u8, message: Str) -> CommandResult {
   CommandResult { exit_code, stderr: "hand-odds: {message}\n" }
 }
 
+// Runs a file that has to be accepted, and returns the report from its first attempt on.
+fn printed_odds(lines: [Text]) -> Text {
+  run = run_command("-", input: lines.join("\n"))
+  expect run.exit_code == 0 and run.stderr == ""
+  start = run.stdout.find_bytes("Attempt 1:") else panic("there's a first attempt")
+  run.stdout[start..]
+}
+
+// ## Input, output and exit codes
+
 test "reads the deck from a file or from standard input" with scenarios {
   with_tool(() => {
     expect run_command("small.deck") == CommandResult { stdout: small_report }
@@ -69,22 +79,6 @@ test "a deck that's refused exits with 1, and prints no odds" with scenarios {
   })
 }
 
-fn refused_for_other_roles(line: Int, name: Str) -> CommandResult {
-  refused(
-    1,
-    "line {line}: \"{name}\" has different roles on an earlier line, "
-      + "so give these copies a name of their own",
-  )
-}
-
-fn refused_for_hiding(line: Int, name: Str, role: Str) -> CommandResult {
-  refused(
-    1,
-    "line {line}: the name \"{name}\" has the limited role \"{role}\" after a colon, "
-      + "so put commas between roles, or retype the name without its colon",
-  )
-}
-
 test "a refusal says when a limited role may be what links the needs" with scenarios {
   needs = List.filled_by(23, index => "need 1 r{index}\ncard 2 C{index}: r{index}, x\n")
   with_tool(() => {
@@ -113,13 +107,7 @@ test "a reader that goes away is reported" with scenarios {
   })
 }
 
-// Runs a file that has to be accepted, and returns the report from its first attempt on.
-fn printed_odds(lines: [Text]) -> Text {
-  run = run_command("-", input: lines.join("\n"))
-  expect run.exit_code == 0 and run.stderr == ""
-  start = run.stdout.find_bytes("Attempt 1:") else panic("there's a first attempt")
-  run.stdout[start..]
-}
+// ## The odds of drawn files
 
 test "a drawn file gets the odds of dealing every hand" (seed: u64) with scenarios {
   var rng = random.new(seed)
@@ -127,73 +115,6 @@ test "a drawn file gets the odds of dealing every hand" (seed: u64) with scenari
   lines = drawn_files.random_lines(edit rng, game)
   with_tool(() => {
     expect printed_odds(lines) == drawn_files.expected_odds(game)
-  })
-}
-
-test "every card fills a need or is listed, whatever slips a file has" (seed: u64) with scenarios {
-  var rng = random.new(seed)
-  var game = drawn_files.random_game(edit rng)
-  rng.shuffle(edit game.cards)
-  slips = game.cards.map(card => drawn_files.card_with_slips(edit rng, card))
-  game.cards = slips.map(((_, as_read)) => as_read)
-
-  // A file is refused if a name has a limited role after its colon, so such a limit is left out.
-  subtitles = slips.map(((_, card)) => "{card.name.cut(':').1 else ""}")
-  game.limits.retain(limit => not subtitles.any(text => text.contains("role {limit.role}")))
-
-  // The cards' lines keep their order, among the others.
-  var lines = drawn_files.random_lines(edit rng, Deck { ..game, cards: [] }), at = 0
-  for (line, _) in slips {
-    at = min(at + rng.below(3), lines.size)
-    lines.insert(at, line)
-    at += 1
-  }
-
-  with_tool(() => {
-    run = run_command("-", input: lines.join("\n"))
-    expect run.exit_code == 0 and run.stderr == ""
-
-    // The first sections are the deck's size, its needs and any limits.
-    first_count = if game.limits.is_empty() { 2 } else { 3 }
-    after_rules = run.stdout.split_text("\n\n").list()[first_count..].join("\n\n")
-    expect after_rules == drawn_files.expected_list(game) + drawn_files.expected_odds(game)
-  })
-}
-
-test "colons typed for commas never take a card out of a limit" (seed: u64) with scenarios {
-  var rng = random.new(seed)
-  var roles: List<Text> = ["Slow", "slow water", "Élan", "land", "1"]
-  rng.shuffle(edit roles)
-  limited = roles[rng.below(roles.size)]
-
-  var description: Text = ["Marsh: ", "Slow: ", "Marsh, slow: ", "Marsh: Deep: "][rng.below(4)]
-  description += roles[0]
-  for role in roles[1..] {
-    description += [", ", ",", " , ", ":", " : "][rng.below(5)] + role
-  }
-
-  // The limited role is among the card's own only if it's after the last colon.
-  (name, some(own)) = description.cut_last(':') else panic("there's a colon")
-  is_hidden = not own.split(',').any(role => role.trim() == limited)
-
-  copies = rng.below(3)
-  marsh = "card {copies} {description}"
-  var lines: List<Text> = [
-    "hand 1",
-    "need 1 a",
-    "limit 1 {limited}",
-    "card 5 Bog: {limited}",
-    marsh,
-  ]
-  rng.shuffle(edit lines)
-  at = lines.find(marsh) else panic("it's there")
-  with_tool(() => {
-    run = run_command("-", input: lines.join("\n"))
-    if is_hidden {
-      expect run == refused_for_hiding(at + 1, name.trim(), unicode.lower(limited))
-    } else {
-      expect run.stdout.contains("  {5 + copies} cards in the deck\n")
-    }
   })
 }
 
@@ -221,43 +142,11 @@ test "the order of a file's lines and roles never changes the odds" (seed: u64) 
 test "a card's lines get the odds of one card, in any order" (seed: u64) with scenarios {
   var rng = random.new(seed)
   game = drawn_files.random_game(edit rng)
-  var lines = drawn_files.random_lines(edit rng, Deck { ..game, cards: [] })
-  for card in game.cards { lines.append(drawn_files.split_card_lines(edit rng, card)) }
-  rng.shuffle(edit lines)
+  lines = drawn_files.lines_with_split_cards(edit rng, game)
   expected = drawn_files.expected_odds(game)
   with_tool(() => {
     expect printed_odds(lines) == expected
     expect printed_odds(lines.reversed()) == expected
-  })
-}
-
-test "a card has just the roles of each line that gives any, or is refused" (seed: u64)
-    with scenarios {
-  var rng = random.new(seed)
-  roles: List<Text> = ["needed role", "limited role", "spare role", "other role"]
-  usual = roles.filter(_ => rng.below(2) == 0)
-  given: List<List<Text>> = List.filled_by(2 + rng.below(3), _ => {
-    slip = roles[rng.below(roles.size)]
-    match rng.below(4) {
-      0 => []
-      1 => roles.filter(role => usual.has(role) != (role == slip))
-      else => usual
-    }
-  })
-
-  start = "hand 2\nneed 1 needed role\nlimit 1 limited role\ncard 3 Rat: limited role\n"
-  lines = given.map(own => drawn_files.elf_line(edit rng, own))
-  with_roles = given.filter(own => not own.is_empty())
-  with_tool(() => {
-    run = run_command("-", input: start + lines.join("\n"))
-    reversed = run_command("-", input: start + lines.reversed().join("\n"))
-    if given.find_where(own => not own.is_empty() and own != with_roles[0]) is some(at) {
-      expect run == refused_for_other_roles(5 + at, "Elf")
-      expect reversed.exit_code == 1
-    } else {
-      expect run.exit_code == 0 and reversed == run
-      expect given.all(own => own.all(role => run.stdout.contains(role)))
-    }
   })
 }
 
@@ -274,19 +163,84 @@ test "moving copies to a new last line never changes the report" (seed: u64) wit
   })
 }
 
+// ## Drawn files with slips
+
+test "every card fills a need or is listed, whatever slips a file has" (seed: u64) with scenarios {
+  var rng = random.new(seed)
+  (lines, game) = drawn_files.file_with_slips(edit rng)
+  with_tool(() => {
+    run = run_command("-", input: lines.join("\n"))
+    expect run.exit_code == 0 and run.stderr == ""
+
+    // The first sections are the deck's size, its needs and any limits.
+    first_count = if game.limits.is_empty() { 2 } else { 3 }
+    after_rules = run.stdout.split_text("\n\n").list()[first_count..].join("\n\n")
+    expect after_rules == drawn_files.expected_list(game) + drawn_files.expected_odds(game)
+  })
+}
+
 test "a repeated need, limit or setting is refused, in any order" (seed: u64) with scenarios {
   var rng = random.new(seed)
   var lines = drawn_files.random_lines(edit rng, drawn_files.random_game(edit rng))
-  rules = lines.filter(
-    line => line.lower_ascii().words().first() is some(word) and word != "#" and word != "card"
-  )
-  repeated = rules[rng.below(rules.size)]
-  lines.insert(rng.below(lines.size + 1), repeated)
-  second = lines.find_last_where(line => line == repeated) else panic("it's there")
+  line_number = drawn_files.repeat_a_rule(edit rng, edit lines)
   with_tool(() => {
     run = run_command("-", input: lines.join("\n"))
     expect run.exit_code == 1 and run.stdout == ""
-    expect run.stderr.starts_with("hand-odds: line {second + 1}: ")
+    expect run.stderr.starts_with("hand-odds: line {line_number}: ")
     expect run.stderr.ends_with(" twice\n")
+  })
+}
+
+fn refused_for_other_roles(line: Int, name: Str) -> CommandResult {
+  refused(
+    1,
+    "line {line}: \"{name}\" has different roles on an earlier line, "
+      + "so give these copies a name of their own",
+  )
+}
+
+test "a card has just the roles of each line that gives any, or is refused" (seed: u64)
+    with scenarios {
+  var rng = random.new(seed)
+  roles: List<Text> = ["needed role", "limited role", "spare role", "other role"]
+  given = drawn_files.roles_by_line(edit rng, roles)
+  start = "hand 2\nneed 1 needed role\nlimit 1 limited role\ncard 3 Rat: limited role\n"
+  lines = given.map(own => drawn_files.elf_line(edit rng, own))
+  with_roles = given.filter(own => not own.is_empty())
+  with_tool(() => {
+    run = run_command("-", input: start + lines.join("\n"))
+    reversed = run_command("-", input: start + lines.reversed().join("\n"))
+    if given.find_where(own => not own.is_empty() and own != with_roles[0]) is some(at) {
+      expect run == refused_for_other_roles(5 + at, "Elf")
+      expect reversed.exit_code == 1
+    } else {
+      expect run.exit_code == 0 and reversed == run
+      expect given.all(own => own.all(role => run.stdout.contains(role)))
+    }
+  })
+}
+
+fn refused_for_hiding(line: Int, name: Str, role: Str) -> CommandResult {
+  refused(
+    1,
+    "line {line}: the name \"{name}\" has the limited role \"{role}\" after a colon, "
+      + "so put commas between roles, or retype the name without its colon",
+  )
+}
+
+test "colons typed for commas never take a card out of a limit" (seed: u64) with scenarios {
+  var rng = random.new(seed)
+  file = drawn_files.file_with_colons_for_commas(edit rng)
+
+  // The limited role is among the card's own only if it's after the last colon.
+  (name, some(own)) = file.description.cut_last(':') else panic("there's a colon")
+  is_hidden = not own.split(',').any(role => role.trim() == file.limited)
+  with_tool(() => {
+    run = run_command("-", input: file.text)
+    if is_hidden {
+      expect run == refused_for_hiding(file.line_number, name.trim(), unicode.lower(file.limited))
+    } else {
+      expect run.stdout.contains("  {5 + file.copies} cards in the deck\n")
+    }
   })
 }
