@@ -1,26 +1,59 @@
 #!/bin/sh
-# Runs 60-card decks that would be far too slow to count hand by hand. Most take under a second.
-# The build that `stet test` gives it is about half as fast as `stet build`'s, so it's
-# slow/ten_seconds.sh that holds the real one to ten seconds.
+# Runs the built program, $PROGRAM, on large inputs: decks that would be far too slow to count hand
+# by hand, a very long file, the most redraws, and those that have to be refused at once.
+#
+# No run may take more than $TIME_LIMIT seconds. The default allows for the build that `stet test`
+# gives it, which is about half as fast as `stet build`'s. slow/ten_seconds.sh times the real one.
 set -eu
+TIME_LIMIT=${TIME_LIMIT:-30}
 
-# Reads a deck from standard input, and checks its overall chance.
-expect_overall() {
-  timeout "${TIME_LIMIT:-30}" "$PROGRAM" - > out || { echo "expected $1, but got exit code $?"; exit 1; }
-  grep -q "Some hand is playable .*%  $1\$" out || { echo "expected $1 in: $(cat out)"; exit 1; }
+# ## Helpers
+
+fail() { echo "$1"; exit 1; }
+
+# Runs the deck on standard input, and checks that it exits with $1 within $2 seconds, or within
+# $TIME_LIMIT. What it prints is left in the files out and err.
+expect_exit() {
+  cat > deck
+  code=0
+  timeout "${2:-$TIME_LIMIT}" "$PROGRAM" - < deck > out 2> err || code=$?
+  test "$code" = "$1" || fail "expected exit code $1, but got $code for: $(head deck)"
 }
+
+expect_overall() {
+  expect_exit 0
+  grep -q "Some hand is playable .*%  $1\$" out || fail "expected $1 in: $(cat out)"
+}
+
+# $1 has each attempt's chance.
+expect_attempts_in_two_seconds() {
+  expect_exit 0 2
+  chances=$(awk '/This hand is playable/ { print $NF }' out | paste -s -d ' ' -)
+  test "$chances" = "$1" || fail "expected $1, but got $chances"
+}
+
+expect_refused_at_once() {
+  expect_exit 1 1
+  test ! -s out || fail "expected no report, but got: $(cat out)"
+  grep -qxF "hand-odds: $1" err || fail "expected $1, but got: $(cat err)"
+}
+
+# Prints a list of roles, with one for each binary digit of $2 that's 1. For r and 5, it's "r0, r2".
+binary_roles() {
+  roles=
+  for digit in 0 1 2 3 4 5; do
+    if [ $(($2 >> digit & 1)) = 1 ]; then roles="$roles${roles:+, }$1$digit"; fi
+  done
+  echo "$roles"
+}
+
+# ## Linked needs
 
 # No two cards are alike: card N has the roles that are N's binary digits. The answer came from a
 # separate program that matched cards to needs, and found 342,689,826 playable hands of 386,206,920.
 {
   printf 'hand 7\nneed 1 r0\nneed 1 r1\nneed 1 r2\nneed 1 r3\nneed 1 r4\nneed 2 r5\n'
-  for card in $(seq 60); do
-    roles=
-    for role in 0 1 2 3 4 5; do
-      if [ $((card >> role & 1)) = 1 ]; then roles="$roles${roles:+, }r$role"; fi
-    done
-    echo "card 1 C$card: $roles"
-  done
+  for card in $(seq 60); do echo "card 1 C$card: $(binary_roles r "$card")"; done
 } | expect_overall 57114971/64367820
 
 # Jokers link 16 needs. There are C(28, j) * C(16, j) * 2^(16 - j) playable hands with j jokers.
@@ -40,30 +73,27 @@ expect_overall() {
   done
 } | expect_overall 3269631909/18658117933
 
-# The same 60 cards and six needs, with three limits, have to take under two seconds. The first
-# argument is the redraw rule, and the second says whether card $card has the role of limit $limit.
-# The answers came from a separate program, which tried every hand and every choice of cards to keep.
-limited_odds() {
-  {
-    printf 'hand 7\nredraws 2\n%s\nlimit 3 x0\nlimit 2 x1\nlimit 2 x2\n' "$1"
-    printf 'need 1 r%s\n' 0 1 2 3 4 5
-    for card in $(seq 60); do
-      roles=
-      for role in 0 1 2 3 4 5; do
-        if [ $((card >> role & 1)) = 1 ]; then roles="$roles${roles:+, }r$role"; fi
-      done
-      for limit in 0 1 2; do
-        if [ $(($2)) = 1 ]; then roles="$roles, x$limit"; fi
-      done
-      echo "card 1 C$card: $roles"
+# ## Limits
+
+# Prints a deck of the binary cards above, with six needs and three limits. $1 is the redraw rule,
+# and $2 says whether card $card has the role of limit $limit.
+limited_deck() {
+  printf 'hand 7\nredraws 2\n%s\nlimit 3 x0\nlimit 2 x1\nlimit 2 x2\n' "$1"
+  printf 'need 1 r%s\n' 0 1 2 3 4 5
+  for card in $(seq 60); do
+    roles=$(binary_roles r "$card")
+    for limit in 0 1 2; do
+      if [ $(($2)) = 1 ]; then roles="$roles, x$limit"; fi
     done
-  } > limited.deck
-  timeout 2 "$PROGRAM" limited.deck | awk '/This hand is playable/ { printf "%s ", $NF }'
+    echo "card 1 C$card: $roles"
+  done
 }
 
-test "$(limited_odds 'putback 1' 'card % 5 == limit')" = '87641647/128735640 10583813/11703240 0/1 '
-test "$(limited_odds 'shrink 1' 'card % (2 * limit + 3) == 0')" \
-  = '63721063/96551730 9010917/12515965 0/1 '
+# The answers came from a separate program that tried every hand and every choice of cards to keep.
+limited_deck 'putback 1' 'card % 5 == limit' |
+  expect_attempts_in_two_seconds '87641647/128735640 10583813/11703240 0/1'
+limited_deck 'shrink 1' 'card % (2 * limit + 3) == 0' |
+  expect_attempts_in_two_seconds '63721063/96551730 9010917/12515965 0/1'
 
 # Prints a deck of 60 cards with a hand of $1, and $2 needs of $3 cards that no card links. It has
 # four limits of $4, and card N counts toward those that are N's binary digits.
@@ -71,12 +101,9 @@ unlinked_deck() {
   echo "hand $1"
   seq -f "need $3 r%g" 0 $(($2 - 1))
   seq -f "limit $4 x%g" 0 3
-  for c in $(seq 0 59); do
-    roles="r$((c % $2))"
-    for limit in 0 1 2 3; do
-      if [ $((c >> limit & 1)) = 1 ]; then roles="$roles, x$limit"; fi
-    done
-    echo "card 1 C$c: $roles"
+  for card in $(seq 0 59); do
+    limited=$(binary_roles x $((card % 16)))
+    echo "card 1 C$card: r$((card % $2))${limited:+, $limited}"
   done
 }
 
@@ -95,17 +122,10 @@ unlinked_deck 25 12 1 16 | expect_overall 289211264439766/683097868083267
   for c in $(seq 0 51); do echo "card 2 C$c: r$((c / 4 * 3 / 13)), suit $((c % 4))"; done
 } | expect_overall 2012673033620743004306/2452837973522670094179
 
-# Reads a deck from standard input, and checks that it's refused within a second.
-expect_too_linked() {
-  cat > linked.deck
-  code=0
-  timeout 1 "$PROGRAM" linked.deck > out 2> err || code=$?
-  test "$code" = 1 || { echo "expected $1 linked needs to be refused, but got $code"; exit 1; }
-  test ! -s out
-  grep -q "^hand-odds: too many needs are linked for these limits: $1 needs" err
-}
-
 # With four limits, each of these two decks would take over 8 GB.
+too_many='too many needs are linked for these limits:'
+are_linked='needs are linked by shared cards, and only 12 can be counted together'
+by_putback="(with putback, a limited role links its cards' needs too)"
 {
   echo 'hand 14'
   seq -f 'need 1 r%g' 0 13
@@ -113,14 +133,16 @@ expect_too_linked() {
   for c in $(seq 0 59); do
     echo "card 1 C$c: r$((c % 14)), r$(((c + 1 + c / 14) % 14)), x$((c % 5))"
   done
-} | expect_too_linked 14
+} | expect_refused_at_once "$too_many 14 $are_linked"
 
 {
   printf 'hand 16\nredraws 3\nputback 1\n'
   seq -f 'need 1 rank %g' 13
   seq -f 'limit 4 suit %g' 4
   for c in $(seq 0 51); do echo "card 1 C$c: rank $((c / 4 + 1)), suit $((c % 4 + 1))"; done
-} | expect_too_linked 13
+} | expect_refused_at_once "$too_many 13 $are_linked $by_putback"
+
+# ## Long files and long reports
 
 # A card may have any number of lines. These add up to 4 aces in 52 cards, of which 5 are dealt.
 {
@@ -131,13 +153,8 @@ expect_too_linked() {
 } | expect_overall 18472/54145
 
 # The most redraws that are accepted. One more is refused.
-deck='hand 7\nredraws %s\nneed 2 land\ncard 24 Forest: land\ncard 36 Other\n'
-printf "$deck" 1000 | timeout 30 "$PROGRAM" - > out
+lands='hand 7\nredraws %s\nneed 2 land\ncard 24 Forest: land\ncard 36 Other\n'
+printf "$lands" 1000 | expect_exit 0
 test "$(grep -c '^Attempt ' out)" = 1001
 grep -q '^  Some hand is playable  *>99.99%' out
-
-code=0
-printf "$deck" 1001 | timeout 30 "$PROGRAM" - > out 2> err || code=$?
-test "$code" = 1
-test ! -s out
-grep -qx 'hand-odds: line 2: there can be at most 1000 redraws' err
+printf "$lands" 1001 | expect_refused_at_once 'line 2: there can be at most 1000 redraws'
