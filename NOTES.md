@@ -28,27 +28,45 @@
   Case follows Unicode's default rules, so Turkish ı doesn't match I, and nor does i match İ.
 - A role's name can't contain `#`, a comma or a colon. A card's name can, but on a line that has a
   colon, a `#` has to come before the first colon and be followed by a digit. Any other is refused,
-  since it looks like the start of a comment. So `card 4 Elf #1 pick: a` is a name and a role.
+  since it looks like the start of a comment. So `card 4 Elf #1 pick: a` is a name and a role. On a
+  `card` line with no colon, even a comment is part of the name.
+- A card may have any number of lines, anywhere in the file, and any may have 0 copies. Each is read
+  by itself, so a name that has a colon in it needs another after it on every line.
+- All of a card's lines that give roles must give the same ones, needed or not, whatever their
+  order, case or repeats. That goes for a line with 0 copies too.
+
+### Dealing
+- With `shrink`, all of the smaller hand is kept. With `putback`, all of the first hand is kept, and
+  then exactly as many cards go back as the rule says, even if they're good.
+- A card with two limited roles counts toward both.
 
 ### What is and isn't refused
 - A need may ask for 0 cards. It's then linked to no other, and a card that can fill it isn't listed
   under "Cards that fill no need".
-- A line with 0 copies has to agree on its card's roles too.
 - A need that no card can fill, that the hand is too small for or that clashes with a limit isn't a
   mistake: its odds are 0.
-- The first hand has at least 1 card, and no more than the deck. Redraws may shrink it to 0 cards,
-  or keep 0 cards, but a rule that would go below 0 is refused.
-- More than 1000 redraws are refused at their line, before anything is counted. There's no form for
-  unlimited redraws. Up to 1000 are accepted for a deck of any size, however long they take.
+- `shrink 0` and `putback 0` count as given, so a file can't have both. With any `putback` line, a
+  card that has two limited roles is refused, even if it has 0 copies.
+- There's no form for unlimited redraws. Up to 1000 are accepted for a deck of any size, however
+  long they take, and more are refused before anything is counted.
 - A deck isn't refused for its linked needs if the hand is too small for all its needs.
 
 ### What a refusal says
 - A refusal spells a card's name as its first line does, and a role in lower case.
-- A name that hides a limited role, and then a limit whose role no card has, are refused only if no
-  line is refused for another reason. So a hidden role is blamed on its card, and not on its limit.
+- A file is refused for its first bad line, such as the first that gives a card different roles.
+  If it has none, the order is: no hand size, no need, a rule that can't be dealt, `putback` with a
+  card that has two limited roles, a name that hides a limited role, a limit whose role no card has,
+  and too many linked needs. So a hidden role is blamed on its card, and not on its limit.
+- To find a hidden role, what follows a name's first colon is split at its colons and commas. If a
+  whole piece is a limited role, the card's first line is refused, even with 0 copies. So
+  `limit 1 slow` allows `card 4 Marsh: Slow Water: land`.
 - If several cards have two limited roles, a file with `putback` is refused for the first of them.
 
 ### The report
+- Under "Cards that fill no need", a card has one row with its total, or none if that's 0. It has
+  the spelling and the place of its first line. A limit isn't a need, so a card that has only
+  limited roles is listed. The list is left out if it's empty.
+- "Roles that nothing needs" lists the roles that are neither needed nor limited, if there are any.
 - A listed card's name keeps its case. It has no space at either end, one space for each run of
   white space, and none of the invisible characters that are ignored.
 - A control character in a name or a role is shown as U+FFFD.

@@ -1,7 +1,10 @@
 # Opening Hand Odds
 
-`hand-odds` gives the exact chance that a deck deals a playable opening hand, allowing for redraws,
-for cards that can fill several roles, and for limits on what a hand may keep.
+`hand-odds` tells a card game player how often a deck deals a playable opening hand. You describe
+your cards, what a hand needs and your game's redraw rule in a text file, and it prints the exact
+chance at each attempt and overall. A card that can fill several roles fills only one in any hand.
+
+To build it and run the example, type this in the project's folder:
 
     stet build -o tmp/hand-odds
     tmp/hand-odds examples/forest.deck
@@ -70,178 +73,112 @@ wrong command line or a failure to read or write, and 102 if there isn't enough 
 
 Lines may come in any order. Names and roles may contain spaces, and their case doesn't matter. The
 roles follow a line's last colon, so if a card has a colon in its name and no role, end its line
-with another colon. On a line with a colon, `#` can only number the card, as in `Android #17: ally`.
-The report lists any role that's neither needed nor limited, which helps to spot a misspelling.
+with another colon.
 
-A name may be any text, so a slip can make a role part of a name, and lower the odds with no error.
-`card 4 Island land`, with its colon forgotten, is a card called "Island land" that has no role. A
-full-width colon does the same, and in `card 4 Island: land, cost:1` the only role is "1". Look for
-such a card under "Cards that fill no need". That lists, in the file's order, each card that has at
-least one copy and no role that a `need` line names. It's left out if there's no such card.
+**A card may have several lines.** All the `card` lines with the same name are one card, and their
+copies add up. A line with no roles takes the card's roles from its other lines.
 
-A slip that hides a limited role can raise the odds. So what follows the first colon of a card's
-name is split at its colons and commas, and if a whole piece is a limited role, the card's first
-line is refused, even with 0 copies. With `limit 1 slow`, that refuses `card 8 Marsh: slow: land`,
-and accepts `card 4 Marsh: Slow Water: land`. A real name of this form must be retyped without its
-colon, as in `card 8 Marsh Slow: land`. Other slips can still raise the odds, such as a misspelled
-role or `card 8 Marsh, slow: land`, so check each limit's number of cards in the report.
+**A limit counts every kept card that has its role,** whichever need the card fills, or none. A role
+may be both needed and limited, so `need 2 land` and `limit 4 land` ask for 2 to 4 lands. To exempt
+a card from a limit, put the limit on a role of its own, and leave that role off the card.
 
-## Listing a card on several lines
+**With `putback`, you choose which cards to keep** after you've seen them. The hand is playable if
+some one choice is within every limit and meets every need. A card that's put back fills no need,
+and counts toward no limit.
 
-All the `card` lines with the same name are one card, whatever their case and spacing, and their
-copies add up. There may be any number of them, anywhere in the file, and any may have 0 copies. The
-card has the spelling and the place of its first line. A line with no roles takes the card's, whether
-it's above or below them. Here there are 24 Forests, and all are lands:
+## What's refused
 
-    card 20 Forest: land
-    card 36 Spells
-    card 4 forest
+A refused file gets no odds. The message gives the reason, and the line if one is at fault. The
+program refuses a file that:
+- isn't UTF-8 text, has a line that fits none of the forms above, or has a number that's too large;
+- has a comment at the end of a line;
+- has no `hand` line, or no `need` line;
+- gives a setting, a role's need or a role's limit twice;
+- has a first hand of 0 cards, or of more cards than the deck;
+- has more than 1000 redraws, or a redraw that would deal or keep fewer than 0 cards;
+- has both `shrink` and `putback`, or has `putback` and a card with two limited roles;
+- gives a card different roles on two lines. Give the copies that differ a name of their own;
+- has more than four limits, or a limit whose role is on no `card` line. A card with 0 copies is
+  enough, so you can still try the deck without it;
+- has a limited role after a colon in a card's name, as `card 8 Marsh: slow: land` does with
+  `limit 1 slow`. Put a comma between the roles, or retype the name without its colon;
+- has too many linked needs, as [Speed](#speed) explains.
 
-Under "Cards that fill no need" the card has one row, with its total, or none if that's 0. The hand
-may be as large as the deck with all of its lines counted. Each line is read by itself, so a name
-that has a colon in it still needs another after it. A need, a limit or a setting that's given twice
-is refused.
+## Slips that can still give wrong odds
 
-All of a card's lines that give roles must give the same ones, needed or not, whatever their order,
-case or repeats. The first line that differs is refused. If only some copies should have a role, give
-those a name of their own.
-
-Take care with a line that has no roles, since it's never refused for that. `card 38 Other` with
-`card 2 Other: land` is 40 lands, and not 2.
-
-## Limits, and putting cards back
-
-A limit counts every kept card that has its role, whichever need the card fills, or none. A card
-with two limited roles counts toward both. A role may be both needed and limited, so `need 2 land`
-and `limit 4 land` ask for 2 to 4 lands. A limit isn't a need, so a card that has only limited roles
-is listed under "Cards that fill no need".
-
-With `putback N`, every attempt deals the first hand's size from the whole deck. You keep every card
-at the first attempt, and exactly N fewer at each later one than at the last, choosing which after
-you've seen them. A card that's put back fills no need, and counts toward no limit. The hand is
-playable if some one choice of cards to keep is within every limit and meets every need.
-
-To exempt a flexible card from a limit, put the limit on a role of its own, and leave that role off
-the card. Here a Grove Elf can be a resource, but only Forests count toward the limit of 4:
-
-    hand 7
-    redraws 3
-    putback 1
-
-    need 2 resource
-    need 1 cheap attacker
-    limit 4 plain land
-    limit 2 expensive
-
-    card 20 Forest: resource, plain land
-    card 4 Grove Elf: resource, cheap attacker
-    card 8 Young Wolf: cheap attacker
-    card 6 Old Dragon: expensive
-    card 22 Everything else
-
-The report lists the limits after the needs, and says how many cards each later attempt keeps:
-
-    A playable hand has at most
-      4 plain land  20 cards in the deck
-      2 expensive   6 cards in the deck
-    …
-    Attempt 2: 7 cards, keep 6
-      This hand is playable         66.61%  4287307/6436782
-
-These are refused, whatever the order of the lines:
-- a second limit for a role, or a fifth limit;
-- a limit whose role is on no `card` line, such as `limit 4 lands` for `land`. A card with 0 copies
-  is enough, so you can still try the deck without it;
-- a file that has limits but no need;
-- a second `putback` line, or both `putback` and `shrink`, even of 0;
-- a rule that would keep fewer than 0 cards;
-- any `putback` line, even of 0, together with a card that has two different limited roles, even if
-  it has 0 copies.
+A name or a role may be almost any text, so some slips make a good file with another meaning. The
+top of the report shows how yours was read, so check its numbers of cards and its lists.
+- **A missing or extra colon makes a role part of a name.** `card 4 Island land` is a card called
+  "Island land" that has no role, and a full-width colon does the same. In
+  `card 4 Island: land, cost:1` the only role is "1". Look under "Cards that fill no need".
+- **A misspelled role is another role.** Look for it after "Roles that nothing needs".
+- **A card that loses a limited role raises the odds,** as `card 8 Marsh, slow: land` does. Check
+  each limit's number of cards.
+- **Cards that share a name share their roles.** `card 38 Other` with `card 2 Other: land` is 40
+  lands, and not 2.
 
 ## Speed
 
-The count doesn't go through the hands, and src/counting.stet explains what it does instead. Its
-time depends mostly on how many `need` lines are linked to each other by cards that they share. With
-60 different cards and a hand of one card for each need, 7 such needs take under a millisecond, 12
-take 0.02 s, 16 take 0.3 s and 20 take 7 s. The most that it accepts is 22, which takes about a
-minute and 5 GB. A hand that's twice as large takes about twice the time and memory.
+The program doesn't go through the hands, and src/counting.stet explains what it does instead. Its
+time depends mostly on how many needs are *linked* to each other by cards that can fill more than
+one. If some attempt puts cards back, needs whose cards share a limited role are linked too. Each
+linked need doubles the time and the memory, and each limit multiplies them.
 
-Each limit multiplies the time and the memory, by more if it allows more cards. If cards are put
-back, needs whose cards share a limited role are linked too. With 60 different cards, a hand of 7
-and two redraws, 6 needs and 3 limits take under 0.05 s, with or without `putback`. But 18 linked
-needs and one limit of 9 take 18 s and 3 GB, and 14 with three limits of 4, `putback 1` and a hand
-of 16 take 20 s and 4 GB. A hand of 1,000 with a limit of 500 takes nearly two minutes, even for one
-need.
+| A deck of 60 cards, with | Time | Memory |
+|-|-|-|
+| 6 linked needs, three limits and a hand of 7 | 0.01 s | under 40 MB |
+| one need, a hand of 7 and 1000 redraws | 0.3 s | under 40 MB |
+| 16 linked needs and a hand of 16 | 0.3 s | 60 MB |
+| 3 unlinked needs, four limits of 16 and a hand of 25 | 3 s | 230 MB |
+| 12 linked needs, four limits of 5 and a hand of 12 | 12 s | 2.4 GB |
+| 22 linked needs and a hand of 22 | 35 s | 5.2 GB |
 
-With 60 different cards, three unlinked needs of 4, four limits of 16 and a hand of 25 take about
-5 s. Larger needs, limits and hands take longer.
+More than 22 linked needs are refused. With four limits that are each below the first hand's size,
+more than 12 are refused.
 
-With four limits that are each below the first hand's size, more than 12 linked needs are refused.
-That's the only rule on limits and linked needs, so a deck can still run out of memory: with three
-limits from about 15 linked needs, with one from about 20, and with fewer needs if the hand and the
-limits are large, even with four limits and 12 needs or fewer.
-
-The exact fractions grow with each redraw. With 60 cards, the most that it accepts, 1000, take under
-a second, and print 3 MB for a hand of 7. With 1,000 cards and a hand of 100, they take over a
-minute.
+A deck that's accepted can still run out of memory. We estimate that this starts at about 20 linked
+needs with one limit, and at about 15 with three. Fewer needs are enough if the hand and the limits
+are large, even with four limits and 12 needs or fewer.
 
 ## What's proved, and what's tested
 
-The proofs are about the deck as the program read it. Reading your file and writing the report's
-text are only tested, apart from the last three points in this list.
+`stet prove --thorough` checks the proofs, and `stet test --thorough --scripts` runs the tests.
 
-Proved, for a deck of any size:
+These are proved for a deck of any size, as the program read it:
 - **The count of playable hands is exact.** It's the number that you'd get by dealing every hand,
   and looking for one choice of cards to keep that's within every limit and meets every need, with
-  no card used twice. src/hands.stet defines that number, and src/lemmas/ shows that the quick count
-  agrees.
+  no card used twice. src/hands.stet defines that number, and src/lemmas/ has the proof.
 - The order of the cards, a card's roles, the needs and the limits never changes that count.
-- For the same cards with the same roles, adding or tightening a limit never raises an attempt's
-  chance of a playable hand.
 - There's one attempt more than there are redraws. Each deals and keeps as many cards as the rule
   says, and its chance is its playable hands, out of all the hands of that size in the whole deck.
-- The chance of being the first playable hand and the overall chance are exact, and another redraw
-  never lowers the overall chance.
+- The chance of being the first playable hand and the overall chance are exact.
+- Another redraw never lowers the overall chance. For the same cards with the same roles, adding or
+  tightening a limit never raises an attempt's chance.
 - A percentage is the exact chance, rounded to the nearest hundredth. It's 0 or 100 only if the
   chance is exactly that.
-- Each card with at least one copy either can fill a need or is picked for "Cards that fill no
-  need", and never both. No other card is picked, and they keep the deck's order.
-- The code that writes the report is given the exact odds of the deck that was read. A file that's
-  refused gets no report.
-- A deck is refused for its linked needs only if it has more than 22 needs, and a hand of more than
-  22 cards, or else four limits, more than 12 needs and a hand of more than 12. More than 12 needs
-  are never counted together with four limits.
-- Odds are never worked out for more than 1000 redraws, more than 4 limits, a hand that's larger
-  than the deck, or a `putback` above 0 with a card that has two limited roles. That such a file is
-  refused, and not quietly cut down to fit, is only tested.
-- In an accepted deck, every limit has a role that some card has.
+- The cards that are picked for "Cards that fill no need" are just those that have a copy and can
+  fill no need, in the deck's order.
+- The code that writes the report is given the deck's exact odds, and a refused file gets no report.
+- A deck is refused for its linked needs only if it has more than 22 needs and a hand of more than
+  22 cards, or else four limits and more than 12 of each. More than 22 needs are never counted
+  together, and nor are more than 12 together with four limits.
+- Odds are never worked out for more than 1000 redraws, more than four limits, a limit whose role no
+  card has, a hand that's larger than the deck, or a `putback` above 0 with a card that has two
+  limited roles.
 - Adding a line to a card adds up the copies, keeps the card's spelling and any roles that it has,
   and changes no other card. If the line gives roles, the card then has just those. The step is
-  refused only if the two give different roles, or the deck is too large. That your file's lines go
-  through this step, to the right card, and so give the right deck, is only tested.
+  refused only if the two give different roles, or the deck is too large.
 
 The proofs don't rule out a crash, a long wait or running out of memory. They rely on the claims of
-Stet's own libraries, including its big integers.
+Stet's own libraries. That a fraction keeps its value when it's reduced is checked on every run.
 
-Checked on every run: reducing a fraction leaves no remainder, so it keeps its value.
-
-Only tested:
-- Reading the file, which includes refusing a bad one, and the text of the report, which includes
-  putting each number on the right line and reducing it to lowest terms. Drawn files of up to 10
-  cards go through the whole command, and every line of odds is compared with a model that deals
-  every hand, and tries every choice of cards to keep.
-- That a file with no `limit` or `putback` line gets the report that it got before there were any.
-- That moving some of a card's copies to a new last line never changes the report, and that a card
-  whose copies are spread over several lines, in any order, gets the odds of one card.
-- That every role on any line of an accepted file appears in its report.
-- Printing the list of cards that fill no need, in the file's order, with each name as it was read
-  and no raw control character. Drawn files with slips in them are compared with a model.
-- That a colon typed for a comma between roles never takes a card out of a limit.
-- That every number of redraws up to 1000 is accepted, and that a refusal names the line.
-- That the order of a file's lines and roles, their case and their spacing don't change the odds
-  that are printed, and that invisible characters and the kind of line break don't change the deck.
-- That only needs which really are linked are counted together, or toward the limit of 22 or 12.
-- Speed, in test/full_size.sh and the scripts in slow/.
-
-The count is also tested against that model, with up to 10 linked needs, and against independent
-counts for 60-card decks. That would catch a mistake in src/hands.stet's own definition.
+These are only tested:
+- **Your file is read as this page describes.** That includes giving each line to the right card,
+  ignoring order, case and spacing, and refusing a bad file with the right reason and line.
+- **The report's text is right.** Each number is on the right line and in lowest terms, and every role
+  and every card that fills no need is shown. Random decks of up to 10 cards are compared with a
+  slow model that deals every hand, which would also catch a mistake in src/hands.stet.
+- **The rule on linked needs counts the right things:** only needs that really are linked, and only
+  limits that a hand could break.
+- **Large decks are quick, and get known answers.** test/full_size.sh checks that, and so do the
+  scripts in slow/, which you run by hand with the built program's full path in `PROGRAM`.
