@@ -16,8 +16,8 @@ import ./census { Census, Scope }
 import ./choosing { times_choices }
 import ./deck { Attempt, Card, Limit, Need, card_count, max_limits }
 import ./hands { are_apart, pile_of, playable_count }
-import ./lemmas/assignments { can_fill_one_of }
 import ./lemmas/admission
+import ./lemmas/assignments { can_fill_one_of }
 import ./lemmas/grouping { needs_in, own_meeting }
 import ./lemmas/idle { Factor }
 import ./lemmas/keeping
@@ -69,7 +69,6 @@ pub fn playable_hands(
   breakable = limits.filter(limit => hopeful.any(attempt => attempt.kept > limit.count))
   scope = Scope.of_attempts(hopeful, breakable)
   asking = needs.filter(need => need.count > 0)
-  prove scope.most_put_back == 0 or are_apart(cards, breakable)
   playable = meeting_needs(cards, asking, breakable, scope)
   prove asking.sum(need => need.count) == asked
   attempts.map(attempt => {
@@ -153,7 +152,6 @@ fn meeting_groups(cards: [Card], groups: [List<Need>], limits: [Limit], scope: S
     hands = times_group(hands, next, own, limits, scope)
   }
 
-  prove groups[..groups.size] == groups
   hands
 }
 

@@ -59,6 +59,8 @@ pub fn group_needs(
 
   groups = linked_groups(cards + links, needs)
   proof grouping.unlinked_groups_are_independent(cards, links, groups, linking_limits)
+
+  // A group can be too large only if the deck has too many needs.
   proof grouping.groups_are_no_larger(groups)
   ceiling: Ceiling = if limits.size == max_limits { :with_all_limits } else { :usual }
   for group in groups {

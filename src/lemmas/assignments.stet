@@ -184,10 +184,8 @@ proof fn separate_needs_are_met(hand: [Card], a: [Need], b: [Need], room: Room) 
       at = need_served(hand, a, room)
       card_is_not_in_the_way(rest, b, room, last)
       separate_needs_are_met(rest, after_giving(a, at), b, room.after(last))
-      prove after_giving(a + b, at) == after_giving(a, at) + b
     } else if not can_meet(rest, b, room) {
       at = need_served(hand, b, room)
-      prove can_fill_one_of(last, b)
 
       // As above, the card that `b` takes leaves `a` all the room that it needs.
       card_is_not_in_the_way(rest, a, room, last)

@@ -40,8 +40,6 @@ pub spec fn own_meeting(pile: [Card], needs: [Need], limits: [Limit], room: Room
 
 pub proof fn meeting_no_needs(pile: [Card], limits: [Limit], room: Room, scope: Scope) {
   claim agree(terms.empty_hand(), own_meeting(pile, [], limits, room), scope)
-
-  unfold own_meeting(pile, [], limits, room)
 }
 
 spec fn score_apart(hand: [Card], a: [Need], b: [Need], room: Room) -> Int {

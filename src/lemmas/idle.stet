@@ -311,9 +311,7 @@ proof fn Factor.multiplies_at_once(self, hands: [Term], kinds: Int, scope: Scope
         == product_at(@times(empty_hand(), kinds), hands, profile)
     }
   } by {
-    if kinds == 0 {
-      products.product_with_last_term(empty_hand(), hands, profile)
-    } else {
+    if kinds > 0 {
       kind = kinds - 1
       @times_next_kind(hands, kind, profile)
       products_associate(

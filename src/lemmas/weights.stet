@@ -178,8 +178,8 @@ pub proof fn Group.idle_cards_move(
 pub proof fn Group.empty_set_weighs_one(self) {
   claim agree(terms.empty_hand(), @own_weight(0, 0, 1), @scope)
 
-  hall.empty_set_is_not_short([], @needs, @room())
   prove fillers(pile_of(@cards), @needs, 0) == []
+
   unfold @own_weight(0, 0, 1)
 }
 
