@@ -28,8 +28,7 @@
   Case follows Unicode's default rules, so Turkish ı doesn't match I, and nor does i match İ.
 - A role's name can't contain `#`, a comma or a colon. A card's name can, but on a line that has a
   colon, a `#` has to come before the first colon and be followed by a digit. Any other is refused,
-  since it looks like the start of a comment. So `card 4 Elf #1 pick: a` is a name and a role. On a
-  `card` line with no colon, even a comment is part of the name.
+  since it looks like the start of a comment. So `card 4 Elf #1 pick: a` is a name and a role.
 - A card may have any number of lines, anywhere in the file, and any may have 0 copies. Each is read
   by itself, so a name that has a colon in it needs another after it on every line.
 - All of a card's lines that give roles must give the same ones, needed or not, whatever their

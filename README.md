@@ -91,7 +91,8 @@ and counts toward no limit.
 A refused file gets no odds. The message gives the reason, and the line if one is at fault. The
 program refuses a file that:
 - isn't UTF-8 text, has a line that fits none of the forms above, or has a number that's too large;
-- has a comment at the end of a line;
+- has a comment at the end of a line, except on a `card` line with no colon, where it's part of
+  the name;
 - has no `hand` line, or no `need` line;
 - gives a setting, a role's need or a role's limit twice;
 - has a first hand of 0 cards, or of more cards than the deck;
@@ -175,9 +176,9 @@ Stet's own libraries. That a fraction keeps its value when it's reduced is check
 These are only tested:
 - **Your file is read as this page describes.** That includes giving each line to the right card,
   ignoring order, case and spacing, and refusing a bad file with the right reason and line.
-- **The report's text is right.** Each number is on the right line and in lowest terms, and every role
-  and every card that fills no need is shown. Random decks of up to 10 cards are compared with a
-  slow model that deals every hand, which would also catch a mistake in src/hands.stet.
+- **The report's text is right.** Each number is on the right line and in lowest terms, and every
+  role and every card that fills no need is shown. Random decks of up to 10 cards are compared with
+  a slow model that deals every hand, which would also catch a mistake in src/hands.stet.
 - **The rule on linked needs counts the right things:** only needs that really are linked, and only
   limits that a hand could break.
 - **Large decks are quick, and get known answers.** test/full_size.sh checks that, and so do the
